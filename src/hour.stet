@@ -1,0 +1,45 @@
+// Arithmetic on times that repeat every hour. A time counts minutes from the top of some hour, so
+// 65 is five past the next one.
+
+pub type Minute = Int where 0 <= it < 60
+
+// What the minute hand shows at this time.
+pub fn minute_of(time: Int) -> Minute { time.floor_mod(60) }
+
+// How long someone who is ready at `now` waits for something that happens at `hourly` and at the
+// same minute of every other hour.
+pub fn wait(now: Int, hourly: Int) -> Minute {
+  claim result == (hourly - now).floor_mod(60)
+
+  // The wait ends with the event, and no earlier one is passed over.
+  claim (now + result - hourly) % 60 == 0
+  claim every hours: Int { not now <= hourly + 60 * hours < now + result }
+
+  minute_of(hourly - now)
+}
+
+// The time from `start` until just before `end`, in every hour.
+pub data Span { start: Int, end: Int }
+
+// With b moved by this many hours, one of the spans is over before the other starts.
+spec fn apart(a: Span, b: Span, hours: Int) -> Bool {
+  a.end <= b.start + 60 * hours or b.end + 60 * hours <= a.start
+}
+
+pub spec fn always_apart(a: Span, b: Span) -> Bool {
+  every hours: Int { apart(a, b, hours) }
+}
+
+// By how many minutes each span runs past the other's next start, added up.
+pub fn overlap(a: Span, b: Span) -> Int {
+  claim result >= 0
+  claim if a.start < a.end and b.start < b.end { (result == 0) == always_apart(a, b) }
+
+  lead = wait(a.start, b.start)
+
+  // If any two hours clash, then so does b's first start after a's, or the one before it.
+  spec next = (a.start + lead - b.start) / 60
+  prove if always_apart(a, b) { apart(a, b, next) and apart(a, b, next - 1) }
+
+  max(a.end - a.start - lead, 0) + max(lead + b.end - b.start - 60, 0)
+}
