@@ -1,0 +1,89 @@
+// A stopping train goes up, and an express comes down without calling at the halt.
+const valley = `
+  {"single_tracks": [{"stations": ["B", "Halt", "C"], "margin": 1}],
+  "double_tracks": [{"stations": ["A", "B"]}],
+  "lines": [
+    {"name": "Up", "passengers": 50, "calls": [
+      {"at": "A"},
+      {"at": "B", "run": 4, "stop": 1, "stretch": 3, "aboard": 30},
+      {"at": "Halt", "run": 5},
+      {"at": "C", "run": 6}]},
+    {"name": "Down", "passengers": 20, "calls": [{"at": "C"}, {"at": "B", "run": 9}]}],
+  "connections": [
+    {"at": "C", "from": "Up", "to": "Down", "walk": 2, "passengers": 7, "protected": true}]}
+  `
+
+// The message for the valley with one piece of its text replaced.
+fn refusal(piece: Str, replacement: Str) -> Text? {
+  expect valley.count(piece) == 1
+  _ = parse(valley.replace(piece, replacement)) catch e { return e.message }
+  none
+}
+
+test "both trains hold the single track from end to end" {
+  expect parse(valley).single_tracks == [
+    SingleTrack {
+      name: "B - Halt - C",
+      margin: 1,
+      outbound: [Passage { enters: 1, leaves: 3 }],
+      inbound: [Passage { enters: 4, leaves: 5 }],
+    },
+  ]
+}
+
+test "a train that turns at the end of the track uses it in both directions" {
+  network = parse(valley.replace(`"run": 9}`, `"run": 9}, {"at": "C", "run": 9}`))
+  expect network.single_tracks[0].inbound == [Passage { enters: 4, leaves: 5 }]
+  expect network.single_tracks[0].outbound.has(Passage { enters: 5, leaves: 6 })
+}
+
+test "a connection names an arrival and a departure" {
+  expect parse(valley).connections
+    == [Connection { feeder: 3, onward: 4, walk: 2, passengers: 7, protected_within: 59 }]
+  expect parse(valley.replace("true", `true, "within": 2`)).connections[0].protected_within == 2
+  expect parse(valley.replace("true", "false")).connections[0].protected_within is none
+}
+
+test "a run over unlisted track is refused" {
+  expect refusal(`"B", "run": 9`, `"A", "run": 9`)
+    == "Down runs from C to A, but no track joins them"
+  expect refusal(`"Halt", "C"]`, `"C"]`) == "Up runs from B to Halt, but no track joins them"
+  expect refusal(`"B", "run": 9`, `"C", "run": 9`)
+    == "Down runs from C to C, but no track joins them"
+}
+
+test "a train can't start, end or turn where there's no loop" {
+  problem = "has to run through Halt, on single track B - Halt - C"
+  expect refusal(`{"at": "C"}`, `{"at": "Halt"}`) == "Down {problem}"
+  expect refusal(`"B", "run": 9`, `"Halt", "run": 9`) == "Down {problem}"
+  expect refusal(`"C", "run": 6`, `"B", "run": 6`) == "Up {problem}"
+}
+
+test "mistakes in lines and tracks are named" {
+  expect refusal(`"name": "Down"`, `"name": "Up"`) == "two lines are named Up"
+  expect refusal(`, {"at": "B", "run": 9}`, "") == "Down needs at least two calls"
+  expect refusal(`"A"}`, `"A", "run": 1}`) == "Up at A: the first call can't have a run"
+  expect refusal(`, "run": 5`, each("", `, "run": 0`)) == "Up at Halt: run has to be at least 1"
+  expect refusal(`, "aboard": 30`, "") == "Up at B: a stretch needs the number aboard"
+  expect refusal(`"run": 6`, `"run": 6, "stop": 1`)
+    == "Up at C: the ends of a line can't have a stop or a stretch"
+  expect refusal(`"C"]`, `"C", "B"]`)
+    == "single track [B - Halt - C - B] needs two or more stations, each listed once"
+}
+
+test "mistakes in connections are named" {
+  expect refusal(`"to": "Down"`, `"to": "X"`) == "connection from Up to X at C: there's no line X"
+  expect refusal(`"to": "Down"`, `"to": "Up"`)
+    == "connection from Up to Up at C: Up has to leave there exactly once"
+  expect refusal(`"run": 6}`, `"run": 6}, {"at": "B", "run": 9}, {"at": "C", "run": 9}`)
+    == "connection from Up to Down at C: Up has to arrive there exactly once"
+  expect refusal("true", each(`true, "within": 1`, `false, "within": 5`))
+    == "connection from Up to Down at C: within needs protected, and can't be less than walk"
+}
+
+test "a misspelled field, a number out of range and an unprintable name are refused" {
+  expect refusal("protected", "protcted") is some(typo) and typo.contains("protcted")
+  expect refusal(`"walk": 2`, `"walk": 60`) is some(range) and range.contains("connections[0].walk")
+  expect refusal(`"name": "Up"`, each(`"name": " "`, `"name": "U\np"`)) is some(name)
+    and name.contains("can't be blank or have control characters")
+}
