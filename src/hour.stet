@@ -19,7 +19,7 @@ pub fn wait(now: Int, hourly: Int) -> Minute {
 }
 
 // The time from `start` until just before `end`, in every hour.
-pub data Span { start: Int, end: Int }
+pub data Span { start: Int, end: Int } where start < end
 
 // With b moved by this many hours, one of the spans is over before the other starts.
 spec fn apart(a: Span, b: Span, hours: Int) -> Bool {
@@ -33,7 +33,7 @@ pub spec fn always_apart(a: Span, b: Span) -> Bool {
 // By how many minutes each span runs past the other's next start, added up.
 pub fn overlap(a: Span, b: Span) -> Int {
   claim result >= 0
-  claim if a.start < a.end and b.start < b.end { (result == 0) == always_apart(a, b) }
+  claim (result == 0) == always_apart(a, b)
 
   lead = wait(a.start, b.start)
 

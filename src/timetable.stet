@@ -1,0 +1,203 @@
+// What makes a timetable valid, and what it costs its passengers. The spec functions state the
+// rules over all hours, and the code beside each is proved to give the same answer.
+import ./hour { Span }
+import ./network { Call, CallId, Connection, Network, Passage, SingleTrack }
+
+// When a train makes one call. The times keep counting along a line, and don't wrap at 60.
+pub data Times { arrival: Int, departure: Int }
+
+pub type Timetable { pub readonly network: Network, pub readonly times: List<Times> }
+  claim keeps_running_times(@network, @times)
+  claim trains_never_meet(@network, @times)
+  claim protects_connections(@network, @times)
+
+pub fn Timetable.checked(network: Network, times: [Times]) -> Timetable? {
+  claim (result is not none) == is_valid(network, times)
+  claim if result is some(valid) { valid.network == network and valid.times == times }
+
+  if not is_drivable(network, times) { return none }
+  if not meetings(network, times).is_empty() { return none }
+  if not broken_connections(network, times).is_empty() { return none }
+  Timetable { network, times }
+}
+
+pub spec fn is_valid(network: Network, times: [Times]) -> Bool {
+  keeps_running_times(network, times)
+    and trains_never_meet(network, times)
+    and protects_connections(network, times)
+}
+
+// Each run takes exactly its time, and each stop is within its limits.
+pub spec fn keeps_running_times(network: Network, times: [Times]) -> Bool {
+  times.size == network.calls.size and every id, call in network.calls {
+    call.stop <= times[id].departure - times[id].arrival <= call.stop + call.stretch
+      and if call.run is some(run) {
+        id > 0 and times[id].arrival == times[id - 1].departure + run
+      }
+  }
+}
+
+fn is_drivable(network: Network, times: [Times]) -> Bool {
+  claim result == keeps_running_times(network, times)
+
+  if times.size != network.calls.size { return false }
+  for id, call in network.calls {
+    if not 0 <= stretch_of(call, times[id]) <= call.stretch { return false }
+    run = call.run else continue
+    if id == 0 or times[id].arrival - times[id - 1].departure != run { return false }
+  }
+
+  true
+}
+
+// How much longer the train stands than it has to.
+pub fn stretch_of(call: Call, times: Times) -> Int { times.departure - times.arrival - call.stop }
+
+pub spec fn trains_never_meet(network: Network, times: [Times]) -> Bool {
+  every track in network.single_tracks {
+    every outbound in track.outbound {
+      every inbound in track.inbound { never_meet(track, outbound, inbound, times) }
+    }
+  }
+}
+
+// In whichever hours two trains run, one has left the track, by the margin, when the other enters.
+spec fn never_meet(track: SingleTrack, a: Passage, b: Passage, times: [Times]) -> Bool {
+  every hours: Int {
+    arrival(times, a.leaves) + track.margin <= departure(times, b.enters) + 60 * hours
+      or arrival(times, b.leaves) + track.margin + 60 * hours <= departure(times, a.enters)
+  }
+}
+
+pub data Meeting { track: Text, outbound: Passage, inbound: Passage }
+
+pub fn meetings(network: Network, times: [Times]) -> List<Meeting> {
+  claim result.is_empty() == trains_never_meet(network, times)
+
+  var found = List<Meeting>()
+  for track in network.single_tracks {
+    for outbound in track.outbound {
+      for inbound in track.inbound {
+        if meet(track, outbound, inbound, times) {
+          found.push(Meeting { track: track.name, outbound, inbound })
+        }
+      }
+    }
+  }
+
+  found
+}
+
+fn meet(track: SingleTrack, a: Passage, b: Passage, times: [Times]) -> Bool {
+  claim result == not never_meet(track, a, b, times)
+
+  hour.overlap(held(a, track.margin, times), held(b, track.margin, times)) > 0
+}
+
+// When a train keeps opposing ones off a single track.
+pub fn held(passage: Passage, margin: Int, times: [Times]) -> Span {
+  Span { start: times[passage.enters].departure, end: times[passage.leaves].arrival + margin }
+}
+
+pub spec fn protects_connections(network: Network, times: [Times]) -> Bool {
+  every connection in network.connections { is_honored(connection, times) }
+}
+
+// No hour's onward train leaves during the walk, and one leaves within the promised time.
+spec fn is_honored(connection: Connection, times: [Times]) -> Bool {
+  within = connection.protected_within else return true
+  (every hours: Int {
+    not 0 <= change_time(connection, times, hours) < connection.walk
+  })
+    and (any hours: Int {
+      connection.walk <= change_time(connection, times, hours) <= within
+    })
+}
+
+// From the feeder's arrival to the departure of the onward train that runs this many hours later.
+spec fn change_time(connection: Connection, times: [Times], hours: Int) -> Int {
+  departure(times, connection.onward) + 60 * hours - arrival(times, connection.feeder)
+}
+
+pub fn broken_connections(network: Network, times: [Times]) -> List<Connection> {
+  claim result.is_empty() == protects_connections(network, times)
+
+  network.connections.filter(connection => is_broken(connection, times))
+}
+
+fn is_broken(connection: Connection, times: [Times]) -> Bool {
+  claim result == not is_honored(connection, times)
+
+  within = connection.protected_within else return false
+  minutes = connection.walk + wait_at(connection, times)
+
+  // This is the hour of the train that the passengers catch.
+  spec caught = (minutes - change_time(connection, times, 0)) / 60
+  prove change_time(connection, times, caught) == minutes
+
+  minutes > within
+}
+
+// The minutes on the platform after the walk. Whoever misses a train waits for the next hour's.
+pub fn wait_at(connection: Connection, times: [Times]) -> hour.Minute {
+  claim result == platform_minutes(connection, times)
+
+  hour.wait(times[connection.feeder].arrival + connection.walk, times[connection.onward].departure)
+}
+
+spec fn platform_minutes(connection: Connection, times: [Times]) -> Int {
+  ready = arrival(times, connection.feeder) + connection.walk
+  (departure(times, connection.onward) - ready).floor_mod(60)
+}
+
+// Passenger minutes an hour, spent waiting for an onward train.
+pub spec fn wait_changing(network: Network, times: [Times]) -> Int {
+  network.connections.sum(connection => connection.passengers * platform_minutes(connection, times))
+}
+
+// Passenger minutes an hour, spent on board in stretched stops.
+pub spec fn wait_aboard(network: Network, times: [Times]) -> Int {
+  range_list(0, network.calls.size).sum(id => wait_in_stop(network, times, id))
+}
+
+spec fn wait_in_stop(network: Network, times: [Times], id: Int) -> Int {
+  call = network.calls.get(id) else return 0
+  call.aboard * (departure(times, id) - arrival(times, id) - call.stop)
+}
+
+pub spec fn total_wait(network: Network, times: [Times]) -> Int {
+  wait_changing(network, times) + wait_aboard(network, times)
+}
+
+pub data Wait { changing: Int, aboard: Int }
+
+pub fn Wait.of(network: Network, times: [Times]) -> Wait {
+  claim result.changing == wait_changing(network, times)
+  claim result.aboard == wait_aboard(network, times)
+
+  var changing = 0, aboard = 0
+  for connection in network.connections {
+    changing += connection.passengers * wait_at(connection, times)
+  }
+
+  for id, call in network.calls { aboard += call.aboard * stretch_of(call, times[id]) }
+  Wait { changing, aboard }
+}
+
+pub fn Wait.total(self) -> Int { @changing + @aboard }
+
+// A spec needs a value for any id. The code panics on one that isn't in the list.
+spec fn arrival(times: [Times], call: Int) -> Int { times.get(call)?.arrival else 0 }
+spec fn departure(times: [Times], call: Int) -> Int { times.get(call)?.departure else 0 }
+
+// The times when each line leaves at its minute in `starts`, and no stop is stretched.
+pub fn from_starts(network: Network, starts: [hour.Minute]) -> List<Times> {
+  var times = List<Times>(), now = 0
+  for call in network.calls {
+    now = if call.run is some(run) { now + run } else { starts[call.line] }
+    times.push(Times { arrival: now, departure: now + call.stop })
+    now += call.stop
+  }
+
+  times
+}

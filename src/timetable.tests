@@ -1,0 +1,68 @@
+import ./network_file
+
+// Up takes 10 minutes, with a halt that has no loop. Down takes 8.
+const branch = `
+  {"single_tracks": [{"stations": ["A", "Halt", "B"], "margin": 1}],
+  "lines": [
+    {"name": "Up", "passengers": 50, "calls": [
+      {"at": "A"},
+      {"at": "Halt", "run": 4, "stop": 1, "stretch": 2, "aboard": 30},
+      {"at": "B", "run": 5}]},
+    {"name": "Down", "passengers": 20, "calls": [{"at": "B"}, {"at": "A", "run": 8}]}],
+  "connections": [{"at": "B", "from": "Up", "to": "Down", "walk": 3, "passengers": 7,
+    "protected": true, "within": 6}]}
+  `
+
+fn with_stretch(take times: List<Times>, minutes: Int) -> List<Times> {
+  times[1].departure += minutes
+  times[2].arrival += minutes
+  times[2].departure += minutes
+  times
+}
+
+test "a train that leaves at :55 holds the track into the next hour" {
+  network = network_file.parse(branch)
+  for down in 0..60 {
+    expect meetings(network, from_starts(network, [55, down])).is_empty() == (6 <= down <= 46)
+  }
+}
+
+test "a train that stands at a halt still holds the track" {
+  network = network_file.parse(branch)
+  expect meetings(network, with_stretch(from_starts(network, [55, 6]), 1)).size == 1
+}
+
+test "a protected connection leaves after the walk and within its limit" {
+  network = network_file.parse(branch)
+  for down in 0..60 {
+    expect (Timetable.checked(network, from_starts(network, [48, down])) is not none)
+      == (1 <= down <= 4)
+  }
+}
+
+test "with no limit, a protected connection only mustn't leave during the walk" {
+  network = network_file.parse(branch.replace(`, "within": 6`, ""))
+  for down in 0..60 {
+    expect broken_connections(network, from_starts(network, [48, down])).is_empty()
+      == (down is not 58 | 59 | 0)
+  }
+}
+
+test "runs and stops keep their lengths" {
+  network = network_file.parse(branch)
+  var times = from_starts(network, [0, 15])
+  for minutes in -1..=3 {
+    expect is_drivable(network, with_stretch(times, minutes)) == (0 <= minutes <= 2)
+  }
+
+  expect Timetable.checked(network, times[..4]) is none
+  times[4] = Times { arrival: 22, departure: 22 }
+  expect Timetable.checked(network, times) is none
+}
+
+test "the wait counts the platform and stretched stops" {
+  network = network_file.parse(branch)
+  expect Wait.of(network, with_stretch(from_starts(network, [48, 4]), 2))
+    == Wait { changing: 7, aboard: 60 }
+  expect Wait.of(network, from_starts(network, [48, 0])).total() == 7 * 59
+}
