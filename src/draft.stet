@@ -1,0 +1,186 @@
+// A timetable that the search is working on. Its one move shifts a group of legs by the same number
+// of minutes. Where the group ends in the middle of a line, that stretches or shortens a stop.
+// Runs and stops always keep their limits, while the other rules may be broken at a price.
+import arrays
+import ./hour { Minute, Span }
+import ./network { CallId, Connection, Network, Passage }
+import ./timetable { Times }
+
+// The run from one call to the next, numbered by the call that it leaves.
+pub type Leg = Size
+
+// The legs of one line, from its departure at `from` to its arrival at `to`.
+pub data Segment { from: CallId, to: CallId }
+
+// Something that ties the times of two trains together.
+pub type Tie = connection(Connection) | opposing(a: Passage, b: Passage, margin: Minute)
+
+// A tie as one of its legs sees it, with a leg of the other train.
+pub data Link { tie: Size, other: Leg }
+
+// A stretched minute costs a little even on an empty train, so none is added for nothing.
+const stretch_cost = 1.0 / 1024.0
+
+pub type Draft {
+  pub readonly network: read Network,
+  pub readonly times: List<Times>,
+  pub readonly ties: List<Tie> = [],
+  pub readonly links: List<List<Link>>,  // by leg
+  penalties: List<F64> = [],             // by tie, for each minute by which it's broken
+  is_moving: List<Bool>,                 // by leg, and only set while a group is priced
+}
+
+pub fn Draft.new(network: Network, take times: List<Times>, penalty: F64) -> Draft {
+  var draft = Draft {
+    network,
+    times,
+    links: List.filled(network.calls.size, List<Link>()),
+    is_moving: List.filled(network.calls.size, false),
+  }
+
+  for connection in network.connections { draft.add_tie(:connection(connection), penalty) }
+  for track in network.single_tracks {
+    for a in track.outbound {
+      for b in track.inbound { draft.add_tie(:opposing(a, b, track.margin), penalty) }
+    }
+  }
+
+  draft
+}
+
+fn Draft.add_tie(edit self, tie: Tie, penalty: F64) {
+  legs = tie.legs()
+  for at, leg in legs {
+    if not legs[..at].has(leg) {
+      @links[leg].push(Link { tie: @ties.size, other: legs[3 - at] })
+    }
+  }
+
+  @ties.push(tie)
+  @penalties.push(penalty)
+}
+
+// The first and last legs that matter of one train, and then those of the other.
+fn Tie.legs(self) -> [Leg; 4] {
+  match self {
+    :connection(change) => [change.feeder - 1, change.feeder - 1, change.onward, change.onward]
+    :opposing(a, b, _) => [a.enters, a.leaves - 1, b.enters, b.leaves - 1]
+  }
+}
+
+// What each allowed shift of a group would cost. Only the differences between costs mean anything.
+pub data Prices { earliest: Int, costs: List<F64> }
+
+// The group may have one segment of each line.
+pub fn Draft.prices(edit self, group: [Segment]) -> Prices {
+  var prices = @stop_prices(group)
+  for segment in group { @is_moving[segment.from..segment.to].fill(true) }
+  for segment in group {
+    for leg in segment.from..segment.to {
+      for link in @links[leg] { @add_tie_costs(edit prices, link.tie, leg) }
+    }
+  }
+
+  for segment in group { @is_moving[segment.from..segment.to].fill(false) }
+  prices
+}
+
+// Finds which shifts the stops at the group's edges allow, and what they cost those on board.
+fn Draft.stop_prices(self, group: [Segment]) -> Prices {
+  var earliest = -59, latest = 59, cost_per_minute = 0.0
+  for segment in group {
+    line = @network.lines[@network.calls[segment.from].line]
+    if segment.from != line.first {
+      earliest = max(earliest, -@stretch_used(segment.from))
+      latest = min(latest, @stretch_left(segment.from))
+      cost_per_minute += F64(@network.calls[segment.from].aboard) + stretch_cost
+    }
+
+    if segment.to != line.last {
+      earliest = max(earliest, -@stretch_left(segment.to))
+      latest = min(latest, @stretch_used(segment.to))
+      cost_per_minute -= F64(@network.calls[segment.to].aboard) + stretch_cost
+    }
+  }
+
+  count = min(latest - earliest + 1, 60)  // Whole lines are back where they were after an hour.
+  Prices { earliest, costs: List.filled_by(count, at => cost_per_minute * F64(at)) }
+}
+
+pub fn Draft.stretch_used(self, call: CallId) -> Int {
+  timetable.stretch_of(@network.calls[call], @times[call])
+}
+
+pub fn Draft.stretch_left(self, call: CallId) -> Int {
+  @network.calls[call].stretch - @stretch_used(call)
+}
+
+fn Draft.add_tie_costs(self, edit prices: Prices, tie: Size, seen_from: Leg) {
+  legs = @ties[tie].legs()
+  moves = arrays.map(legs, leg => Int(@is_moving[leg]))
+
+  // A tie inside the group doesn't change, and any other is counted at its first moving leg.
+  if moves.sum() == 4 or legs.first_where(leg => @is_moving[leg]) != seen_from { return }
+
+  penalty = @penalties[tie]
+  match @ties[tie] {
+    :connection(connection) => {
+      current = timetable.wait_at(connection, @times)
+      for at, edit cost in prices.costs {
+        wait = hour.minute_of(current + (prices.earliest + at) * (moves[2] - moves[0]))
+        cost += F64(connection.passengers * wait) + penalty * F64(breach(connection, wait))
+      }
+    }
+    :opposing(a, b, margin) => {
+      held_a = timetable.held(a, margin, @times)
+      held_b = timetable.held(b, margin, @times)
+      for at, edit cost in prices.costs {
+        shift = prices.earliest + at
+        moved_a = moved(held_a, shift * moves[0], shift * moves[1])
+        moved_b = moved(held_b, shift * moves[2], shift * moves[3])
+        cost += penalty * F64(hour.overlap(moved_a, moved_b))
+      }
+    }
+  }
+}
+
+fn moved(span: Span, start_by: Int, end_by: Int) -> Span {
+  Span { start: span.start + start_by, end: span.end + end_by }
+}
+
+// How far the onward train has to move, either way, for a protected connection to hold.
+fn breach(connection: Connection, wait: Minute) -> Int {
+  within = connection.protected_within else return 0
+  min(max(connection.walk + wait - within, 0), 60 - wait)
+}
+
+pub fn Draft.shift(edit self, group: [Segment], minutes: Int) {
+  for segment in group {
+    line = @network.lines[@network.calls[segment.from].line]
+    for call in segment.from..=segment.to {
+      if call != segment.from or call == line.first { @times[call].arrival += minutes }
+      if call != segment.to or call == line.last { @times[call].departure += minutes }
+    }
+  }
+}
+
+fn Tie.broken_minutes(self, times: [Times]) -> Int {
+  match self {
+    :connection(connection) => breach(connection, timetable.wait_at(connection, times))
+    :opposing(a, b, margin) => {
+      hour.overlap(timetable.held(a, margin, times), timetable.held(b, margin, times))
+    }
+  }
+}
+
+// Lower is better, and any valid draft beats any broken one.
+pub data Score { broken_minutes: Int, wait: Int }
+
+pub Score is Ordered
+
+pub fn Draft.score(self) -> Score {
+  Score {
+    broken_minutes: @ties.sum(tie => tie.broken_minutes(@times)),
+    wait: timetable.Wait.of(@network, @times).total(),
+  }
+}

@@ -1,0 +1,53 @@
+import random
+import ./railways
+
+// Any one segment of each of some lines.
+fn any_group(seed: u32, network: Network) -> List<Segment> {
+  var rng = random.new(seed), group = List<Segment>()
+  for line in network.lines {
+    from = if rng.chance(0.6) { line.first } else { line.first + rng.below(line.last - line.first) }
+    to = if rng.chance(0.6) { line.last } else { line.last - rng.below(line.last - from) }
+    if rng.chance(0.5) { group.push(Segment { from, to }) }
+  }
+
+  group
+}
+
+// Works the cost out afresh, from the whole timetable.
+fn Draft.plain_cost(self) -> F64 {
+  score = @score()
+  var stretched = 0
+  for call in 0..@times.size { stretched += @stretch_used(call) }
+  F64(score.wait + 500 * score.broken_minutes) + F64(stretched) / 1024.0
+}
+
+test "each priced shift can be driven, and costs what it was priced at" (seed: u32, pick: u32) {
+  network = railways.valley(seed, 4)
+  var draft = Draft(network, railways.any_times(pick, network), 500.0)
+  group = any_group(pick, network)
+  prices = draft.prices(group)
+  before = draft.plain_cost()
+  for at, cost in prices.costs {
+    draft.shift(group, prices.earliest + at)
+    claim timetable.keeps_running_times(network, draft.times)
+    expect draft.plain_cost() - before == cost - prices.costs[-prices.earliest]
+    draft.shift(group, -(prices.earliest + at))
+  }
+}
+
+test "a draft has no broken minutes exactly when it's valid" (seed: u32, pick: u32) {
+  network = railways.valley(seed, 2)
+  draft = Draft(network, railways.any_times(pick, network), 1.0)
+  expect (draft.score().broken_minutes == 0)
+    == (timetable.Timetable.checked(network, draft.times) is not none)
+}
+
+test "a whole line can go to any minute, and its tail as far as the stop stretches" {
+  network = railways.valley(1, 2)
+  var draft = Draft(network, timetable.from_starts(network, [0, 0]), 1.0)
+  expect draft.prices([Segment { from: 0, to: 6 }]).costs.size == 60
+  for from in 1..6 {
+    prices = draft.prices([Segment { from, to: 6 }])
+    expect prices.earliest == 0 and prices.costs.size == network.calls[from].stretch + 1
+  }
+}
