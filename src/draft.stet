@@ -184,3 +184,10 @@ pub fn Draft.score(self) -> Score {
     wait: timetable.Wait.of(@network, @times).total(),
   }
 }
+
+// Makes each tie that's broken now dearer to break, so that a stubborn one wins in the end.
+pub fn Draft.raise_penalties(edit self, factor: F64) {
+  for at, tie in @ties {
+    if tie.broken_minutes(@times) > 0 { @penalties[at] *= factor }
+  }
+}

@@ -1,0 +1,75 @@
+// Looks for a better timetable by simulated annealing. It only proposes, and nothing here is
+// trusted. Its seeds and its amount of work are fixed, so a network always gets the same answer.
+import parallel
+import random { Rng }
+import ./draft { Draft, Leg, Prices, Score }
+import ./groups
+import ./network { Network }
+import ./timetable { Times }
+
+// Each of the independent runs cools in this many sweeps. A sweep tries a group around every leg.
+pub data Effort { runs: Size = 8, sweeps: Size = 1000 } where runs > 0, sweeps > 0
+
+// Temperatures and the first penalty are multiples of an average connection's passengers.
+const first_temperature = 30.0
+const last_temperature = 0.1
+const first_penalty = 2.0
+
+// How many times dearer a tie gets if it's broken in every sweep of a run.
+const penalty_growth = 1e9
+
+data Found { score: Score, times: List<Times> }
+
+// The best times that any run came across. They break some rule if no run found valid ones.
+pub fn improve(network: Network, start: [Times], effort: Effort) -> List<Times> {
+  runs = parallel.filled_by(effort.runs, seed => anneal(network, start, effort.sweeps, seed))
+  best = runs.min_by(run => run.score) else panic("an Effort has at least one run")
+  best.times
+}
+
+fn anneal(network: Network, start: [Times], sweeps: Size, seed: Int) -> Found {
+  scale = average_passengers(network)
+  legs = all_legs(network)
+  var rng = random.new(seed), draft = Draft(network, start, first_penalty * scale)
+  var best = Found { score: draft.score(), times: start }
+  for sweep in 0..sweeps {
+    cooled = (last_temperature / first_temperature).pow(F64(sweep + 1) / F64(sweeps))
+    for leg in legs {
+      group = groups.around(leg, draft, edit rng)
+      prices = draft.prices(group)
+      draft.shift(group, draw_shift(prices, scale * first_temperature * cooled, edit rng))
+    }
+
+    score = draft.score()
+    if score < best.score { best = Found { score, times: draft.times } }
+    draft.raise_penalties(penalty_growth.pow(1.0 / F64(sweeps)))
+  }
+
+  best
+}
+
+// This is at least 1, so that conflicts have a price where nobody changes trains.
+fn average_passengers(network: Network) -> F64 {
+  total = network.connections.sum(connection => Int(connection.passengers))
+  1.0 + F64(total) / F64(max(network.connections.size, 1))
+}
+
+fn all_legs(network: Network) -> List<Leg> {
+  var legs = List<Leg>()
+  for line in network.lines {
+    for leg in line.first..line.last { legs.push(leg) }
+  }
+
+  legs
+}
+
+// Any shift may be drawn, but the colder it is, the likelier the cheap ones are.
+fn draw_shift(take prices: Prices, temperature: F64, edit rng: Rng) -> Int {
+  cheapest = prices.costs.min() else panic("a group can always stay where it is")
+  for edit cost in prices.costs {
+    excess = (cost - cheapest) / temperature
+    cost = if excess < 12.0 { (-excess).exp() } else { 0.0 }
+  }
+
+  prices.earliest + (rng.weighted(prices.costs) else panic("the cheapest shift has weight 1"))
+}

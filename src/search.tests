@@ -1,0 +1,40 @@
+import ./old_module
+import ./railways
+import ./timetable { Timetable, Wait }
+
+const brief = Effort { runs: 2, sweeps: 60 }
+
+fn wait_if_valid(network: Network, times: [Times]) -> Int? {
+  _ = try Timetable.checked(network, times)
+  Wait.of(network, times).total()
+}
+
+test "from a valid timetable, the search ends with a valid one that's no worse" (seed: u32) {
+  network = railways.valley(seed, 3)
+  start = old_module.old_times(network)
+  found = improve(network, start, Effort { runs: 1, sweeps: 5 })
+  claim timetable.keeps_running_times(network, found)
+  before = wait_if_valid(network, start) else return
+  expect wait_if_valid(network, found) is some(after) and after <= before
+}
+
+test "with three lines, the search does as well as trying every start" {
+  network = railways.valley(u32(each(0..8)), 3)
+  var waits = List<Int>()
+  for second in 0..60 {
+    for third in 0..60 {
+      times = timetable.from_starts(network, [0, second, third])
+      if wait_if_valid(network, times) is some(wait) { waits.push(wait) }
+    }
+  }
+
+  least = waits.min() else return
+  found = improve(network, old_module.old_times(network), Effort { runs: 4, sweeps: 200 })
+  expect wait_if_valid(network, found) is some(reached) and reached <= least
+}
+
+test "the same network gets the same answer" {
+  network = railways.valley(3, 4)
+  start = old_module.old_times(network)
+  expect improve(network, start, brief) == improve(network, start, brief)
+}
