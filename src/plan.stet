@@ -1,0 +1,46 @@
+// Decides between the old timetable and the search's proposal.
+import ./network { Network }
+import ./old_module { OldModule }
+import ./search { Effort }
+import ./timetable { Times, Timetable, Wait, is_valid, total_wait }
+
+pub type Plan { pub readonly old_times: List<Times>, pub readonly chosen: Timetable }
+  // Passengers never wait longer in total than under a valid old timetable.
+  claim if is_valid(@chosen.network, @old_times) {
+    total_wait(@chosen.network, @chosen.times) <= total_wait(@chosen.network, @old_times)
+  }
+
+pub type Refusal = none_found(closest: List<Times>) | old_module_disagrees
+
+pub fn Plan.new(network: Network, effort: Effort) -> Plan {
+  claim if succeeds { result.chosen.network == network }
+
+  old_times = old_module.old_times(network)
+  proposed = search.improve(network, old_times, effort)
+  plan = choose(network, old_times, proposed) else fail Refusal.none_found(proposed)
+  if not old_module_agrees(plan.chosen) { fail Refusal.old_module_disagrees }
+  plan
+}
+
+// A valid old timetable stays unless the proposal is better, so that nothing changes for nothing.
+fn choose(network: Network, old_times: [Times], proposed: [Times]) -> Plan? {
+  claim (result is not none) == (is_valid(network, old_times) or is_valid(network, proposed))
+  claim if result is some(plan) {
+    plan.chosen.network == network and plan.old_times == old_times
+  }
+
+  proposal = Timetable.checked(network, proposed)
+  is_better = Wait.of(network, proposed).total() < Wait.of(network, old_times).total()
+  if Timetable.checked(network, old_times) is some(kept) and (proposal is none or not is_better) {
+    return Plan { old_times, chosen: kept }
+  }
+
+  Plan { old_times, chosen: try proposal }
+}
+
+// Only placement is replaced, so the C module still scores and checks every timetable.
+fn old_module_agrees(chosen: Timetable) -> Bool {
+  wait = Wait.of(chosen.network, chosen.times)
+  OldModule.conflicts(chosen.network, chosen.times) == 0
+    and OldModule.transfer_wait(chosen.network, chosen.times) == wait.changing
+}

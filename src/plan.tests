@@ -1,0 +1,102 @@
+import ./hour
+import ./network { Passage }
+import ./network_file
+import ./railways
+
+const brief = Effort { runs: 2, sweeps: 60 }
+
+// Each track takes 25 minutes, so trains that cross at the loop have to be there at nearly the same
+// time. With a margin of 2, that only works if their stops add up to 4 minutes.
+const crossing = `
+  {"single_tracks": [
+    {"stations": ["A", "Loop"], "margin": 2}, {"stations": ["Loop", "B"], "margin": 2}],
+  "lines": [
+    {"name": "Full", "passengers": 90, "calls": [
+      {"at": "A"},
+      {"at": "Loop", "run": 25, "stop": 1, "stretch": 5, "aboard": 80},
+      {"at": "B", "run": 25}]},
+    {"name": "Light", "passengers": 20, "calls": [
+      {"at": "B"},
+      {"at": "Loop", "run": 25, "stop": 1, "stretch": 5, "aboard": 10},
+      {"at": "A", "run": 25}]}]}
+  `
+
+const shuttle = `
+  {"single_tracks": [{"stations": ["A", "B"]}],
+  "lines": [
+    {"name": "Out", "passengers": 90, "calls": [{"at": "A"}, {"at": "B", "run": 10}]},
+    {"name": "Back", "passengers": 20, "calls": [{"at": "B"}, {"at": "A", "run": 10}]}],
+  "connections": [
+    {"at": "B", "from": "Out", "to": "Back", "walk": 0, "passengers": 9},
+    {"at": "A", "from": "Back", "to": "Out", "walk": 0, "passengers": 1}]}
+  `
+
+// Chooses between two starts for Back. It's valid from :10 to :50, and the earlier the better.
+fn chosen_start(source: Str, old_start: hour.Minute, proposed_start: hour.Minute) -> Int? {
+  network = network_file.parse(source)
+  old_times = timetable.from_starts(network, [0, old_start])
+  plan = try choose(network, old_times, timetable.from_starts(network, [0, proposed_start]))
+  plan.chosen.times[2].departure
+}
+
+test "a proposal is taken only if it's valid, and beats a valid old timetable" {
+  expect chosen_start(shuttle, 20, 15) == 15
+  expect chosen_start(shuttle, 20, 25) == 20
+  expect chosen_start(shuttle, 5, 50) == 50
+  expect chosen_start(shuttle, 20, 5) == 20
+  expect chosen_start(shuttle, 55, 5) is none
+  expect chosen_start(shuttle.replace(`"passengers": 1}`, `"passengers": 9}`), 20, 15) == 20
+}
+
+test "the emptier train's stop is stretched to make a crossing" {
+  network = network_file.parse(crossing)
+  plan = Plan(network, brief)
+  expect Timetable.checked(network, plan.old_times) is none
+  expect Wait.of(network, plan.chosen.times) == Wait { changing: 0, aboard: 20 }
+}
+
+test "with no stop to stretch, there's no timetable" {
+  network = network_file.parse(crossing.replace(`"stretch": 5`, `"stretch": 0`))
+  expect Plan(network, brief) fails :none_found(_)
+}
+
+test "a connection is protected even if the invalid old timetable had less waiting" {
+  network = network_file.parse(shuttle.replace(": 1}", `: 1, "protected": true, "within": 5}`))
+  plan = Plan(network, brief)
+  expect Wait.of(network, plan.old_times).total() == 40
+  expect Wait.of(network, plan.chosen.times).total() == 9 * 35 + 5
+}
+
+test "a timetable is refused if the C module finds a conflict, or another wait" {
+  if each(true, false) {
+    OldModule.conflicts.answer_next(1)
+  } else {
+    OldModule.transfer_wait.answer_next(41)
+  }
+
+  expect Plan(network_file.parse(shuttle), brief) fails :old_module_disagrees
+}
+
+test "run minute by minute for a day, no plan has opposing trains on one track" (seed: u32) {
+  network = railways.valley(seed, 4)
+  plan = Plan(network, Effort { runs: 1, sweeps: 10 }) catch :none_found(_) {
+    expect Timetable.checked(network, old_module.old_times(network)) is none
+    return
+  }
+
+  for track in network.single_tracks {
+    going_out = minutes_on_track(track.outbound, plan.chosen.times)
+    expect not going_out.has_any(minutes_on_track(track.inbound, plan.chosen.times))
+  }
+}
+
+fn minutes_on_track(passages: [Passage], times: [Times]) -> Set<Int> {
+  var minutes = Set<Int>()
+  for passage in passages {
+    for minute in times[passage.enters].departure..times[passage.leaves].arrival {
+      for hours in 0..24 { minutes.add(60 * hours + minute) }
+    }
+  }
+
+  minutes
+}
