@@ -4,16 +4,16 @@ import ./hour { Minute }
 import ./network { Call, Connection, Line, Network, Passage, SingleTrack }
 import ./timetable { Times }
 
-// Lines run up and down one valley, in which loops and halts take turns. With more than a few
-// lines, there may be no valid timetable.
-pub fn valley(seed: u32, line_count: Size) -> Network {
+// Lines run up and down one valley, in which loops and halts take turns. With many lines or long
+// runs, there may be no valid timetable.
+pub fn valley(seed: u32, line_count: Size, longest_run: Int = 8) -> Network {
   var rng = random.new(seed), network = Network {}
   for at in 0..3 {
     margin = rng.below(3)
     network.single_tracks.push(SingleTrack { name: "T{at}", margin, outbound: [], inbound: [] })
   }
 
-  for _ in 0..line_count { add_line(edit network, edit rng) }
+  for _ in 0..line_count { add_line(edit network, longest_run, edit rng) }
   for feeder, from in network.calls {
     for onward, to in network.calls {
       if from.run is none or onward == network.lines[to.line].last { continue }
@@ -32,7 +32,7 @@ pub fn valley(seed: u32, line_count: Size) -> Network {
   network
 }
 
-fn add_line(edit network: Network, edit rng: Rng) {
+fn add_line(edit network: Network, longest_run: Int, edit rng: Rng) {
   line = network.lines.size
   first = network.calls.size
   is_up = line % 2 == 0
@@ -41,7 +41,7 @@ fn add_line(edit network: Network, edit rng: Rng) {
     network.calls.push(Call {
       line,
       station: "S{if is_up { at } else { 6 - at }}",
-      run: if at == 0 { none } else { 2 + rng.below(7) },
+      run: if at == 0 { none } else { 1 + rng.below(longest_run) },
       stop: if is_end { 0 } else { rng.below(2) },
       stretch: if is_end { 0 } else { rng.below(5) },
       aboard: rng.below(80),

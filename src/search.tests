@@ -10,7 +10,7 @@ fn wait_if_valid(network: Network, times: [Times]) -> Int? {
 }
 
 test "from a valid timetable, the search ends with a valid one that's no worse" (seed: u32) {
-  network = railways.valley(seed, 3)
+  network = railways.valley(seed, 3, longest_run: each(4, 8))
   start = old_module.old_times(network)
   found = improve(network, start, Effort { runs: 1, sweeps: 5 })
   claim timetable.keeps_running_times(network, found)
@@ -18,8 +18,9 @@ test "from a valid timetable, the search ends with a valid one that's no worse" 
   expect wait_if_valid(network, found) is some(after) and after <= before
 }
 
-test "with three lines, the search does as well as trying every start" {
-  network = railways.valley(u32(each(0..8)), 3)
+// The least wait of three lines, over all their starts and with no stretch, if any of those is
+// valid.
+fn least_wait_unstretched(network: Network) -> Int? {
   var waits = List<Int>()
   for second in 0..60 {
     for third in 0..60 {
@@ -28,9 +29,20 @@ test "with three lines, the search does as well as trying every start" {
     }
   }
 
-  least = waits.min() else return
-  found = improve(network, old_module.old_times(network), Effort { runs: 4, sweeps: 200 })
-  expect wait_if_valid(network, found) is some(reached) and reached <= least
+  waits.min()
+}
+
+test "with three lines, the search does as well as trying every start" {
+  var compared = 0
+  for seed in 0..8 {
+    network = railways.valley(u32(seed), 3, longest_run: 4)
+    least = least_wait_unstretched(network) else continue
+    found = improve(network, old_module.old_times(network), Effort { runs: 4, sweeps: 200 })
+    expect wait_if_valid(network, found) is some(reached) and reached <= least
+    compared += 1
+  }
+
+  expect compared == 7
 }
 
 test "the same network gets the same answer" {
