@@ -5,6 +5,7 @@ import random { Rng }
 import ./draft { Draft, Leg, Prices, Score }
 import ./groups
 import ./network { Network }
+import ./tidy
 import ./timetable { Times }
 
 // Each of the independent runs cools in this many sweeps. A sweep tries a group around every leg.
@@ -24,7 +25,7 @@ data Found { score: Score, times: List<Times> }
 pub fn improve(network: Network, start: [Times], effort: Effort) -> List<Times> {
   runs = parallel.filled_by(effort.runs, seed => anneal(network, start, effort.sweeps, seed))
   best = runs.min_by(run => run.score) else panic("an Effort has at least one run")
-  best.times
+  tidy.tidied(network, best.times, start)
 }
 
 fn anneal(network: Network, start: [Times], sweeps: Size, seed: Int) -> Found {
