@@ -71,6 +71,12 @@ fn Tie.legs(self) -> [Leg; 4] {
 // What each allowed shift of a group would cost. Only the differences between costs mean anything.
 pub data Prices { earliest: Int, costs: List<F64> }
 
+pub fn Prices.cost_of(self, shift: Int) -> F64 { @costs[shift - @earliest] }
+
+pub fn Prices.cheapest(self) -> Int {
+  @earliest + (@costs.find_min_by(cost => cost) else panic("a group can always stay where it is"))
+}
+
 // The group may have one segment of each line.
 pub fn Draft.prices(edit self, group: [Segment]) -> Prices {
   var prices = @stop_prices(group)

@@ -30,7 +30,7 @@ test "each priced shift can be driven, and costs what it was priced at" (seed: u
   for at, cost in prices.costs {
     draft.shift(group, prices.earliest + at)
     claim timetable.keeps_running_times(network, draft.times)
-    expect draft.plain_cost() - before == cost - prices.costs[-prices.earliest]
+    expect draft.plain_cost() - before == cost - prices.cost_of(0)
     draft.shift(group, -(prices.earliest + at))
   }
 }

@@ -19,6 +19,9 @@ const first_penalty = 2.0
 // How many times dearer a tie gets if it's broken in every sweep of a run.
 const penalty_growth = 1e9
 
+// A shift that's dearer than the cheapest by this many temperatures is too unlikely to weigh.
+const negligible = 12.0
+
 data Found { score: Score, times: List<Times> }
 
 // The best times that any run came across. They break some rule if no run found valid ones.
@@ -64,12 +67,12 @@ fn all_legs(network: Network) -> List<Leg> {
   legs
 }
 
-// Any shift may be drawn, but the colder it is, the likelier the cheap ones are.
+// The colder it is, the likelier the cheap shifts are.
 fn draw_shift(take prices: Prices, temperature: F64, edit rng: Rng) -> Int {
-  cheapest = prices.costs.min() else panic("a group can always stay where it is")
+  cheapest = prices.cost_of(prices.cheapest())
   for edit cost in prices.costs {
     excess = (cost - cheapest) / temperature
-    cost = if excess < 12.0 { (-excess).exp() } else { 0.0 }
+    cost = if excess < negligible { (-excess).exp() } else { 0.0 }
   }
 
   prices.earliest + (rng.weighted(prices.costs) else panic("the cheapest shift has weight 1"))

@@ -1,13 +1,60 @@
 // Takes out the changes that a random search leaves behind, and that gain nothing.
 import graph { UnionFind }
 import ./draft { Draft, Segment }
+import ./hour
 import ./network { Line, Network }
 import ./timetable { Times }
 
+// This is far more than any wait, so no shift that breaks a rule is ever worth making.
+const prohibitive = 1e30
+
 pub fn tidied(network: Network, found: [Times], old_times: [Times]) -> List<Times> {
-  var draft = Draft(network, found, 1.0)
+  var draft = Draft(network, found, prohibitive)
+  if draft.score().broken_minutes > 0 { return found }
+
+  while settle(edit draft) {}
   realign(edit draft, old_times)
+  for line in network.lines {
+    restore_start(edit draft, line, old_times[line.first].departure)
+  }
+
   draft.times
+}
+
+// Gives each line, and its parts before and after each stop, their cheapest shifts. Returns whether
+// anything moved.
+fn settle(edit draft: Draft) -> Bool {
+  var has_moved = false
+  for segment in draft.network.lines.flat_map(heads_and_tails) {
+    prices = draft.prices([segment])
+    best = prices.cheapest()
+    if prices.cost_of(best) < prices.cost_of(0) {
+      draft.shift([segment], best)
+      has_moved = true
+    }
+  }
+
+  has_moved
+}
+
+fn heads_and_tails(line: Line) -> List<Segment> {
+  var segments: List<Segment> = [whole(line)]
+  for stop in line.first + 1..line.last {
+    segments.push(Segment { from: line.first, to: stop })
+    segments.push(Segment { from: stop, to: line.last })
+  }
+
+  segments
+}
+
+fn whole(line: Line) -> Segment { Segment { from: line.first, to: line.last } }
+
+// Moves a line back to its old start, if that costs nothing.
+fn restore_start(edit draft: Draft, line: Line, old_start: Int) {
+  prices = draft.prices([whole(line)])
+  earliest_start = draft.times[line.first].departure + prices.earliest
+  minutes = prices.earliest + hour.wait(earliest_start, old_start)
+  if prices.cost_of(minutes) <= prices.cost_of(0) { draft.shift([whole(line)], minutes) }
 }
 
 // Lines that are tied to each other can go around the hour together at no cost, so the busiest of
@@ -16,7 +63,7 @@ fn realign(edit draft: Draft, old_times: [Times]) {
   for _, lines in tied_lines(draft) {
     busiest = lines.min_by(line => -line.passengers) else panic("no part is empty")
     minutes = old_times[busiest.first].departure - draft.times[busiest.first].departure
-    draft.shift(lines.map(line => Segment { from: line.first, to: line.last }), minutes)
+    draft.shift(lines.map(whole), minutes)
   }
 }
 

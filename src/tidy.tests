@@ -1,0 +1,36 @@
+import ./network_file
+import ./railways
+import ./timetable { Timetable, Wait }
+
+test "with nothing to gain, the old timetable comes back" (seed: u32) {
+  network = network_file.parse(`
+    {"double_tracks": [{"stations": ["A", "B", "C"]}],
+    "lines": [
+      {"name": "Empty", "passengers": 0, "calls": [
+        {"at": "A"}, {"at": "B", "run": 5, "stretch": 9, "aboard": 0}, {"at": "C", "run": 5}]},
+      {"name": "Other", "passengers": 1, "calls": [{"at": "B"}, {"at": "A", "run": 5}]}]}
+    `)
+  old_times = timetable.from_starts(network, [7, 50])
+  expect tidied(network, railways.any_times(seed, network), old_times) == old_times
+}
+
+test "a line that only has to keep off a single track gets its old start back" {
+  network = network_file.parse(`
+    {"single_tracks": [{"stations": ["A", "B"]}],
+    "lines": [
+      {"name": "Out", "passengers": 9, "calls": [{"at": "A"}, {"at": "B", "run": 5}]},
+      {"name": "Back", "passengers": 1, "calls": [{"at": "B"}, {"at": "A", "run": 5}]}]}
+    `)
+  found = timetable.from_starts(network, [58, 31])
+  times = tidied(network, found, timetable.from_starts(network, [0, 5]))
+  expect railways.starts(network, times) == [0, 5]
+}
+
+test "tidying keeps a timetable valid, and adds no wait" (seed: u32, pick: u32) {
+  network = railways.valley(seed, 2, longest_run: 3)
+  found = railways.any_times(pick, network)
+  if Timetable.checked(network, found) is none { return }
+  times = tidied(network, found, timetable.from_starts(network, [0, 0]))
+  expect Timetable.checked(network, times) is not none
+  expect Wait.of(network, times).total() <= Wait.of(network, found).total()
+}
