@@ -6,11 +6,12 @@ import io
 import ./network_file
 import ./plan { Plan }
 import ./report
-import ./search { Effort }
+import ./search { Effort, Sweeps }
 
 // Shifts the lines of an hourly timetable to shorten changes.
 data Options {
-  network: cli.File?,  // the railway, as JSON (standard input if it's left out)
+  network: cli.File?,     // the railway, as JSON (standard input if it's left out)
+  sweeps: Sweeps = 1000,  // how long to search
 }
 
 Options is cli.Cli { network as "NETWORK" }
@@ -33,7 +34,7 @@ fn run(options: Options) {
     fail Failure { exit: :bad_input, message: e.message }
   }
 
-  planned = Plan(network, Effort {}) catch refusal {
+  planned = Plan(network, Effort { sweeps: options.sweeps }) catch refusal {
     fail match refusal {
       :none_found(closest) => Failure {
         exit: :no_timetable,

@@ -86,3 +86,10 @@ test "lost output exits with 3" with scenarios {
     expect process.wait_for_exit(1m) == 3
   })
 }
+
+test "--sweeps sets how long to search" with scenarios {
+  with_tool(() => {
+    expect run_command("--sweeps 50 shuttle.json") == CommandResult { stdout: shuttle_report }
+    expect run_command("--sweeps 0 shuttle.json").exit_code == 2
+  })
+}

@@ -8,8 +8,11 @@ import ./network { Network }
 import ./tidy
 import ./timetable { Times }
 
-// Each of the independent runs cools in this many sweeps. A sweep tries a group around every leg.
-pub data Effort { runs: Size = 8, sweeps: Size = 1000 } where runs > 0, sweeps > 0
+// A sweep tries one group around every leg.
+pub type Sweeps = Size where it > 0, "has to be at least 1"
+
+// Each of the independent runs cools in this many sweeps.
+pub data Effort { runs: Size = 8, sweeps: Sweeps } where runs > 0
 
 // Temperatures and the first penalty are multiples of an average connection's passengers.
 const first_temperature = 30.0
@@ -31,7 +34,7 @@ pub fn improve(network: Network, start: [Times], effort: Effort) -> List<Times> 
   tidy.tidied(network, best.times, start)
 }
 
-fn anneal(network: Network, start: [Times], sweeps: Size, seed: Int) -> Found {
+fn anneal(network: Network, start: [Times], sweeps: Sweeps, seed: Int) -> Found {
   scale = average_passengers(network)
   legs = all_legs(network)
   var rng = random.new(seed), draft = Draft(network, start, first_penalty * scale)
