@@ -100,3 +100,14 @@ fn minutes_on_track(passages: [Passage], times: [Times]) -> Set<Int> {
 
   minutes
 }
+
+test "the largest numbers that the file allows don't overflow, in Stet or in C" {
+  source = shuttle
+    .replace("single", "double")
+    .replace(": 10}", ": 1440}")
+    .replace(`"walk": 0`, `"walk": 59`)
+    .replace(": 9}", ": 1000000}")
+    .replace(": 1}", ": 1000000}")
+  plan = Plan(network_file.parse(source), brief)
+  expect Wait.of(plan.chosen.network, plan.chosen.times).total() == 2_000_000
+}

@@ -1,0 +1,34 @@
+import ./network_file
+import ./search { Effort }
+
+const aarfeld: [u8] = embed "../examples/aarfeld.json"
+
+test "the example's report has the rows that the README shows" {
+  text = of_plan(Plan(network_file.parse(aarfeld), Effort { sweeps: 1000 }))
+  rows = text.lines().map(line => line.words().list().join(" "))
+  expect rows[..4] == [
+    "Departures",
+    "Westheim :00 IR east to Seestadt",
+    "Aarfeld :12 IR west to Westheim",
+    ":20 IR east to Seestadt",
+  ]
+
+  expect rows.has("Oberwil :45 S1 up to Hochtal stop stretched by 1 min")
+  expect rows.has("Aarfeld S1 down IR west 75 12 0 protected")
+  expect rows.has("Aarfeld IR west S1 up 40 0 8")
+  expect rows.has("Total 4122 2816")
+}
+
+// Changing a digit keeps most inputs readable, so that they reach the search and the report.
+test "a damaged example is refused or planned, and never panics" (position: u16, digit: u8) {
+  var source = copy aarfeld
+  digits = List.filled_by(source.size, at => at).filter(at => source[at].is_digit())
+  source[digits[Int(position) % digits.size]] = '0' + digit % 10
+  network = network_file.parse(source) catch _ { return }
+  planned = Plan(network, Effort { runs: 1, sweeps: 5 }) catch :none_found(closest) {
+    expect not faults(network, closest).is_empty()
+    return
+  }
+
+  expect of_plan(planned).starts_with("Departures\n  Westheim")
+}
