@@ -1,7 +1,6 @@
 // A timetable that the search is working on. Its one move shifts a group of legs by the same number
 // of minutes. Where the group ends in the middle of a line, that stretches or shortens a stop.
 // Runs and stops always keep their limits, while the other rules may be broken at a price.
-import arrays
 import ./hour { Minute, Span }
 import ./network { CallId, Connection, Network, Passage }
 import ./timetable { Times }
@@ -123,7 +122,8 @@ pub fn Draft.stretch_left(self, call: CallId) -> Int {
 
 fn Draft.add_tie_costs(self, edit prices: Prices, tie: Size, seen_from: Leg) {
   legs = @ties[tie].legs()
-  moves = arrays.map(legs, leg => Int(@is_moving[leg]))
+  var moves = [0; 4]  // 1 for each of those legs that's in the group
+  for at, leg in legs { moves[at] = Int(@is_moving[leg]) }
 
   // A tie inside the group doesn't change, and any other is counted at its first moving leg.
   if moves.sum() == 4 or legs.first_where(leg => @is_moving[leg]) != seen_from { return }

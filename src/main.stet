@@ -1,4 +1,4 @@
-// connections [NETWORK]
+// connections [--sweeps N] [NETWORK]
 //
 // Plans an hourly timetable, and prints it beside what the old C module would have made.
 import cli

@@ -9,7 +9,7 @@ import ./tidy
 import ./timetable { Times }
 
 // A sweep tries one group around every leg.
-pub type Sweeps = Size where it > 0, "has to be at least 1"
+pub type Sweeps = Int where it >= 1
 
 // Each of the independent runs cools in this many sweeps.
 pub data Effort { runs: Size = 8, sweeps: Sweeps } where runs > 0
