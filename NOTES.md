@@ -15,5 +15,23 @@
 2. A protected connection always leaves the time to walk to the other train.
 3. Passengers never wait longer in total than under a valid old timetable.
 4. No train runs faster or stops more briefly than planned, or stands longer than it's allowed to.
-5. If the old timetable is valid, there's always a timetable to print.
+5. If the old timetable is valid, the command never says that it found none.
 6. What's printed is the timetable that was checked, and no worsened connection is left out.
+
+## Other rules
+- A train holds a single track from its departure at one end until its arrival at the other. With no
+  margin, an opposing train may leave in the minute that it arrives.
+- A line can't start, end, turn or branch off at a halt inside a single track. Such a file is refused.
+- The two directions of a route aren't tied together. To keep time for turning a train, add a
+  protected connection with no passengers.
+- A line may visit a station twice, but a connection there has to mean one arrival and one departure.
+- The old module gives a line the earliest minute with the fewest conflicts, and then the least wait.
+  Equally busy lines are placed in the file's order.
+- A valid old timetable stays as it is unless the new one has less waiting. An invalid one is still
+  compared with, and the report lists its faults.
+- The busiest line in each connected part of the network keeps its old start.
+- The same file and options always give the same timetable.
+- If no valid timetable is found, none is printed, and the closest one's faults go to standard error.
+- Every call but a line's last is printed as a departure, even if its stop is 0 minutes.
+- Names are compared exactly, and unknown fields are refused. A run is 1 to 1,440 minutes, a stop at
+  most 1,440, any other time at most 59, and a number of passengers at most a million.
