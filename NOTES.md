@@ -9,6 +9,9 @@
   nor the wait at changes alone can exceed a valid old timetable's.
 - **Do trains in the same direction need a headway?** The spec only keeps opposing trains apart, so
   two trains may enter a single track together from the same end. Platforms aren't counted either.
+- **Which way does a train go where tracks overlap?** The file doesn't say, so a single track wins.
+  A run between two of its stations is on it, even if a double track lists them too. A line that
+  calls between them, at a station that the single track doesn't list, is taken to go another way.
 
 ## Rules that always hold
 1. Opposing trains never meet on single track, including across the top of the hour.
@@ -22,6 +25,9 @@
 - A train holds a single track from its departure at one end until its arrival at the other. With no
   margin, an opposing train may leave in the minute that it arrives.
 - A line can't start, end, turn or branch off at a halt inside a single track. Such a file is refused.
+- A run may pass whatever any track lists between its ends, or between two other stations that it
+  may pass. If that includes two stations of a single track, both of the run's ends have to be on
+  that track. Otherwise the file is refused, since it doesn't say when the train is there.
 - The two directions of a route aren't tied together. To keep time for turning a train, add a
   protected connection with no passengers.
 - A line may visit a station twice, but a connection there has to mean one arrival and one departure.

@@ -79,6 +79,23 @@ test "bad input exits with 2" with scenarios {
   })
 }
 
+test "a train that would cross a single track unseen is refused" with scenarios {
+  input = `
+    {"double_tracks": [{"stations": ["A", "B", "C", "D"]}],
+    "single_tracks": [{"stations": ["B", "C"]}],
+    "lines": [
+      {"name": "Express", "passengers": 9, "calls": [{"at": "A"}, {"at": "D", "run": 50}]},
+      {"name": "Local", "passengers": 2, "calls": [{"at": "C"}, {"at": "B", "run": 40}]}]}
+    `
+  with_tool(() => {
+    expect run_command("", input: input) == CommandResult {
+      exit_code: 2,
+      stderr: "connections: Express may use single track B - C on its way from A to D, "
+        + "so it has to list the stations that it passes\n",
+    }
+  })
+}
+
 test "lost output exits with 3" with scenarios {
   with_tool(() => {
     process = start_command("shuttle.json")

@@ -5,14 +5,9 @@ import ./hour { Minute }
 import ./network {
   Call, CallId, Connection, Line, Minutes, Network, Passage, Passengers, SingleTrack,
 }
+import ./tracks { Name }
 
 pub data Invalid { message: Text }
-
-type Name = Text where is_name(it), "can't be blank or have control characters"
-
-fn is_name(text: Str) -> Bool {
-  not text.is_blank() and not text.char_list().any(char => char.is_unsafe_to_print())
-}
 
 data NetworkEntry is Json {
   lines: List<LineEntry>,
@@ -45,10 +40,12 @@ data ConnectionEntry {
 
 pub fn parse(source: [u8]) -> Network {
   entry = json.decode_strict<NetworkEntry>(source) catch e { fail Invalid { message: "{e}" } }
+  singles = entry.single_tracks.map(track => track.stations)
+  listed = singles + entry.double_tracks.map(track => track.stations)
   var network = Network {}
   for line in entry.lines {
     check_calls(line)
-    check_runs_are_on_tracks(line, entry)
+    check_runs_are_on_tracks(line, singles, listed)
     add_line(edit network, line)
   }
 
@@ -80,20 +77,21 @@ fn call_problem(call: CallEntry, is_first: Bool, is_last: Bool) -> Text? {
   none
 }
 
-fn check_runs_are_on_tracks(line: LineEntry, entry: NetworkEntry) {
+fn check_runs_are_on_tracks(line: LineEntry, singles: [List<Name>], listed: [List<Name>]) {
   for at in 1..line.calls.size {
     from = line.calls[at - 1].at
     to = line.calls[at].at
-    is_single = entry.single_tracks.any(track => joins(track.stations, from, to))
-    is_double = entry.double_tracks.any(track => joins(track.stations, from, to))
-    if not is_single and not is_double {
+    if not listed.any(track => tracks.joins(track, from, to)) {
       fail Invalid { message: "{line.name} runs from {from} to {to}, but no track joins them" }
     }
-  }
-}
 
-fn joins(stations: [Name], from: Name, to: Name) -> Bool {
-  from != to and stations.has(from) and stations.has(to)
+    if tracks.find_skipped(singles, listed, from, to) is some(skipped) {
+      fail Invalid {
+        message: "{line.name} may use single track {singles[skipped].join(" - ")} on its way from "
+          + "{from} to {to}, so it has to list the stations that it passes",
+      }
+    }
+  }
 }
 
 fn add_line(edit network: Network, entry: LineEntry) {

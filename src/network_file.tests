@@ -52,6 +52,58 @@ test "a run over unlisted track is refused" {
     == "Down runs from C to C, but no track joins them"
 }
 
+// A railway with one line. Each letter is a station, and each word is a track.
+fn express(singles: Str, doubles: Str, calls: Str) -> Text {
+  stops = calls.char_list().map(station => `{"at": "` + "{station}" + `", "run": 9}`)
+  var text = `{"single_tracks": [` + track_list(singles)
+  text += `], "double_tracks": [` + track_list(doubles)
+  text += `], "lines": [{"name": "Express", "passengers": 1, "calls": [`
+  text + stops[0].replace(`, "run": 9`, "") + ", " + stops[1..].join(", ") + "]}]}"
+}
+
+fn track_list(words: Str) -> Text {
+  tracks = words.words().map(word => json.encode(word.char_list().map(station => "{station}")))
+  tracks.map(stations => `{"stations": ` + stations + "}").join(", ")
+}
+
+fn skipped(singles: Str, doubles: Str, calls: Str) -> Text? {
+  _ = parse(express(singles, doubles, calls)) catch e {
+    expect e.message.starts_with("Express may use single track ")
+    return e.message.trim_prefix("Express may use single track ").cut_text(" on its way").0
+  }
+
+  none
+}
+
+test "a run can't pass over a single track without listing its ends" {
+  expect parse(express("BC", "ABCD", "AD")) fails Invalid {
+    message: "Express may use single track B - C on its way from A to D, "
+      + "so it has to list the stations that it passes",
+  }
+
+  expect skipped(each("BC", "XY BC"), "ABCD", each("DA", "AC", "BD", "ABD", "ABCDA")) == "B - C"
+  expect skipped("BHC", each("ABCD", "ABHCD", "ABHD"), "AD") == "B - H - C"
+}
+
+test "nor if it's on another single track, has two ways, or takes two tracks to tell" {
+  expect skipped("ABCD XBCY", "", "AD") == "X - B - C - Y"
+  expect skipped("BC", each("AD ABCD", "AXD ABCD"), "AD") == "B - C"
+  expect skipped("XY", "BXYC ABCD", "AD") == "X - Y"
+}
+
+test "a line that lists those ends holds the single track" {
+  expect parse(express("BC", "ABCD", "ABCD")).single_tracks[0].outbound
+    == [Passage { enters: 1, leaves: 2 }]
+}
+
+test "a run may skip stations where it keeps off the single track" {
+  expect skipped("CD", "ABCD", "AC") is none
+  expect skipped("BX", "ABCD", "AD") is none
+  expect skipped("BHD", "ABCDE", "ACE") is none
+  expect skipped("BC", "AB CD AD", "AD") is none
+  expect skipped("BC", "ABCA AZ", "AZ") is none
+}
+
 test "a train can't start, end or turn where there's no loop" {
   problem = "has to run through Halt, on single track B - Halt - C"
   expect refusal(`{"at": "C"}`, `{"at": "Halt"}`) == "Down {problem}"
