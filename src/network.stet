@@ -49,3 +49,13 @@ pub data Connection {
 }
 
 pub fn Network.line_name(self, call: CallId) -> Str { @lines[@calls[call].line].name }
+
+// Each call is within its line's range, and all but a line's first end a run that takes some time.
+pub spec fn are_lines_of(lines: [Line], calls: [Call]) -> Bool {
+  every id, call in calls {
+    call.line < lines.size
+      and lines[call.line].first <= id <= lines[call.line].last
+      and (call.run is none) == (id == lines[call.line].first)
+      and call.run != 0
+  }
+}

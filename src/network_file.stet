@@ -1,60 +1,52 @@
 // Reads a network from JSON. It refuses whatever could hide a train from the single-track rule,
 // such as a misspelled field, or a run over track that the file doesn't list.
-import json { Json }
-import ./hour { Minute }
-import ./network {
-  Call, CallId, Connection, Line, Minutes, Network, Passage, Passengers, SingleTrack,
+import json
+import ./entries {
+  CallEntry, ConnectionEntry, LineEntry, NetworkEntry, SingleTrackEntry, describes, has_lines,
+  is_call, is_connection, is_only_call,
 }
+import ./network { Call, CallId, Connection, Line, Network, Passage, SingleTrack }
 import ./tracks { Name }
 
 pub data Invalid { message: Text }
 
-data NetworkEntry is Json {
-  lines: List<LineEntry>,
-  single_tracks: List<SingleTrackEntry> = [],
-  double_tracks: List<DoubleTrackEntry> = [],
-  connections: List<ConnectionEntry> = [],
-}
-
-data LineEntry { name: Name, passengers: Passengers, calls: List<CallEntry> }
-data SingleTrackEntry { stations: List<Name>, margin: Minute = 0 }
-data DoubleTrackEntry { stations: List<Name> }
-
-data CallEntry {
-  at: Name,
-  run: Minutes?,
-  stop: Minutes = 0,
-  stretch: Minute = 0,
-  aboard: Passengers?,
-}
-
-data ConnectionEntry {
-  at: Name,
-  from: Name,
-  to: Name,
-  walk: Minute,
-  passengers: Passengers,
-  protected: Bool = false,
-  within: Minute?,
-}
-
 pub fn parse(source: [u8]) -> Network {
-  entry = json.decode_strict<NetworkEntry>(source) catch e { fail Invalid { message: "{e}" } }
-  singles = entry.single_tracks.map(track => track.stations)
-  listed = singles + entry.double_tracks.map(track => track.stations)
+  // The network has the file's lines, runs, stops and connections, with none added or left out.
+  claim if succeeds {
+    any json.decode_strict<NetworkEntry>(text) returned file {
+      text == source and describes(file, result)
+    }
+  }
+
+  file = json.decode_strict<NetworkEntry>(source) catch e { fail Invalid { message: "{e}" } }
+  network_of(file)
+}
+
+fn network_of(file: NetworkEntry) -> Network {
+  claim if succeeds { describes(file, result) }
+
+  singles = file.single_tracks.map(track => track.stations)
+  listed = singles + file.double_tracks.map(track => track.stations)
   var network = Network {}
-  for line in entry.lines {
+  for at, line in file.lines {
+    invariant has_lines(network.lines, network.calls, file.lines[..at])
+
     check_calls(line)
     check_runs_are_on_tracks(line, singles, listed)
     add_line(edit network, line)
   }
 
-  network.single_tracks = entry.single_tracks.map(track => single_track(network, track))
-  network.connections = entry.connections.map(change => connection(network, change))
+  network.single_tracks = file.single_tracks.map(track => single_track(network, track))
+  network.connections = file.connections.map(change => connection(network, change))
   network
 }
 
 fn check_calls(line: LineEntry) {
+  claim if succeeds {
+    line.calls.size >= 2
+      and every at, call in line.calls { (call.run is none) == (at == 0) and call.run != 0 }
+  }
+
   if line.calls.size < 2 {
     fail Invalid { message: "{line.name} needs at least two calls" }
   }
@@ -95,6 +87,15 @@ fn check_runs_are_on_tracks(line: LineEntry, singles: [List<Name>], listed: [Lis
 }
 
 fn add_line(edit network: Network, entry: LineEntry) {
+  spec start = old network.calls.size
+  claim if succeeds {
+    network.calls.size == start + entry.calls.size
+      and (every id in 0..start { network.calls[id] == (old network.calls)[id] })
+      and every id in start..network.calls.size {
+        is_call(network.calls[id], old network.lines.size, entry.calls[id - start])
+      }
+  }
+
   if network.lines.any(line => line.name == entry.name) {
     fail Invalid { message: "two lines are named {entry.name}" }
   }
@@ -158,16 +159,18 @@ fn runs_through(places: [Int?], at: Size) -> Bool {
 }
 
 fn connection(network: Network, entry: ConnectionEntry) -> Connection {
+  claim if succeeds { is_connection(result, entry, network.lines, network.calls) }
+
   if entry.within is some(within) and (not entry.protected or within < entry.walk) {
-    fail entry.invalid("within needs protected, and can't be less than walk")
+    fail invalid(entry, "within needs protected, and can't be less than walk")
   }
 
-  from = entry.line_named(network, entry.from)
-  to = entry.line_named(network, entry.to)
+  from = line_named(entry, network, entry.from)
+  to = line_named(entry, network, entry.to)
   feeder = only_call_at(network, entry.at, from.first + 1, from.last)
-    else fail entry.invalid("{from.name} has to arrive there exactly once")
+    else fail invalid(entry, "{from.name} has to arrive there exactly once")
   onward = only_call_at(network, entry.at, to.first, to.last - 1)
-    else fail entry.invalid("{to.name} has to leave there exactly once")
+    else fail invalid(entry, "{to.name} has to leave there exactly once")
 
   Connection {
     feeder,
@@ -178,15 +181,18 @@ fn connection(network: Network, entry: ConnectionEntry) -> Connection {
   }
 }
 
-fn ConnectionEntry.invalid(self, problem: Str) -> Invalid {
-  Invalid { message: "connection from {@from} to {@to} at {@at}: {problem}" }
+fn invalid(entry: ConnectionEntry, problem: Str) -> Invalid {
+  Invalid { message: "connection from {entry.from} to {entry.to} at {entry.at}: {problem}" }
 }
 
-fn ConnectionEntry.line_named(self, network: Network, name: Str) -> Line {
-  network.lines.first_where(line => line.name == name) else fail @invalid("there's no line {name}")
+fn line_named(entry: ConnectionEntry, network: Network, name: Str) -> Line {
+  network.lines.first_where(line => line.name == name)
+    else fail invalid(entry, "there's no line {name}")
 }
 
 fn only_call_at(network: Network, station: Str, first: CallId, last: CallId) -> CallId? {
+  claim if result is some(id) { is_only_call(id, station, network.calls, first, last) }
+
   calls = network.calls[first..=last]
   if calls.count(call => call.station == station) > 1 { return none }
   first + (try calls.find_where(call => call.station == station))
