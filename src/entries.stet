@@ -1,8 +1,11 @@
 // What a network file says, and what it takes for a Network to say the same.
 import json { Json }
 import ./hour { Minute }
-import ./network { Call, CallId, Connection, Line, Minutes, Network, Passengers, are_lines_of }
-import ./tracks { Name }
+import ./network {
+  Call, CallId, Connection, Line, Minutes, Network, Passengers, SingleTrack, are_lines_of,
+}
+import ./passages { are_passages, is_through }
+import ./tracks { Name, may_use }
 
 pub data NetworkEntry is Json {
   lines: List<LineEntry>,
@@ -34,7 +37,14 @@ pub data ConnectionEntry {
 }
 
 pub spec fn describes(file: NetworkEntry, network: Network) -> Bool {
+  singles = file.single_tracks.map(track => track.stations)
+  listed = singles + file.double_tracks.map(track => track.stations)
   has_lines(network.lines, network.calls, file.lines)
+    and (every line in file.lines { shows_its_tracks(line, singles, listed) })
+    and network.single_tracks.size == file.single_tracks.size
+    and (every at, entry in file.single_tracks {
+      is_single_track(network.single_tracks[at], entry, network.calls)
+    })
     and network.connections.size == file.connections.size
     and every at, entry in file.connections {
       is_connection(network.connections[at], entry, network.lines, network.calls)
@@ -65,6 +75,26 @@ pub spec fn is_call(call: Call, line: Int, entry: CallEntry) -> Bool {
     and call.stop == entry.stop
     and call.stretch == entry.stretch
     and call.aboard == (entry.aboard else 0)
+}
+
+// Each run is on some listed track, and has both of its ends on any single track that it may use.
+pub spec fn shows_its_tracks(line: LineEntry, singles: [List<Name>], listed: [List<Name>]) -> Bool {
+  every at in 1..line.calls.size {
+    from = line.calls[at - 1].at
+    to = line.calls[at].at
+    from != to
+      and (any track in listed { track.has(from) and track.has(to) })
+      and every single in singles {
+        if may_use(listed, from, to, single) { single.has(from) and single.has(to) }
+      }
+  }
+}
+
+pub spec fn is_single_track(track: SingleTrack, entry: SingleTrackEntry, calls: [Call]) -> Bool {
+  track.margin == entry.margin
+    and (every id in 0..calls.size { is_through(entry.stations, calls, id) })
+    and are_passages(track.outbound, :outbound, entry.stations, calls)
+    and are_passages(track.inbound, :inbound, entry.stations, calls)
 }
 
 // It joins the one arrival and the one departure that the entry can mean, on the entry's terms.

@@ -3,15 +3,16 @@
 import json
 import ./entries {
   CallEntry, ConnectionEntry, LineEntry, NetworkEntry, SingleTrackEntry, describes, has_lines,
-  is_call, is_connection, is_only_call,
+  is_call, is_connection, is_only_call, is_single_track, shows_its_tracks,
 }
-import ./network { Call, CallId, Connection, Line, Network, Passage, SingleTrack }
+import ./network { Call, CallId, Connection, Line, Network, SingleTrack }
+import ./passages
 import ./tracks { Name }
 
 pub data Invalid { message: Text }
 
 pub fn parse(source: [u8]) -> Network {
-  // The network has the file's lines, runs, stops and connections, with none added or left out.
+  // The network has the file's lines, tracks and connections, and no train is hidden from a track.
   claim if succeeds {
     any json.decode_strict<NetworkEntry>(text) returned file {
       text == source and describes(file, result)
@@ -70,6 +71,8 @@ fn call_problem(call: CallEntry, is_first: Bool, is_last: Bool) -> Text? {
 }
 
 fn check_runs_are_on_tracks(line: LineEntry, singles: [List<Name>], listed: [List<Name>]) {
+  claim if succeeds { shows_its_tracks(line, singles, listed) }
+
   for at in 1..line.calls.size {
     from = line.calls[at - 1].at
     to = line.calls[at].at
@@ -117,45 +120,26 @@ fn add_line(edit network: Network, entry: LineEntry) {
 }
 
 fn single_track(network: Network, entry: SingleTrackEntry) -> SingleTrack {
+  claim if succeeds { is_single_track(result, entry, network.calls) }
+
   name = entry.stations.join(" - ")
   if entry.stations.size < 2 or Set.of(entry.stations).size < entry.stations.size {
     fail Invalid { message: "single track [{name}] needs two or more stations, each listed once" }
   }
 
-  var track = SingleTrack { name, margin: entry.margin, outbound: [], inbound: [] }
-  for line in network.lines { add_passages(edit track, entry.stations, network, line) }
-  track
-}
-
-// Records each time that the line runs over the track. It may skip the halts between the ends.
-fn add_passages(edit track: SingleTrack, stations: [Name], network: Network, line: Line) {
-  calls = network.calls[line.first..=line.last]
-  places = calls.map(call => stations.find_where(station => station == call.station))
-  far_end = stations.size - 1
-  var enters = line.first
-  for at, found in places {
-    place = found else continue
-    if 0 < place < far_end {
-      if runs_through(places, at) { continue }
-      fail Invalid {
-        message: "{line.name} has to run through {stations[place]}, on single track {track.name}",
-      }
+  if passages.find_stranded(entry.stations, network.calls) is some(call) {
+    fail Invalid {
+      message: "{network.line_name(call)} has to run through {network.calls[call].station}, "
+        + "on single track {name}",
     }
-
-    if at > 0 and places[at - 1] is not none {
-      edit passages = if place == far_end { track.outbound } else { track.inbound }
-      passages.push(Passage { enters, leaves: line.first + at })
-    }
-
-    enters = line.first + at
   }
-}
 
-// Whether the calls before and after this one are on the track too, on opposite sides of it.
-fn runs_through(places: [Int?], at: Size) -> Bool {
-  if at == 0 or at == places.size - 1 { return false }
-  [some(before), some(here), some(after)] = places[at - 1..=at + 1] else return false
-  before < here < after or after < here < before
+  SingleTrack {
+    name,
+    margin: entry.margin,
+    outbound: passages.over(:outbound, entry.stations, network.calls),
+    inbound: passages.over(:inbound, entry.stations, network.calls),
+  }
 }
 
 fn connection(network: Network, entry: ConnectionEntry) -> Connection {

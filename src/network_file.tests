@@ -1,3 +1,5 @@
+import ./network { Passage }
+
 // A stopping train goes up, and an express comes down without calling at the halt.
 const valley = `
   {"single_tracks": [{"stations": ["B", "Halt", "C"], "margin": 1}],
