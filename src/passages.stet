@@ -28,7 +28,7 @@ pub spec fn are_passages(passages: [Passage], way: Way, stations: [Name], calls:
     }
 }
 
-spec fn is_passage(passage: Passage, way: Way, stations: [Name], calls: [Call]) -> Bool {
+pub spec fn is_passage(passage: Passage, way: Way, stations: [Name], calls: [Call]) -> Bool {
   passage.enters < passage.leaves < calls.size
     and progress(way, stations, calls[passage.enters].station) == 0
     and progress(way, stations, calls[passage.leaves].station) == stations.size - 1

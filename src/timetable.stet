@@ -63,10 +63,18 @@ pub spec fn trains_never_meet(network: Network, times: [Times]) -> Bool {
 
 // In whichever hours two trains run, one has left the track, by the margin, when the other enters.
 spec fn never_meet(track: SingleTrack, a: Passage, b: Passage, times: [Times]) -> Bool {
-  every hours: Int {
-    arrival(times, a.leaves) + track.margin <= departure(times, b.enters) + 60 * hours
-      or arrival(times, b.leaves) + track.margin + 60 * hours <= departure(times, a.enters)
-  }
+  every hours: Int { take_turns(track, a, b, times, hours) }
+}
+
+pub spec fn take_turns(
+  track: SingleTrack,
+  a: Passage,
+  b: Passage,
+  times: [Times],
+  hours: Int,
+) -> Bool {
+  arrival(times, a.leaves) + track.margin <= departure(times, b.enters) + 60 * hours
+    or arrival(times, b.leaves) + track.margin + 60 * hours <= departure(times, a.enters)
 }
 
 pub data Meeting { track: Text, outbound: Passage, inbound: Passage }
