@@ -1,7 +1,7 @@
 // The railway's C module, in legacy/. old_module.c answers the port by calling it.
 import ./hour { Minute }
 import ./network { Network }
-import ./timetable { Times }
+import ./timetable { Times, follows_starts, wait_aboard }
 
 pub port OldModule {
   // The minute at which each line starts, when the busiest is placed first and none is revisited.
@@ -20,6 +20,19 @@ pub port OldModule {
 
 // The old timetable. It may have conflicts, and takes no care of protected connections.
 pub fn old_times(network: Network) -> List<Times> {
+  // C is asked once, about this network, and each line starts when it says.
+  claim OldModule.place.calls.size == 1
+  claim any OldModule.place(asked, from_zero) returned starts {
+    asked == network
+      and follows_starts(network, network.lines.map(_ => 0), from_zero)
+      and follows_starts(network, starts, result)
+  }
+
+  claim wait_aboard(network, result) == 0
+
   from_zero = timetable.from_starts(network, List<Minute>.filled(network.lines.size, 0))
-  timetable.from_starts(network, OldModule.place(network, from_zero))
+  starts = OldModule.place(network, from_zero)
+  times = timetable.from_starts(network, starts)
+  proof timetable.no_wait_aboard(network, starts, times)
+  times
 }

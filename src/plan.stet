@@ -2,12 +2,16 @@
 import ./network { Network }
 import ./old_module { OldModule }
 import ./search { Effort }
-import ./timetable { Times, Timetable, Wait, is_valid, total_wait }
+import ./timetable { Times, Timetable, Wait, is_valid, total_wait, wait_changing }
 
 pub type Plan { pub readonly old_times: List<Times>, pub readonly chosen: Timetable }
   // Passengers never wait longer in total than under a valid old timetable.
   claim if is_valid(@chosen.network, @old_times) {
     total_wait(@chosen.network, @chosen.times) <= total_wait(@chosen.network, @old_times)
+  }
+  // A valid old timetable is only replaced by one with less waiting.
+  claim if is_valid(@chosen.network, @old_times) and @chosen.times != @old_times {
+    total_wait(@chosen.network, @chosen.times) < total_wait(@chosen.network, @old_times)
   }
 
 pub type Refusal = none_found(closest: List<Times>) | old_module_disagrees
@@ -15,10 +19,36 @@ pub type Refusal = none_found(closest: List<Times>) | old_module_disagrees
 pub fn Plan.new(network: Network, effort: Effort) -> Plan {
   claim if succeeds { result.chosen.network == network }
 
+  // The limit on the wait is set by the C module's timetable, and no other.
+  claim old_module.old_times.calls.size == 1
+  claim if succeeds {
+    any old_module.old_times(asked) returned times {
+      asked == network and times == result.old_times
+    }
+  }
+
+  // Stretched stops can't make up for longer waits at changes.
+  claim if succeeds and is_valid(network, result.old_times) {
+    wait_changing(network, result.chosen.times) <= wait_changing(network, result.old_times)
+  }
+
+  // A valid old timetable always gives an answer, unless C disagrees about that answer.
+  claim if fails :none_found(_) {
+    any old_module.old_times(asked) returned times {
+      asked == network and not is_valid(network, times)
+    }
+  }
+
+  claim (fails :old_module_disagrees) == (old_module_agrees returned false)
+  claim if succeeds {
+    any old_module_agrees(asked) returned true { asked == result.chosen }
+  }
+
   old_times = old_module.old_times(network)
   proposed = search.improve(network, old_times, effort)
   plan = choose(network, old_times, proposed) else fail Refusal.none_found(proposed)
   if not old_module_agrees(plan.chosen) { fail Refusal.old_module_disagrees }
+  proof timetable.wait_aboard_is_not_negative(network, plan.chosen.times)
   plan
 }
 
@@ -40,6 +70,14 @@ fn choose(network: Network, old_times: [Times], proposed: [Times]) -> Plan? {
 
 // Only placement is replaced, so the C module still scores and checks every timetable.
 fn old_module_agrees(chosen: Timetable) -> Bool {
+  claim result
+    == (OldModule.conflicts(chosen.network, chosen.times) returned 0
+      and any OldModule.transfer_wait(network, times) returned minutes {
+        network == chosen.network
+          and times == chosen.times
+          and minutes == wait_changing(network, times)
+      })
+
   wait = Wait.of(chosen.network, chosen.times)
   OldModule.conflicts(chosen.network, chosen.times) == 0
     and OldModule.transfer_wait(chosen.network, chosen.times) == wait.changing

@@ -177,6 +177,21 @@ pub spec fn total_wait(network: Network, times: [Times]) -> Int {
   wait_changing(network, times) + wait_aboard(network, times)
 }
 
+// Nobody sits through a stretched stop in the old module's kind of timetable.
+pub proof fn no_wait_aboard(network: Network, starts: [hour.Minute], times: [Times]) {
+  require follows_starts(network, starts, times)
+  claim wait_aboard(network, times) == 0
+
+  prove every id in 0..network.calls.size { wait_in_stop(network, times, id) == 0 }
+}
+
+pub proof fn wait_aboard_is_not_negative(network: Network, times: [Times]) {
+  require keeps_running_times(network, times)
+  claim wait_aboard(network, times) >= 0
+
+  prove every id in 0..network.calls.size { wait_in_stop(network, times, id) >= 0 }
+}
+
 pub data Wait { changing: Int, aboard: Int }
 
 pub fn Wait.of(network: Network, times: [Times]) -> Wait {
@@ -198,10 +213,29 @@ pub fn Wait.total(self) -> Int { @changing + @aboard }
 spec fn arrival(times: [Times], call: Int) -> Int { times.get(call)?.arrival else 0 }
 spec fn departure(times: [Times], call: Int) -> Int { times.get(call)?.departure else 0 }
 
-// The times when each line leaves at its minute in `starts`, and no stop is stretched.
+// Each line starts at its minute in `starts`, and no stop is stretched.
+pub spec fn follows_starts(network: Network, starts: [hour.Minute], times: [Times]) -> Bool {
+  times.size == network.calls.size
+    and every id, call in network.calls { is_on_plan(call, id, starts, times) }
+}
+
+spec fn is_on_plan(call: Call, id: Int, starts: [hour.Minute], times: [Times]) -> Bool {
+  departure(times, id) == arrival(times, id) + call.stop
+    and if call.run is some(run) {
+      arrival(times, id) == departure(times, id - 1) + run
+    } else {
+      starts.get(call.line) is some(start) and arrival(times, id) == start
+    }
+}
+
 pub fn from_starts(network: Network, starts: [hour.Minute]) -> List<Times> {
+  claim follows_starts(network, starts, result)
+
   var times = List<Times>(), now = 0
-  for call in network.calls {
+  for id, call in network.calls {
+    invariant times.size == id and now == departure(times, id - 1)
+    invariant every done in 0..id { is_on_plan(network.calls[done], done, starts, times) }
+
     now = if call.run is some(run) { now + run } else { starts[call.line] }
     times.push(Times { arrival: now, departure: now + call.stop })
     now += call.stop
