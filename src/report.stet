@@ -1,20 +1,37 @@
 // What the planner reads.
 import unicode
-import ./hour
-import ./network { Connection, Network }
+import ./network { Network }
 import ./plan { Plan }
-import ./timetable { Times, Timetable, Wait }
+import ./rows { Row, Trend, lists_changes, lists_departures }
+import ./timetable { Times, Wait, wait_aboard, wait_changing }
 
 pub fn of_plan(plan: Plan) -> Text {
-  changes = changes_in(plan)
+  // Each table is made from the right rows or numbers, and is in the report. Laying it out is only
+  // tested.
+  claim any departure_table(shown) returned text {
+    lists_departures(shown, plan.chosen) and result.starts_with(text)
+  }
+
+  claim every wanted: Trend {
+    any change_table(trend, shown) returned text {
+      trend == wanted and lists_changes(shown, plan, trend) and result.contains(text)
+    }
+  }
+
+  claim any totals(before, after) returned text {
+    is_wait(before, plan.chosen.network, plan.old_times)
+      and is_wait(after, plan.chosen.network, plan.chosen.times)
+      and result.contains(text)
+  }
+
   network = plan.chosen.network
-  improved = changes.filter(change => change.new_wait < change.old_wait)
-  worsened = changes.filter(change => change.new_wait > change.old_wait)
+  improved = rows.changes(plan, :improved)
+  worsened = rows.changes(plan, :worsened)
   sections: List<Text> = [
-    departures(plan.chosen),
-    change_table("Connections improved", improved, network),
-    change_table("Connections worsened", worsened, network),
-    "Connections unchanged: {changes.size - improved.size - worsened.size}\n",
+    departure_table(rows.departures(plan.chosen)),
+    change_table(:improved, improved),
+    change_table(:worsened, worsened),
+    "Connections unchanged: {network.connections.size - improved.size - worsened.size}\n",
     totals(Wait.of(network, plan.old_times), Wait.of(network, plan.chosen.times)),
   ]
 
@@ -23,75 +40,31 @@ pub fn of_plan(plan: Plan) -> Text {
   sections.join("\n") + "\nThe old timetable isn't valid, so its wait sets no limit:\n{old_faults}"
 }
 
-// Stations are in the order in which the lines first name them.
-fn departures(chosen: Timetable) -> Text {
-  calls = chosen.network.calls
-  var by_station = Map<Text, List<Size>>()
-  for id, call in calls {
-    edit leaving = by_station.get_or_insert(call.station, [])
-    if id != chosen.network.lines[call.line].last { leaving.push(id) }
-  }
-
-  var rows = List<List<Text>>()
-  for station, leaving in by_station {
-    for at, id in leaving.sorted_by(call => hour.minute_of(chosen.times[call].departure)) {
-      line = chosen.network.lines[calls[id].line]
-      stretch = timetable.stretch_of(calls[id], chosen.times[id])
-      var row: List<Text> = [
-        if at == 0 { station } else { "" },
-        ":{hour.minute_of(chosen.times[id].departure).zero_pad(2)}",
-        line.name,
-        "to {calls[line.last].station}",
-      ]
-
-      if stretch > 0 { row.push("stop stretched by {stretch} min") }
-      rows.push(row)
-    }
-  }
-
-  "Departures\n" + indented(unicode.format_table(rows, []))
+spec fn is_wait(wait: Wait, network: Network, times: [Times]) -> Bool {
+  wait.changing == wait_changing(network, times) and wait.aboard == wait_aboard(network, times)
 }
 
-data Change { connection: Connection, old_wait: Int, new_wait: Int }
+// A station is only named in its first row.
+fn departure_table(departures: [Row]) -> Text {
+  var cells = copy departures
+  for at in 1..departures.size {
+    if departures[at][0] == departures[at - 1][0] { cells[at][0] = "" }
+  }
 
-// Those that gain or lose the most passenger minutes come first.
-fn changes_in(plan: Plan) -> List<Change> {
-  changes = plan.chosen.network.connections.map(connection => Change {
-    connection,
-    old_wait: timetable.wait_at(connection, plan.old_times),
-    new_wait: timetable.wait_at(connection, plan.chosen.times),
-  })
-
-  changes.sorted_by(
-    change => -change.connection.passengers * (change.new_wait - change.old_wait).abs()
-  )
+  "Departures\n" + indented(unicode.format_table(cells, []))
 }
 
-fn change_table(title: Str, changes: [Change], network: Network) -> Text {
-  heading = "{title}: {changes.size}\n"
+fn change_table(trend: Trend, changes: [Row]) -> Text {
+  heading = "Connections {trend.name}: {changes.size}\n"
   if changes.is_empty() { return heading }
 
-  var rows: List<List<Text>> = [["At", "From", "To", "Passengers", "Old wait", "New wait"]]
-  for change in changes {
-    connection = change.connection
-    var row: List<Text> = [
-      network.calls[connection.feeder].station,
-      network.line_name(connection.feeder),
-      network.line_name(connection.onward),
-      "{connection.passengers}",
-      "{change.old_wait}",
-      "{change.new_wait}",
-    ]
-
-    if connection.protected_within is not none { row.push("protected") }
-    rows.push(row)
-  }
-
-  heading + indented(unicode.format_table(rows, [:left, :left, :left, :right, :right, :right]))
+  var cells: List<Row> = [["At", "From", "To", "Passengers", "Old wait", "New wait"]]
+  cells.extend(changes)
+  heading + indented(unicode.format_table(cells, [:left, :left, :left, :right, :right, :right]))
 }
 
 fn totals(before: Wait, after: Wait) -> Text {
-  rows: List<List<Text>> = [
+  cells: List<Row> = [
     ["", "Old", "New"],
     ["Changing trains", "{before.changing}", "{after.changing}"],
     ["In stretched stops", "{before.aboard}", "{after.aboard}"],
@@ -99,11 +72,15 @@ fn totals(before: Wait, after: Wait) -> Text {
   ]
 
   "Wait in passenger minutes an hour\n"
-    + indented(unicode.format_table(rows, [:left, :right, :right]))
+    + indented(unicode.format_table(cells, [:left, :right, :right]))
 }
 
 // An indented line for each pair of trains that meet, and each protected connection that's broken.
 pub fn faults(network: Network, times: [Times]) -> Text {
+  claim result.is_empty()
+    == (timetable.trains_never_meet(network, times)
+      and timetable.protects_connections(network, times))
+
   var text = ""
   for meeting in timetable.meetings(network, times) {
     outbound = network.line_name(meeting.outbound.enters)

@@ -153,7 +153,7 @@ pub fn wait_at(connection: Connection, times: [Times]) -> hour.Minute {
   hour.wait(times[connection.feeder].arrival + connection.walk, times[connection.onward].departure)
 }
 
-spec fn platform_minutes(connection: Connection, times: [Times]) -> Int {
+pub spec fn platform_minutes(connection: Connection, times: [Times]) -> Int {
   ready = arrival(times, connection.feeder) + connection.walk
   (departure(times, connection.onward) - ready).floor_mod(60)
 }
