@@ -3,10 +3,13 @@
 // Plans an hourly timetable, and prints it beside what the old C module would have made.
 import cli
 import io
+import ./network { Network }
 import ./network_file
 import ./plan { Plan }
 import ./report
 import ./search { Effort, Sweeps }
+import ./old_module
+import ./timetable
 
 // Shifts the lines of an hourly timetable to shorten changes.
 data Options {
@@ -23,9 +26,37 @@ table Exit     | code: u8 {
   disagreement | 4
 }
 
+// All that's ever printed, apart from --help, is one report. It's of the plan for the network that
+// was read from the input.
+claim before io.write_stdout(printed) {
+  not io.write_stdout called
+    and any report.of_plan(shown) returned text { text == printed and is_plan_for_input(shown) }
+}
+
+claim never uses Stdout except [io.write_stdout, cli.read, cli.report]
+
+spec fn is_plan_for_input(shown: Plan) -> Bool {
+  any Plan.new(network, _) returned made { made == shown and was_read(network) }
+}
+
+spec fn was_read(network: Network) -> Bool {
+  any network_file.parse(source) returned parsed {
+    parsed == network and any io.Reader.read_all(_, _) returned input { input == source }
+  }
+}
+
 data Failure { exit: Exit, message: Text }
 
 fn run(options: Options) {
+  claim succeeds == (io.write_stdout returned _)
+
+  // It only says that it found no timetable if the old one isn't valid.
+  claim if fails Failure { exit: :no_timetable, .. } {
+    any old_module.old_times(network) returned times {
+      was_read(network) and not timetable.is_valid(network, times)
+    }
+  }
+
   source = io.reader_or_stdin(options.network?.path()).read_all() catch e {
     fail Failure { exit: :bad_input, message: "{e}" }
   }
@@ -54,6 +85,11 @@ fn run(options: Options) {
 }
 
 fn main() -> u8 {
+  claim if run called { (result == 0) == (run returned _) }
+  claim if run called {
+    (result == 1) == (run failed Failure { exit: :no_timetable, .. })
+  }
+
   options = cli.read<Options>("connections") catch e { return cli.report(e) }
   run(options) catch failure {
     io.print_error("connections: {failure.message}")
