@@ -23,7 +23,8 @@
 
 ## Other rules
 - A train holds a single track from its departure at one end until its arrival at the other. With no
-  margin, an opposing train may leave in the minute that it arrives.
+  margin, an opposing train may leave in the minute that it arrives. A train that turns at the end
+  has to wait out the margin too.
 - A line can't start, end, turn or branch off at a halt inside a single track. Such a file is refused.
 - A run may pass whatever any track lists between its ends, or between two other stations that it
   may pass. If that includes two stations of a single track, both of the run's ends have to be on

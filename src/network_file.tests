@@ -1,4 +1,5 @@
 import ./network { Passage }
+import ./railways
 
 // A stopping train goes up, and an express comes down without calling at the halt.
 const valley = `
@@ -140,4 +141,21 @@ test "a misspelled field, a number out of range and an unprintable name are refu
   expect refusal(`"walk": 2`, `"walk": 60`) is some(range) and range.contains("connections[0].walk")
   expect refusal(`"name": "Up"`, each(`"name": " "`, `"name": "U\np"`)) is some(name)
     and name.contains("can't be blank or have control characters")
+}
+
+test "a drawn railway is refused only if it hides a train, or has the trips that were drawn" (
+  seed: u32,
+) {
+  drawn = railways.tangle(seed, 4, express_chance: each(0.0, 0.2))
+  network = railways.network_of(drawn.file) catch e {
+    expect drawn.hides_a_train and e.message.contains("may use single track")
+    return
+  }
+
+  expect not drawn.hides_a_train
+  for at, track in network.single_tracks {
+    trips = drawn.trips.filter(trip => trip.track == at)
+    expect track.outbound == trips.filter(trip => trip.is_outbound).map(trip => trip.passage)
+    expect track.inbound == trips.filter(trip => not trip.is_outbound).map(trip => trip.passage)
+  }
 }

@@ -1,5 +1,5 @@
 import ./hour
-import ./network { Passage }
+import ./network { Passage, SingleTrack }
 import ./network_file
 import ./railways
 
@@ -88,6 +88,32 @@ test "run minute by minute for a day, no plan has opposing trains on one track" 
     going_out = minutes_on_track(track.outbound, plan.chosen.times)
     expect not going_out.has_any(minutes_on_track(track.inbound, plan.chosen.times))
   }
+}
+
+test "nor does a plan whose trains skip halts, turn back and use a track again" {
+  drawn = railways.tangle(u32(each(0..40)), 3)
+  network = railways.network_of(drawn.file)
+  plan = Plan(network, Effort { runs: 1, sweeps: 10 }) catch :none_found(_) {
+    expect network.single_tracks.any(track => has_too_quick_a_turn(track, network))
+    return
+  }
+
+  for trip in drawn.trips {
+    opposing = drawn.trips
+      .filter(other => other.track == trip.track and other.is_outbound != trip.is_outbound)
+      .map(other => other.passage)
+    expect not minutes_on_track([trip.passage], plan.chosen.times)
+      .has_any(minutes_on_track(opposing, plan.chosen.times))
+  }
+}
+
+// Whether a train turns at an end of the track, and can't stand there for as long as the margin.
+fn has_too_quick_a_turn(track: SingleTrack, network: Network) -> Bool {
+  passages = track.outbound + track.inbound
+  passages.any(passage => {
+    turn = network.calls[passage.leaves]
+    passages.any(next => next.enters == passage.leaves) and turn.stop + turn.stretch < track.margin
+  })
 }
 
 fn minutes_on_track(passages: [Passage], times: [Times]) -> Set<Int> {

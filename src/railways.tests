@@ -1,46 +1,42 @@
-// Made-up railways, for the tests of other modules.
+// Made-up railways, for the tests of other modules. They're all read from JSON, as a user's are.
+import json
 import random { Rng }
+import ./entries {
+  CallEntry, ConnectionEntry, DoubleTrackEntry, LineEntry, NetworkEntry, SingleTrackEntry,
+}
 import ./hour { Minute }
-import ./network { Call, Connection, Line, Network, Passage, SingleTrack }
+import ./network { Network, Passage }
+import ./network_file
 import ./timetable { Times }
+import ./tracks { Name }
+
+pub fn network_of(file: NetworkEntry) -> Network { network_file.parse(json.encode(file)) }
 
 // Lines run up and down one valley, in which loops and halts take turns. With many lines or long
 // runs, there may be no valid timetable.
 pub fn valley(seed: u32, line_count: Size, longest_run: Int = 8) -> Network {
-  var rng = random.new(seed), network = Network {}
-  for at in 0..3 {
+  var rng = random.new(seed), file = NetworkEntry { lines: [] }
+  stations = List<Name>.filled_by(7, at => "S{at}")
+  for at in 0..6 by 2 {
     margin = rng.below(3)
-    network.single_tracks.push(SingleTrack { name: "T{at}", margin, outbound: [], inbound: [] })
+    file.single_tracks.push(SingleTrackEntry { stations: stations[at..=at + 2], margin })
   }
 
-  for _ in 0..line_count { add_line(edit network, longest_run, edit rng) }
-  for feeder, from in network.calls {
-    for onward, to in network.calls {
-      if from.run is none or onward == network.lines[to.line].last { continue }
-      if from.station != to.station or from.line == to.line or not rng.chance(0.3) { continue }
-      walk = rng.below(5)
-      network.connections.push(Connection {
-        feeder,
-        onward,
-        walk,
-        passengers: rng.below(60),
-        protected_within: if rng.chance(0.15) { walk + rng.below(56) } else { none },
-      })
-    }
+  for line in 0..line_count {
+    route = if line % 2 == 0 { copy stations } else { stations.reversed() }
+    file.lines.push(any_line("L{line}", route, longest_run, edit rng))
   }
 
-  network
+  file.connections = any_connections(file.lines, edit rng)
+  network_of(file)
 }
 
-fn add_line(edit network: Network, longest_run: Int, edit rng: Rng) {
-  line = network.lines.size
-  first = network.calls.size
-  is_up = line % 2 == 0
-  for at in 0..=6 {
-    is_end = at is 0 | 6
-    network.calls.push(Call {
-      line,
-      station: "S{if is_up { at } else { 6 - at }}",
+fn any_line(name: Name, route: [Name], longest_run: Int, edit rng: Rng) -> LineEntry {
+  var calls = List<CallEntry>()
+  for at, station in route {
+    is_end = at == 0 or at == route.size - 1
+    calls.push(CallEntry {
+      at: station,
       run: if at == 0 { none } else { 1 + rng.below(longest_run) },
       stop: if is_end { 0 } else { rng.below(2) },
       stretch: if is_end { 0 } else { rng.below(5) },
@@ -48,15 +44,113 @@ fn add_line(edit network: Network, longest_run: Int, edit rng: Rng) {
     })
   }
 
-  network.lines.push(Line { name: "L{line}", passengers: rng.below(500), first, last: first + 6 })
-  for at in 0..3 {
-    passage = Passage { enters: first + 2 * at, leaves: first + 2 * at + 2 }
-    if is_up {
-      network.single_tracks[at].outbound.push(passage)
-    } else {
-      network.single_tracks[2 - at].inbound.push(passage)
+  LineEntry { name, passengers: rng.below(500), calls }
+}
+
+fn any_connections(lines: [LineEntry], edit rng: Rng) -> List<ConnectionEntry> {
+  var connections = List<ConnectionEntry>()
+  for from in lines {
+    for feeder in from.calls[1..] {
+      if from.calls[1..].count(call => call.at == feeder.at) > 1 { continue }
+      for to in lines {
+        departures = to.calls[..to.calls.size - 1].count(call => call.at == feeder.at)
+        if from.name == to.name or departures != 1 or not rng.chance(0.3) { continue }
+        walk = rng.below(5)
+        passengers = rng.below(60)
+        within: Minute? = if rng.chance(0.15) { walk + rng.below(56) } else { none }
+        connections.push(ConnectionEntry {
+          at: feeder.at,
+          from: from.name,
+          to: to.name,
+          walk,
+          passengers,
+          protected: within is not none,
+          within,
+        })
+      }
     }
   }
+
+  connections
+}
+
+// A file, and where its trains really go, which is noted as they're drawn.
+pub data Tangle { file: NetworkEntry, trips: List<Trip> = [], hides_a_train: Bool = false }
+
+// One train's trip over the single track that has this position in the file.
+pub data Trip { track: Size, is_outbound: Bool, passage: Passage }
+
+// The track between two loops, from west to east.
+data Section { stations: List<Name>, single: Size?, is_listed_eastward: Bool }
+
+// A row of loops, with single or double track between them, and a double track listed over them
+// all. Lines skip halts, turn back and use a track again. They skip a loop with `express_chance`.
+pub fn tangle(seed: u32, line_count: Size, express_chance: F64 = 0.0) -> Tangle {
+  var rng = random.new(seed), drawn = Tangle { file: NetworkEntry { lines: [] } }
+  var sections = List<Section>()
+  for at in 0..4 { sections.push(add_section(edit drawn.file, at, edit rng)) }
+  drawn.file.double_tracks.push(DoubleTrackEntry { stations: List.filled_by(5, at => "S{at}") })
+  for line in 0..line_count {
+    route = any_route(edit drawn, sections, express_chance, edit rng)
+    drawn.file.lines.push(any_line("L{line}", route, 3, edit rng))
+  }
+
+  drawn.file.connections = any_connections(drawn.file.lines, edit rng)
+  drawn
+}
+
+fn add_section(edit file: NetworkEntry, at: Size, edit rng: Rng) -> Section {
+  var stations: List<Name> = ["S{at}"]
+  for halt in 0..rng.below(3) { stations.push("H{at}.{halt}") }
+  stations.push("S{at + 1}")
+  is_listed_eastward = rng.chance(0.5)
+  listed = if is_listed_eastward { copy stations } else { stations.reversed() }
+  if rng.chance(0.4) {
+    file.double_tracks.push(DoubleTrackEntry { stations: listed })
+    return Section { stations, single: none, is_listed_eastward }
+  }
+
+  file.single_tracks.push(SingleTrackEntry { stations: listed, margin: rng.below(2) })
+  Section { stations, single: file.single_tracks.size - 1, is_listed_eastward }
+}
+
+fn any_route(
+  edit drawn: Tangle,
+  sections: [Section],
+  express_chance: F64,
+  edit rng: Rng,
+) -> List<Name> {
+  first = drawn.file.lines.sum(line => line.calls.size)
+  var at = rng.below(sections.size + 1), is_eastward = rng.chance(0.5)
+  var route: List<Name> = ["S{at}"]
+  for _ in 0..=rng.below(5) {
+    is_eastward = at == 0 or (at < sections.size and is_eastward != rng.chance(0.3))
+    room = if is_eastward { sections.size - at } else { at }
+    count = if rng.chance(express_chance) { 1 + rng.below(room) } else { 1 }
+    crossed = if is_eastward { sections[at..at + count] } else { sections[at - count..at] }
+    at += if is_eastward { count } else { -count }
+    [section] = crossed else {
+      drawn.hides_a_train = drawn.hides_a_train or crossed.any(part => part.single is not none)
+      route.push("S{at}")
+      continue
+    }
+
+    enters = first + route.size - 1
+    ahead = if is_eastward { copy section.stations } else { section.stations.reversed() }
+    for halt in ahead[1..ahead.size - 1] {
+      if rng.chance(0.5) { route.push(halt) }
+    }
+
+    route.push("S{at}")
+    track = section.single else continue
+    drawn.trips.push(Trip {
+      track,
+      is_outbound: is_eastward == section.is_listed_eastward,
+      passage: Passage { enters, leaves: first + route.size - 1 },
+    })
+  }
+
+  route
 }
 
 // Any start for each line, and any allowed stretch for each stop.
