@@ -32,9 +32,74 @@ test "a line that fits nowhere is placed with a conflict" {
 
 test "an empty network has no times" { expect old_times(Network {}).is_empty() }
 
+fn any_railway(seed: u32, line_count: Size) -> Network {
+  if each(true, false) { return railways.valley(seed, line_count) }
+  railways.network_of(railways.tangle(seed, line_count).file)
+}
+
 test "C and Stet count the same waits and meetings" (seed: u32, other_seed: u32) {
-  network = railways.valley(seed, 4)
+  network = any_railway(seed, 4)
   times = railways.any_times(other_seed, network)
   expect OldModule.transfer_wait(network, times) == timetable.Wait.of(network, times).changing
   expect OldModule.conflicts(network, times) == timetable.meetings(network, times).size
+}
+
+// Middle only connects with Quiet, which isn't there yet when it's placed. Quiet then has to choose
+// between Busy and Middle, though moving Middle would have served everyone.
+const triangle = `
+  {"double_tracks": [{"stations": ["A", "B"]}],
+  "lines": [
+    {"name": "Quiet", "passengers": 10, "calls": [{"at": "B"}, {"at": "A", "run": 7}]},
+    {"name": "Busy", "passengers": 90, "calls": [{"at": "A"}, {"at": "B", "run": 10}]},
+    {"name": "Middle", "passengers": 50, "calls": [{"at": "A"}, {"at": "B", "run": 20}]}],
+  "connections": [
+    {"at": "B", "from": "Busy", "to": "Quiet", "walk": 2, "passengers": 3},
+    {"at": "A", "from": "Quiet", "to": "Middle", "walk": 1, "passengers": 5}]}
+  `
+
+test "a line isn't revisited when a later one would gain by it" {
+  network = network_file.parse(triangle)
+  expect railways.starts(network, old_times(network)) == [52, 0, 0]
+  expect OldModule.transfer_wait(network, old_times(network)) == 3 * 40
+  expect OldModule.transfer_wait(network, timetable.from_starts(network, [12, 0, 20])) == 0
+}
+
+// The old placement, as NOTES.md gives it. Each start is tried on the lines placed so far.
+fn plain_starts(network: Network) -> List<Minute> {
+  ids = List.filled_by(network.lines.size, id => id)
+  var starts = List<Minute>.filled(ids.size, 0), is_placed = List.filled(ids.size, false)
+  for id in ids.sorted_by(line => -network.lines[line].passengers) {
+    is_placed[id] = true
+    placed = only_among(network, is_placed)
+    var costs = List<(Int, Int)>()
+    for start in 0..60 {
+      starts[id] = start
+      times = timetable.from_starts(network, starts)
+      costs.push(
+        (timetable.meetings(placed, times).size, timetable.Wait.of(placed, times).changing)
+      )
+    }
+
+    starts[id] = costs.find_min_by(cost => cost) else panic("an hour has minutes")
+  }
+
+  starts
+}
+
+fn only_among(network: Network, is_placed: [Bool]) -> Network {
+  counts = network.calls.map(call => is_placed[call.line])
+  var part = copy network
+  part.connections.retain(change => counts[change.feeder] and counts[change.onward])
+  for edit track in part.single_tracks {
+    track.outbound.retain(passage => counts[passage.enters])
+    track.inbound.retain(passage => counts[passage.enters])
+  }
+
+  part
+}
+
+test "C places up to eight lines as a plain version does" (seed: u32, size: u8) {
+  var network = any_railway(seed, 3 + Int(size) % 6)
+  for edit line in network.lines { line.passengers %= 4 }  // So that some are equally busy.
+  expect railways.starts(network, old_times(network)) == plain_starts(network)
 }
