@@ -5,12 +5,25 @@ import os
 import random
 import re
 import subprocess
-from collections import defaultdict
+from collections import defaultdict, namedtuple
 from itertools import product
+
+# A train is a list of these, and a timetable has a train for each line's name.
+Visit = namedtuple("Visit", "station arrival departure")
+
+
+def is_halt(station):
+    return station.startswith("Halt")
+
+
+def track_between(start, end):
+    """The stations from one loop to the next. Some links have a halt halfway."""
+    low, high = sorted(tuple(map(int, loop[1:].split("."))) for loop in (start, end))
+    return (start, "Halt%d.%d.%d.%d" % (low + high), end) if sum(low) % 3 == 0 else (start, end)
 
 
 def route(rng, side):
-    """A path through a square grid of stations with loops. Some links have a halt halfway."""
+    """A path through a square grid of stations with loops."""
     path = [(rng.randrange(side), rng.randrange(side))]
     names = ["S%d.%d" % path[0]]
     for _ in range(rng.randint(4, 10)):
@@ -20,53 +33,72 @@ def route(rng, side):
         if not steps:
             break
         path.append(rng.choice(steps))
-        low, high = sorted(path[-2:])
-        if sum(low) % 3 == 0:
-            names.append("Halt%d.%d.%d.%d" % (low + high))
-        names.append("S%d.%d" % path[-1])
+        names += track_between(names[-1], "S%d.%d" % path[-1])[1:]
     return names
 
 
+def tangled(rng, stations):
+    """The route, perhaps turning back and then running out again, with some halts skipped."""
+    turn = rng.choice([at for at, station in enumerate(stations[:-1]) if not is_halt(station)])
+    back, out_again = stations[turn:-1][::-1], stations[turn + 1:]
+    stations = stations + rng.choice([[], back, back + out_again])
+    return [station for station in stations if not is_halt(station) or rng.random() < 0.5]
+
+
 def timed_calls(rng, stations):
-    """A line's calls, and one way to time them, as {station: (arrival, departure)}."""
+    """A line's calls, and one way to time them."""
     now = rng.randrange(60)
-    calls, times = [{"at": stations[0]}], {stations[0]: (now, now)}
+    calls, train = [{"at": stations[0]}], [Visit(stations[0], now, now)]
     for station in stations[1:]:
         call = {"at": station, "run": rng.randint(2, 6)}
         arrival = now = now + call["run"]
-        if station != stations[-1]:
+        if len(calls) < len(stations) - 1:
             call.update(stop=1, stretch=rng.choice([0, 2, 4]), aboard=rng.randint(5, 80))
             now += 1 + rng.randint(0, call["stretch"])
         calls.append(call)
-        times[station] = (arrival, now)
-    return calls, times
+        train.append(Visit(station, arrival, now))
+    return calls, train
+
+
+def trips(train):
+    """Each track that the train runs over, and the minutes in which it holds it, with a margin."""
+    loops = [visit for visit in train if not is_halt(visit.station)]
+    for start, end in zip(loops, loops[1:]):
+        minutes = {minute % 60 for minute in range(start.departure, end.arrival + 1)}
+        yield track_between(start.station, end.station), minutes
 
 
 def occupancy(times):
-    """The minutes in which trains hold each stretch between loops, by direction, with a margin."""
+    """The minutes in which trains hold each track, by direction."""
     held = defaultdict(set)
-    for line in times.values():
-        stations = list(line)
-        loops = [at for at, station in enumerate(stations) if not station.startswith("Halt")]
-        for first, last in zip(loops, loops[1:]):
-            minutes = range(line[stations[first]][1], line[stations[last]][0] + 1)
-            held[tuple(stations[first:last + 1])].update(minute % 60 for minute in minutes)
+    for train in times.values():
+        for track, minutes in trips(train):
+            held[track].update(minutes)
     return held
 
 
+def visits(train, station):
+    return [visit for visit in train if visit.station == station]
+
+
 def change_time(connection, times):
-    station = connection["at"]
-    return (times[connection["to"]][station][1] - times[connection["from"]][station][0]) % 60
+    [feeder] = visits(times[connection["from"]][1:], connection["at"])
+    [onward] = visits(times[connection["to"]][:-1], connection["at"])
+    return (onward.departure - feeder.arrival) % 60
 
 
-def railway(seed, line_count, side, single_share, protected_share):
+def wait(connection, times):
+    return (change_time(connection, times) - connection["walk"]) % 60
+
+
+def railway(seed, line_count, side, single_share, protected_share, is_tangled=False):
     """Builds the rules around a hidden timetable, so that a valid one is known to exist."""
     rng = random.Random(seed)
     network, hidden = defaultdict(list), {}
     for number in range(line_count // 2):
         stations = route(rng, side)
         for name, way in ((f"R{number} out", stations), (f"R{number} in", stations[::-1])):
-            calls, hidden[name] = timed_calls(rng, way)
+            calls, hidden[name] = timed_calls(rng, tangled(rng, way) if is_tangled else way)
             passengers = rng.randint(20, 900)
             network["lines"].append({"name": name, "passengers": passengers, "calls": calls})
 
@@ -78,8 +110,10 @@ def railway(seed, line_count, side, single_share, protected_share):
             network["double_tracks"].append({"stations": track})
 
     for feeder, onward in product(hidden, hidden):
-        for station in list(hidden[feeder])[1:]:
-            if feeder == onward or station not in list(hidden[onward])[:-1] or rng.random() > 0.2:
+        arrivals, departures = hidden[feeder][1:], hidden[onward][:-1]
+        for station, _, _ in arrivals:
+            is_clear = len(visits(departures, station)) == 1 == len(visits(arrivals, station))
+            if feeder == onward or not is_clear or rng.random() > 0.2:
                 continue
             connection = {"at": station, "from": feeder, "to": onward}
             connection.update(walk=rng.randint(1, 4), passengers=rng.choice([2, 5, 10, 20, 80]))
@@ -89,61 +123,128 @@ def railway(seed, line_count, side, single_share, protected_share):
     return network
 
 
+def printed_departures(network, section):
+    """For each line, its rows as (station, minute, stretch)."""
+    ends = {line["name"]: line["calls"][-1]["at"] for line in network["lines"]}
+    pattern = r"  (\S*) +:(\d\d)  (\S+ \S+) +to (\S+)(?: +stop stretched by (\d+) min)?"
+    rows, station, order = defaultdict(list), None, []
+    named = [call["at"] for line in network["lines"] for call in line["calls"]]
+    for row in section.splitlines()[1:]:
+        name, minute, line, end, stretch = re.fullmatch(pattern, row).groups()
+        station = name or station
+        assert end == ends[line], row
+        rows[line].append((station, int(minute), int(stretch or 0)))
+        order.append((named.index(station), minute))
+    assert order == sorted(order)
+    return rows
+
+
+def drives(calls, rows, train):
+    """The ways to drive the rest of a line that use each of its printed rows once."""
+    call = calls[len(train)]
+    arrival = train[-1].departure + call["run"] if train else None
+    if len(train) == len(calls) - 1:
+        if not rows:
+            yield train + [Visit(call["at"], arrival, arrival)]
+        return
+    for at, (station, minute, stretch) in enumerate(rows):
+        departure = arrival + call["stop"] + stretch if train else minute
+        if station == call["at"] and departure % 60 == minute and stretch <= call.get("stretch", 0):
+            visit = Visit(station, arrival if train else minute, departure)
+            yield from drives(calls, rows[:at] + rows[at + 1:], train + [visit])
+
+
 def printed_times(network, section):
     """Drives each train by the printed departures, and adds up the wait in stretched stops."""
-    leaves, station = {}, None
-    for row in section.splitlines()[1:]:
-        name, minute, line = re.match(r"  (\S*) +:(\d\d)  (\S+ \S+)", row).groups()
-        station = name or station
-        leaves[line, station] = int(minute)
-
-    times, aboard = {}, 0
+    rows, times, aboard = printed_departures(network, section), {}, 0
     for line in network["lines"]:
-        first, *stops, last = line["calls"]
-        now = leaves.pop((line["name"], first["at"]))
-        train = times[line["name"]] = {first["at"]: (now, now)}
-        for call in stops:
-            arrival = now + call["run"]
-            stretch = (leaves.pop((line["name"], call["at"])) - arrival - call["stop"]) % 60
-            assert stretch <= call["stretch"], call
-            aboard += stretch * call["aboard"]
-            now = arrival + call["stop"] + stretch
-            train[call["at"]] = (arrival, now)
-        train[last["at"]] = (now + last["run"],) * 2
-    assert not leaves
+        train = times[line["name"]] = next(drives(line["calls"], rows[line["name"]], []), None)
+        assert train, line["name"]
+        for call, visit in zip(line["calls"][1:-1], train[1:]):
+            aboard += (visit.departure - visit.arrival - call["stop"]) * call["aboard"]
     return times, aboard
+
+
+def unstretched(line, now):
+    train = []
+    for call in line["calls"]:
+        arrival = now + call.get("run", 0)
+        now = arrival + call.get("stop", 0)
+        train.append(Visit(call["at"], arrival, now))
+    return train
+
+
+def old_timetable(network):
+    """Places the busiest line first, at the earliest minute with the fewest conflicts and waits."""
+    singles = {track["stations"][::way] for track in network["single_tracks"] for way in (1, -1)}
+    times, placed = {}, defaultdict(list)
+    for line in sorted(network["lines"], key=lambda line: -line["passengers"]):
+        name = line["name"]
+        changes = [
+            change for change in network["connections"]
+            if (change["from"] == name and change["to"] in times)
+            or (change["to"] == name and change["from"] in times)
+        ]
+
+        def cost(start):
+            times[name] = unstretched(line, start)
+            conflicts = sum(
+                bool(minutes & other)
+                for track, minutes in trips(times[name]) if track in singles
+                for other in placed[track[::-1]]
+            )
+            return conflicts, sum(change["passengers"] * wait(change, times) for change in changes)
+
+        times[name] = unstretched(line, min(range(60), key=cost))
+        for track, minutes in trips(times[name]):
+            placed[track].append(minutes)
+    return times
+
+
+def is_valid(network, times):
+    held = occupancy(times)
+    tracks = [track["stations"] for track in network["single_tracks"]]
+    return not any(held[track] & held[track[::-1]] for track in tracks) and all(
+        connection["walk"] <= change_time(connection, times) <= connection["within"]
+        for connection in network["connections"] if connection.get("protected")
+    )
+
+
+def changed_rows(network, old_times, times, sign):
+    """The connections whose wait fell, or with a sign of -1 rose, by most passenger minutes first."""
+    rows = []
+    for connection in network["connections"]:
+        before, after = wait(connection, old_times), wait(connection, times)
+        if sign * (before - after) > 0:
+            cells = [connection[key] for key in ("at", "from", "to", "passengers")] + [before, after]
+            rows.append(cells + (["protected"] if connection.get("protected") else []))
+    rows.sort(key=lambda row: -row[3] * abs(row[4] - row[5]))
+    return [list(map(str, row)) for row in rows]
 
 
 def check(network):
     """Returns the old and new total waits, and whether the old timetable was valid."""
     report = subprocess.check_output([os.environ["PROGRAM"]], input=json.dumps(network), text=True)
-    departures, improved, worsened, _, totals, *old_faults = report.split("\n\n")
+    departures, improved, worsened, unchanged, totals, *old_faults = report.split("\n\n")
     times, aboard = printed_times(network, departures)
+    old_times = old_timetable(network)
+    assert is_valid(network, times)
+    assert is_valid(network, old_times) == (not old_faults)
 
-    held = occupancy(times)
-    for track in network["single_tracks"]:
-        assert not held[track["stations"]] & held[track["stations"][::-1]], track
+    left = len(network["connections"])
+    for section, trend, sign in ((improved, "improved", 1), (worsened, "worsened", -1)):
+        rows, printed = changed_rows(network, old_times, times, sign), section.splitlines()
+        assert printed[0] == f"Connections {trend}: {len(rows)}"
+        assert [re.split("  +", row.strip()) for row in printed[2:]] == rows
+        left -= len(rows)
+    assert unchanged == f"Connections unchanged: {left}"
 
-    waits, changing = {}, 0
-    for connection in network["connections"]:
-        minutes = change_time(connection, times)
-        if connection.get("protected"):
-            assert connection["walk"] <= minutes <= connection["within"], connection
-        wait = (minutes - connection["walk"]) % 60
-        waits[connection["at"], connection["from"], connection["to"]] = wait
-        changing += wait * connection["passengers"]
-
-    # The listed connections have to explain the whole difference between the two timetables.
-    gained = 0
-    for section, sign in ((improved, 1), (worsened, -1)):
-        for row in section.splitlines()[2:]:
-            at, feeder, onward, passengers, before, after = re.split("  +", row.strip())[:6]
-            assert int(after) == waits[at, feeder, onward], row
-            assert sign * (int(before) - int(after)) > 0, row
-            gained += int(passengers) * (int(before) - int(after))
-
-    old, new = map(int, totals.split()[-2:])
-    assert (old, new) == (changing + gained, changing + aboard)
+    old, changing = (
+        sum(change["passengers"] * wait(change, timetable) for change in network["connections"])
+        for timetable in (old_times, times)
+    )
+    new = changing + aboard
+    assert list(map(int, re.findall(r"\d+", totals))) == [old, changing, 0, aboard, old, new]
     return old, new, not old_faults
 
 
@@ -154,3 +255,6 @@ if __name__ == "__main__":
     for seed, line_count, side in ((2, 20, 7), (3, 40, 10), (4, 200, 24)):
         _, _, was_valid = check(railway(seed, line_count, side, 1, protected_share=0.3))
         assert not was_valid
+
+    for seed, line_count, side in ((5, 6, 5), (6, 12, 7), (7, 20, 10)):
+        check(railway(seed, line_count, side, 1, protected_share=0.3, is_tangled=True))
