@@ -34,3 +34,20 @@ test "tidying keeps a timetable valid, and adds no wait" (seed: u32, pick: u32) 
   expect Timetable.checked(network, times) is not none
   expect Wait.of(network, times).total() <= Wait.of(network, found).total()
 }
+
+test "the busiest line in each connected part gets its old start back" {
+  network = network_file.parse(`
+    {"double_tracks": [{"stations": ["A", "B"]}],
+    "lines": [
+      {"name": "In", "passengers": 1, "calls": [{"at": "A"}, {"at": "B", "run": 5}]},
+      {"name": "Busy out", "passengers": 9, "calls": [{"at": "B"}, {"at": "A", "run": 5}]},
+      {"name": "Busy in", "passengers": 5, "calls": [{"at": "A"}, {"at": "B", "run": 7}]},
+      {"name": "Out", "passengers": 2, "calls": [{"at": "B"}, {"at": "A", "run": 7}]}],
+    "connections": [
+      {"at": "B", "from": "In", "to": "Busy out", "walk": 1, "passengers": 3},
+      {"at": "B", "from": "Busy in", "to": "Out", "walk": 1, "passengers": 3}]}
+    `)
+  found = timetable.from_starts(network, [20, 26, 41, 49])
+  times = tidied(network, found, timetable.from_starts(network, [30, 2, 10, 30]))
+  expect railways.starts(network, times) == [56, 2, 10, 18]
+}
