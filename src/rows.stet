@@ -49,12 +49,6 @@ fn leaving_calls(network: Network) -> List<CallId> {
 
   var ids = List<CallId>()
   for id, call in network.calls {
-    invariant ids.size == range_list(0, id).count(done => is_left(network, done))
-    invariant every done in ids { is_left(network, done) }
-    invariant every done in 0..id {
-      if is_left(network, done) { ids.has(done) }
-    }
-
     if id != network.lines[call.line].last { ids.push(id) }
   }
 

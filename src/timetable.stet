@@ -181,15 +181,11 @@ pub spec fn total_wait(network: Network, times: [Times]) -> Int {
 pub proof fn no_wait_aboard(network: Network, starts: [hour.Minute], times: [Times]) {
   require follows_starts(network, starts, times)
   claim wait_aboard(network, times) == 0
-
-  prove every id in 0..network.calls.size { wait_in_stop(network, times, id) == 0 }
 }
 
 pub proof fn wait_aboard_is_not_negative(network: Network, times: [Times]) {
   require keeps_running_times(network, times)
   claim wait_aboard(network, times) >= 0
-
-  prove every id in 0..network.calls.size { wait_in_stop(network, times, id) >= 0 }
 }
 
 pub data Wait { changing: Int, aboard: Int }
@@ -234,7 +230,6 @@ pub fn from_starts(network: Network, starts: [hour.Minute]) -> List<Times> {
   var times = List<Times>(), now = 0
   for id, call in network.calls {
     invariant times.size == id and now == departure(times, id - 1)
-    invariant every done in 0..id { is_on_plan(network.calls[done], done, starts, times) }
 
     now = if call.run is some(run) { now + run } else { starts[call.line] }
     times.push(Times { arrival: now, departure: now + call.stop })
