@@ -45,7 +45,7 @@ minutes, and passengers are counted per hour.
 |-|-|-|
 | `lines` | `name`, `calls` | One train an hour. List each direction as its own line. |
 | | `passengers` | How busy it is, which sets the old module's order. |
-| a line's `calls` | `at` | The station. List the ends of each track, even where the train doesn't stop. |
+| a line's `calls` | `at` | The station. List the ends of each track, even where the train doesn't stop. That includes a single track that lies within a longer listed one. |
 | | `run` | The time from the call before. The first call has none. |
 | | `stop`, `stretch` | The shortest stop, and how much longer it may be. Both default to 0. |
 | | `aboard` | Who sits through the stop. It's needed with `stretch`. |
@@ -58,18 +58,44 @@ minutes, and passengers are counted per hour.
 | | `within` | Optionally, a protected one's longest time from arrival to departure. |
 
 ## What's proved
-The search's answer is checked on every run. That check is proved to accept exactly the timetables
-in which:
-- Opposing trains are never on a single track together, whichever hours they run in.
+**The file.** If it's accepted:
+- The lines, runs, stops, walks, margins and protected connections that are checked are the file's,
+  with none added or left out.
+- Every run between two stations of a single track is checked against the trains that oppose it,
+  even if its line skips a halt, turns back or uses the track twice.
+- No other run passes two stations of a single track, by what the file's tracks list between its
+  ends. The proof knows no more of the railway than those lists say (see NOTES.md).
+
+**The timetable.** The search's answer is checked on every run. That check is proved to accept
+exactly the timetables in which:
+- Opposing trains are never on a single track together, whichever hours they run in. A second proof,
+  src/head_on.stet, shows from the file's own stations that no accepted timetable has such a moment.
 - A protected connection's onward train never leaves during the walk, and leaves within its limit.
 - Every run takes its planned time, and every stop is within its limits.
 
-The choice between the old timetable and the search's is proved too. If the old one is valid, a
-timetable is always chosen, and its total wait is no more than the old one's.
+**The old timetable.** Its lines start at the minutes that the C module gave for this network, and no
+stop is stretched. If it's valid:
+- The new total wait is no more than the old, and nor is the wait at changes alone.
+- It stays as it is, unless the new one has less waiting.
+- The command never exits with 1. It would still exit with 4 if the C module disagreed.
+
+**The report.** Apart from the help, all that goes to standard output is one report, of the checked
+timetable for the input that was read. The exit code is 0 only if all of it was written. Its tables
+are made from:
+- A row for each departure and no other, with the right station, minute and line.
+- A row for each improved or worsened connection and no other, with the right station, lines,
+  passengers and waits.
+- The right totals for both timetables.
+
+None of this proves that the command finishes, or that it never panics.
 
 ## What's only tested
-- Reading the file, which includes finding the trains that use each single track.
+- That a fair file is accepted, and what's said of a bad one. The JSON is read by Stet's own library.
 - That the search finds valid timetables, and good ones.
-- The printed report. test/large.py checks the rules from that text alone, for up to 200 lines.
-- The C module in legacy/ and its glue, src/old_module.c. They run in a sandbox. On every run they
-  also score the new timetable and look for conflicts, and it's only printed if they agree.
+- Laying the report's rows out as text, and their order. So are the destinations, the notes on
+  stretched stops and protected connections, the count of unchanged ones, and the lists of faults.
+  test/large.py checks the rules from the printed text alone, for up to 200 lines.
+- The C module in legacy/ and its glue, src/old_module.c. Their placement is compared with a plain
+  version in Stet for up to 8 lines, and with one in test/large.py for up to 200. They run in a
+  sandbox. On every run they also score the new timetable and look for conflicts, and it's only
+  printed if they agree.
