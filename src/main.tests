@@ -96,6 +96,25 @@ test "a train that would cross a single track unseen is refused" with scenarios 
   })
 }
 
+test "so is a halt that's left off a single track's list" with scenarios {
+  input = `
+    {"double_tracks": [{"stations": ["A", "B", "Halt", "C", "D"]}],
+    "single_tracks": [{"stations": ["B", "C"]}],
+    "lines": [
+      {"name": "Express", "passengers": 9, "calls": [{"at": "B"}, {"at": "C", "run": 20}]},
+      {"name": "Local", "passengers": 2, "calls": [
+        {"at": "C"}, {"at": "Halt", "run": 12}, {"at": "B", "run": 12}]}]}
+    `
+  with_tool(() => {
+    expect run_command("", input: input) == CommandResult {
+      exit_code: 2,
+      stderr: "connections: single track B - C has no station between B and C, but double track "
+        + "A - B - Halt - C - D has. Add what's missing to the single track, or split the double "
+        + "track between them if it goes another way\n",
+    }
+  })
+}
+
 test "lost output exits with 3" with scenarios {
   with_tool(() => {
     process = start_command("shuttle.json")
