@@ -1,5 +1,7 @@
+import random
+import ./entries { DoubleTrackEntry }
 import ./network { Passage }
-import ./railways
+import ./railways { Tangle }
 
 // A stopping train goes up, and an express comes down without calling at the halt.
 const valley = `
@@ -153,9 +155,36 @@ test "a drawn railway is refused only if it hides a train, or has the trips that
   }
 
   expect not drawn.hides_a_train
+  expect_drawn_trips(network, drawn)
+}
+
+fn expect_drawn_trips(network: Network, drawn: Tangle) {
   for at, track in network.single_tracks {
     trips = drawn.trips.filter(trip => trip.track == at)
     expect track.outbound == trips.filter(trip => trip.is_outbound).map(trip => trip.passage)
     expect track.inbound == trips.filter(trip => not trip.is_outbound).map(trip => trip.passage)
   }
+}
+
+// A double track over the whole railway joins any two stations, so no run is refused for want of a
+// track, whatever is wrong with a single track's list.
+fn with_through_track(seed: u32) -> Tangle {
+  var drawn = railways.tangle(seed, 4)
+  drawn.file.double_tracks.push(DoubleTrackEntry { stations: drawn.stations })
+  drawn
+}
+
+test "a single track may lie within a double track that lists the same halts" (seed: u32) {
+  drawn = with_through_track(seed)
+  expect_drawn_trips(railways.network_of(drawn.file), drawn)
+}
+
+test "whichever halts its list leaves off, no train is hidden from it" (seed: u32, pick: u32) {
+  var drawn = with_through_track(seed), rng = random.new(pick)
+  for edit track in drawn.file.single_tracks {
+    track.stations.retain(station => station.starts_with("S") or rng.chance(0.5))
+  }
+
+  network = railways.network_of(drawn.file) catch Invalid(_) { return }
+  expect_drawn_trips(network, drawn)
 }

@@ -75,7 +75,12 @@ fn any_connections(lines: [LineEntry], edit rng: Rng) -> List<ConnectionEntry> {
 }
 
 // A file, and where its trains really go, which is noted as they're drawn.
-pub data Tangle { file: NetworkEntry, trips: List<Trip> = [], hides_a_train: Bool = false }
+pub data Tangle {
+  file: NetworkEntry,
+  stations: List<Name> = ["S0"],  // every loop and halt, from west to east
+  trips: List<Trip> = [],
+  hides_a_train: Bool = false,
+}
 
 // One train's trip over the single track that has this position in the file.
 pub data Trip { track: Size, is_outbound: Bool, passage: Passage }
@@ -89,6 +94,7 @@ pub fn tangle(seed: u32, line_count: Size, express_chance: F64 = 0.0) -> Tangle 
   var rng = random.new(seed), drawn = Tangle { file: NetworkEntry { lines: [] } }
   var sections = List<Section>()
   for at in 0..4 { sections.push(add_section(edit drawn.file, at, edit rng)) }
+  for section in sections { drawn.stations.extend(section.stations[1..]) }
   drawn.file.double_tracks.push(DoubleTrackEntry { stations: List.filled_by(5, at => "S{at}") })
   for line in 0..line_count {
     route = any_route(edit drawn, sections, express_chance, edit rng)
