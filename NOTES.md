@@ -10,8 +10,9 @@
 - **Do trains in the same direction need a headway?** The spec only keeps opposing trains apart, so
   two trains may enter a single track together from the same end. Platforms aren't counted either.
 - **Which way does a train go where tracks overlap?** The file doesn't say, so a single track wins.
-  A run between two of its stations is on it, even if a double track lists them too. A line that
-  calls between them, at a station that the single track doesn't list, is taken to go another way.
+  A run between two of its stations is on it, even if a double track lists them too. But if each lists
+  a station of its own between them, as B, X, C and B, Y, C do, they're taken to be two routes. If
+  they're really one, a train that calls at Y isn't checked. The alternative is to refuse such files.
 
 ## Rules that always hold
 1. Opposing trains never meet on single track, including across the top of the hour.
@@ -29,6 +30,9 @@
 - A run may pass whatever any track lists between its ends, or between two other stations that it
   may pass. If that includes two stations of a single track, both of the run's ends have to be on
   that track. Otherwise the file is refused, since it doesn't say when the train is there.
+- If two stations are next to each other on a single track, a double track that lists both has to
+  have them next to each other too. Otherwise the file is refused, since a halt may have been left
+  off. A double track that really goes another way is listed in two parts, as B, Y and Y, C.
 - The two directions of a route aren't tied together. To keep time for turning a train, add a
   protected connection with no passengers.
 - A line may visit a station twice, but a connection there has to mean one arrival and one departure.

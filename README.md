@@ -49,7 +49,7 @@ minutes, and passengers are counted per hour.
 | | `run` | The time from the call before. The first call has none. |
 | | `stop`, `stretch` | The shortest stop, and how much longer it may be. Both default to 0. |
 | | `aboard` | Who sits through the stop. It's needed with `stretch`. |
-| `single_tracks` | `stations` | In order. Trains can pass each other only at the first and the last. |
+| `single_tracks` | `stations` | In order, with every halt. Trains can pass each other only at the first and the last. |
 | | `margin` | How long it stays empty before a train enters the other way. It defaults to 0. |
 | `double_tracks` | `stations` | Trains can pass anywhere. Every run has to be on a track of one kind. |
 | `connections` | `at`, `from`, `to` | The station, and the two lines. |
@@ -91,6 +91,7 @@ None of this proves that the command finishes, or that it never panics.
 
 ## What's only tested
 - That a fair file is accepted, and what's said of a bad one. The JSON is read by Stet's own library.
+- That a file is refused if a double track shows a halt to be missing from a single track's list.
 - That the search finds valid timetables, and good ones.
 - Laying the report's rows out as text, and their order. So are the destinations, the notes on
   stretched stops and protected connections, the count of unchanged ones, and the lists of faults.

@@ -38,6 +38,7 @@ fn network_of(file: NetworkEntry) -> Network {
   }
 
   network.single_tracks = file.single_tracks.map(track => single_track(network, track))
+  check_no_halt_is_left_off(file)
   network.connections = file.connections.map(change => connection(network, change))
   network
 }
@@ -139,6 +140,20 @@ fn single_track(network: Network, entry: SingleTrackEntry) -> SingleTrack {
     margin: entry.margin,
     outbound: passages.over(:outbound, entry.stations, network.calls),
     inbound: passages.over(:inbound, entry.stations, network.calls),
+  }
+}
+
+// A train that called at such a halt would seem to be on the double track all the way.
+fn check_no_halt_is_left_off(file: NetworkEntry) {
+  for single in file.single_tracks {
+    for double in file.double_tracks {
+      (from, to) = tracks.find_parted(single.stations, double.stations) else continue
+      fail Invalid {
+        message: "single track {single.stations.join(" - ")} has no station between {from} and "
+          + "{to}, but double track {double.stations.join(" - ")} has. Add what's missing to the "
+          + "single track, or split the double track between them if it goes another way",
+      }
+    }
   }
 }
 

@@ -109,6 +109,22 @@ test "a run may skip stations where it keeps off the single track" {
   expect skipped("BC", "ABCA AZ", "AZ") is none
 }
 
+test "a double track can't list a station between two that are next to each other on a single" {
+  source = express(each("BC", "CB", "BCX"), each("BHC", "ABHCD", "AB DCHGBA"), "BH")
+  expect parse(source) fails Invalid { message } and message.contains("has no station between")
+
+  expect parse(express("BXC", "ABHGXCD", "AB")) fails Invalid {
+    message: "single track B - X - C has no station between B and X, but double track "
+      + "A - B - H - G - X - C - D has. Add what's missing to the single track, or split the "
+      + "double track between them if it goes another way",
+  }
+}
+
+test "a double track that goes another way is split there, or is the rest of a ring" {
+  network = parse(express("BC", each("ABH HCD", "CBHC"), "BH"))
+  expect network.single_tracks[0].outbound.is_empty()
+}
+
 test "a train can't start, end or turn where there's no loop" {
   problem = "has to run through Halt, on single track B - Halt - C"
   expect refusal(`{"at": "C"}`, `{"at": "Halt"}`) == "Down {problem}"

@@ -62,6 +62,26 @@ pub fn joins(track: [Name], from: Name, to: Name) -> Bool {
   from != to and track.has(from) and track.has(to)
 }
 
+// Two stations that are next to each other on the single track, and that the double track only
+// lists with others between them. Those others may be halts on the single track.
+pub fn find_parted(single: [Name], double: [Name]) -> (Name, Name)? {
+  for at in 1..single.size {
+    from = single[at - 1]
+    to = single[at]
+    if joins(double, from, to) and not joins_directly(double, from, to) { return (from, to) }
+  }
+
+  none
+}
+
+fn joins_directly(track: [Name], from: Name, to: Name) -> Bool {
+  for at in 1..track.size {
+    if joins(track[at - 1..=at], from, to) { return true }
+  }
+
+  false
+}
+
 fn stations_passed(tracks: [List<Name>], from: Name, to: Name) -> List<Name> {
   claim result.has(from) and result.has(to)
   claim every track in tracks { has_no_gap(track, result) }
