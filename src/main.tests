@@ -115,6 +115,23 @@ test "so is a halt that's left off a single track's list" with scenarios {
   })
 }
 
+// The single track has an a and two separate dots, where the rest of the file has an ä.
+test "so is a station that's spelled in two ways that look the same" with scenarios {
+  input = shuttle.replace(
+    `"single_tracks": [{"stations": ["Zäziwil", "Bowil"]}],`,
+    `"single_tracks": [{"stations": ["Za\u0308ziwil", "Bowil"]}],`
+      + `"double_tracks": [{"stations": ["Bern", "Zäziwil", "Bowil", "Langnau"]}],`,
+  )
+  with_tool(() => {
+    expect run_command("", input: input.replace("10", "40").replace(`true, "within": 5`, "false"))
+      == CommandResult {
+        exit_code: 2,
+        stderr: "connections: stations \"Za\u{308}ziwil\" and \"Zäziwil\" differ only in case, "
+          + "in spacing or invisibly. Copy one spelling over the other\n",
+      }
+  })
+}
+
 test "lost output exits with 3" with scenarios {
   with_tool(() => {
     process = start_command("shuttle.json")
