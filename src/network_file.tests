@@ -204,3 +204,20 @@ test "whichever halts its list leaves off, no train is hidden from it" (seed: u3
   network = railways.network_of(drawn.file) catch Invalid(_) { return }
   expect_drawn_trips(network, drawn)
 }
+
+test "nor is one hidden by a name that's spelled another way, but reads the same" (
+  seed: u32,
+  pick: u32,
+) {
+  var drawn = with_through_track(seed), rng = random.new(pick)
+  if drawn.file.single_tracks.is_empty() { return }
+  edit track = drawn.file.single_tracks[rng.below(drawn.file.single_tracks.size)]
+  edit name = track.stations[rng.below(track.stations.size)]
+  at = rng.below(name.size + 1)
+  space = each(" ", "\u{a0}", "\u{3000}")
+  unseen = each("\u{ad}", "\u{200b}", "\u{feff}")
+  name = each(name.lower_ascii(), name + space, "{space}{name}", "{name[..at]}{unseen}{name[at..]}")
+
+  network = railways.network_of(drawn.file) catch Invalid(_) { return }
+  expect_drawn_trips(network, drawn)
+}
