@@ -1,6 +1,9 @@
 # Notes
 
 ## Open questions
+- **Should a single track that no train uses be refused?** It's accepted, as a branch with no service.
+  But a misspelled end looks the same, and if a double track is listed over it too, its trains go
+  unchecked and can meet head on. Refusing would stop that, and mean taking unused tracks out.
 - **Where is the old C module?** The spec came without it, so legacy/ holds one that was written
   from the spec's description. It knows nothing of protected connections or stretched stops.
 - **What does "protected" promise?** Anyone can wait for the next hour's train, so it's taken to
@@ -44,5 +47,7 @@
 - The same file and options always give the same timetable.
 - If no valid timetable is found, none is printed, and the closest one's faults go to standard error.
 - Every call but a line's last is printed as a departure, even if its stop is 0 minutes.
-- Names are compared exactly, and unknown fields are refused. A run is 1 to 1,440 minutes, a stop at
-  most 1,440, any other time at most 59, and a number of passengers at most a million.
+- Names are compared exactly. A file is refused if two stations differ only in case, in spacing, in
+  invisible characters or in how an accent is encoded.
+- Unknown fields are refused. A run is 1 to 1,440 minutes, a stop at most 1,440, any other time at
+  most 59, and a number of passengers at most a million.

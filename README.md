@@ -91,7 +91,8 @@ None of this proves that the command finishes, or that it never panics.
 
 ## What's only tested
 - That a fair file is accepted, and what's said of a bad one. The JSON is read by Stet's own library.
-- That a file is refused if a double track shows a halt to be missing from a single track's list.
+- That a file is refused if a double track shows a halt to be missing from a single track's list, or
+  if two stations' names read the same.
 - That the search finds valid timetables, and good ones.
 - Laying the report's rows out as text, and their order. So are the destinations, the notes on
   stretched stops and protected connections, the count of unchanged ones, and the lists of faults.

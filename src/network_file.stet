@@ -1,5 +1,6 @@
-// Reads a network from JSON. It refuses whatever could hide a train from the single-track rule,
-// such as a misspelled field, or a run over track that the file doesn't list.
+// Reads a network from JSON. It refuses slips that could hide a train from the single-track rule,
+// such as a misspelled field, or a run over track that the file doesn't list. NOTES.md has those
+// that it can't tell from a fair file.
 import json
 import ./entries {
   CallEntry, ConnectionEntry, LineEntry, NetworkEntry, SingleTrackEntry, describes, has_lines,
@@ -28,6 +29,8 @@ fn network_of(file: NetworkEntry) -> Network {
 
   singles = file.single_tracks.map(track => track.stations)
   listed = singles + file.double_tracks.map(track => track.stations)
+  check_spellings(listed)
+
   var network = Network {}
   for at, line in file.lines {
     invariant has_lines(network.lines, network.calls, file.lines[..at])
@@ -41,6 +44,15 @@ fn network_of(file: NetworkEntry) -> Network {
   check_no_halt_is_left_off(file)
   network.connections = file.connections.map(change => connection(network, change))
   network
+}
+
+// A single track that spelled a station in its own way would seem to have no trains there.
+fn check_spellings(listed: [List<Name>]) {
+  (one, other) = tracks.find_look_alikes(listed) else return
+  fail Invalid {
+    message: "stations \"{one}\" and \"{other}\" differ only in case, in spacing or invisibly. "
+      + "Copy one spelling over the other",
+  }
 }
 
 fn check_calls(line: LineEntry) {

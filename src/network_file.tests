@@ -144,6 +144,12 @@ test "mistakes in lines and tracks are named" {
     == "single track [B - Halt - C - B] needs two or more stations, each listed once"
 }
 
+test "stations have to differ in more than their spacing, but an accent or a dot is enough" {
+  spaced = valley.replace(`"Halt"`, `"Bad Au"`).replace(`"A"`, each(`"BadAu"`, `"Bad\u00a0Au"`))
+  expect parse(spaced) fails Invalid { message } and message.contains("differ only in")
+  expect parse(valley.replace(`"A"`, each(`"Hält"`, `"Halt."`))).lines.size == 2
+}
+
 test "mistakes in connections are named" {
   expect refusal(`"to": "Down"`, `"to": "X"`) == "connection from Up to X at C: there's no line X"
   expect refusal(`"to": "Down"`, `"to": "Up"`)
@@ -218,6 +224,10 @@ test "nor is one hidden by a name that's spelled another way, but reads the same
   unseen = each("\u{ad}", "\u{200b}", "\u{feff}")
   name = each(name.lower_ascii(), name + space, "{space}{name}", "{name[..at]}{unseen}{name[at..]}")
 
-  network = railways.network_of(drawn.file) catch Invalid(_) { return }
+  network = railways.network_of(drawn.file) catch e {
+    expect e.message.contains("differ only in")
+    return
+  }
+
   expect_drawn_trips(network, drawn)
 }

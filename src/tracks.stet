@@ -1,9 +1,33 @@
 // Works out which single tracks a train uses, from the stations that the tracks list.
+import unicode
 
 pub type Name = Text where is_name(it), "can't be blank or have control characters"
 
 fn is_name(text: Str) -> Bool {
   not text.is_blank() and not text.char_list().any(char => char.is_unsafe_to_print())
+}
+
+// Two spellings that the tracks have for what a reader would take to be one station.
+pub fn find_look_alikes(tracks: [List<Name>]) -> (Name, Name)? {
+  var spellings = Map<Text, Name>()
+  for track in tracks {
+    for station in track {
+      first = spellings.get_or_insert(as_read(station), station)
+      if first != station { return (first, station) }
+    }
+  }
+
+  none
+}
+
+// The name without regard to case, spacing, invisible characters or how its accents are encoded.
+fn as_read(name: Str) -> Text {
+  var visible = ""
+  for char in name.chars {
+    if not char.is_space() and not unicode.is_default_ignorable(char) { visible.push_char(char) }
+  }
+
+  unicode.name_key(visible)
 }
 
 // Whether a run from `from` to `to` may pass the station. It passes its own ends, and whatever a
