@@ -85,6 +85,7 @@ fn run(options: Options) {
 }
 
 fn main() -> u8 {
+  claim run called or any cli.report(_) returned code { code == result }
   claim if run called { (result == 0) == (run returned _) }
   claim if run called {
     (result == 1) == (run failed Failure { exit: :no_timetable, .. })

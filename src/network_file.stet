@@ -15,8 +15,8 @@ pub data Invalid { message: Text }
 pub fn parse(source: [u8]) -> Network {
   // The network has the file's lines, tracks and connections, and no train is hidden from a track.
   claim if succeeds {
-    any json.decode_strict<NetworkEntry>(text) returned file {
-      text == source and describes(file, result)
+    any json.decode_strict<NetworkEntry>(text, skips_unknown_fields) returned file {
+      text == source and not skips_unknown_fields and describes(file, result)
     }
   }
 

@@ -24,6 +24,9 @@ pub fn of_plan(plan: Plan) -> Text {
       and result.contains(text)
   }
 
+  // No other table is made, which could contradict those.
+  claim departure_table.calls.size == 1 and change_table.calls.size == 2 and totals.calls.size == 1
+
   network = plan.chosen.network
   improved = rows.changes(plan, :improved)
   worsened = rows.changes(plan, :worsened)
