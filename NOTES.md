@@ -8,10 +8,14 @@
   from the spec's description. It knows nothing of protected connections or stretched stops.
 - **What does "protected" promise?** Anyone can wait for the next hour's train, so it's taken to
   mean that the onward train never leaves during the walk. A connection may add a longest time too.
+  Without one, the search may move a train that was just caught to a minute before the feeder
+  arrives. The alternative is to require `within`, or to give it a default that the owner chooses.
 - **Does a stretched stop count as waiting?** It does here, for those on board. So neither the total
   nor the wait at changes alone can exceed a valid old timetable's.
 - **Do trains in the same direction need a headway?** The spec only keeps opposing trains apart, so
-  two trains may enter a single track together from the same end. Platforms aren't counted either.
+  two trains may enter a single track together from the same end, and a fast one may overtake a slow
+  one where there's no loop. Platforms aren't counted either. The alternative is to keep trains in
+  order there, which the old module doesn't, so fewer of its timetables would be valid.
 - **Which way does a train go where tracks overlap?** The file doesn't say, so a single track wins.
   A run between two of its stations is on it, even if a double track lists them too. But if each lists
   a station of its own between them, as B, X, C and B, Y, C do, they're taken to be two routes. If

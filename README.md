@@ -31,8 +31,9 @@ Part of what that prints:
       Total               4122  2816
 
 A connection's wait is the time on the platform after the walk. On four cores, 40 lines take about
-2 seconds, and 200 about 12. `--sweeps 5000` searches five times as long. The search may miss the
-best timetable, or fail to find a valid one that exists.
+3 seconds, and 200 from 12 to 30. A line's share of that grows with the square of its calls.
+`--sweeps 5000` searches five times as long. The search may miss the best timetable, or fail to find
+a valid one that exists.
 
 The exit code is 1 if no valid timetable was found, 2 for bad input, 3 if output was lost, and 4 if
 the C module disagrees about the new timetable's conflicts or wait.
@@ -49,13 +50,13 @@ minutes, and passengers are counted per hour.
 | | `run` | The time from the call before. The first call has none. |
 | | `stop`, `stretch` | The shortest stop, and how much longer it may be. Both default to 0. |
 | | `aboard` | Who sits through the stop. It's needed with `stretch`. |
-| `single_tracks` | `stations` | In order, with every halt. Trains can pass each other only at the first and the last. |
+| `single_tracks` | `stations` | In order, with every halt. Opposing trains pass only at the first and the last. |
 | | `margin` | How long it stays empty before a train enters the other way. It defaults to 0. |
 | `double_tracks` | `stations` | Trains can pass anywhere. Every run has to be on a track of one kind. |
 | `connections` | `at`, `from`, `to` | The station, and the two lines. |
 | | `walk`, `passengers` | The walking time, and how many change. |
 | | `protected` | If true, the onward train never leaves during the walk. |
-| | `within` | Optionally, a protected one's longest time from arrival to departure. |
+| | `within` | Optionally, a protected one's longest time from arrival to departure. Without it, that may be 59 minutes. |
 
 ## What's proved
 **The file.** If it's accepted:
@@ -80,8 +81,8 @@ stop is stretched. If it's valid:
 - The command never exits with 1. It would still exit with 4 if the C module disagreed.
 
 **The report.** Apart from the help, all that goes to standard output is one report, of the checked
-timetable for the input that was read. The exit code is 0 only if all of it was written. Its tables
-are made from:
+timetable for the input that was read. Once the options are accepted, the exit code is 0 only if all
+of it was written. Its tables are made from:
 - A row for each departure and no other, with the right station, minute and line.
 - A row for each improved or worsened connection and no other, with the right station, lines,
   passengers and waits.
@@ -93,6 +94,7 @@ None of this proves that the command finishes, or that it never panics.
 - That a fair file is accepted, and what's said of a bad one. The JSON is read by Stet's own library.
 - That a file is refused if a double track shows a halt to be missing from a single track's list, or
   if two stations' names read the same.
+- That the input comes from the file that the command line names.
 - That the search finds valid timetables, and good ones.
 - Laying the report's rows out as text, and their order. So are the destinations, the notes on
   stretched stops and protected connections, the count of unchanged ones, and the lists of faults.
