@@ -1,9 +1,9 @@
 # Notes
 
 ## Open questions
-- **Should a single track that no train uses be refused?** It's accepted, as a branch with no service.
-  But a misspelled end looks the same, and if a double track is listed over it too, its trains go
-  unchecked and can meet head on. Refusing would stop that, and mean taking unused tracks out.
+- **Should a single track that no train uses be refused?** It's accepted, as a branch with no
+  service. But a misspelled end looks the same, and if a double track is listed over it, its trains
+  go unchecked and can meet head on. Refusing would stop that, but unused tracks would have to go.
 - **Where is the old C module?** The spec came without it, so legacy/ holds one that was written
   from the spec's description. It knows nothing of protected connections or stretched stops.
 - **What does "protected" promise?** Anyone can wait for the next hour's train, so it's taken to
@@ -17,9 +17,10 @@
   one where there's no loop. Platforms aren't counted either. The alternative is to keep trains in
   order there, which the old module doesn't, so fewer of its timetables would be valid.
 - **Which way does a train go where tracks overlap?** The file doesn't say, so a single track wins.
-  A run between two of its stations is on it, even if a double track lists them too. But if each lists
-  a station of its own between them, as B, X, C and B, Y, C do, they're taken to be two routes. If
-  they're really one, a train that calls at Y isn't checked. The alternative is to refuse such files.
+  A run between two of its stations is on it, even if a double track lists them too. But if each
+  lists a station of its own between them, as B, X, C and B, Y, C do, they're taken as two routes.
+  If they're really one, as when X is Y misspelled, a train that calls at Y isn't checked. The
+  alternative is to refuse such files, and have every parallel double track listed in two parts.
 
 ## Rules that always hold
 1. Opposing trains never meet on single track, including across the top of the hour.
