@@ -132,6 +132,26 @@ test "so is a station that's spelled in two ways that look the same" with scenar
   })
 }
 
+test "so is a single track that no train runs over, as when an end is misspelled" with scenarios {
+  input = `
+    {"single_tracks": [{"stations": ["Birkegg", "Muhlau"]}],
+    "double_tracks": [{"stations": ["Aarfeld", "Birkegg", "Mühlau", "Seestadt"]}],
+    "lines": [
+      {"name": "Up", "passengers": 200, "calls": [{"at": "Aarfeld"},
+        {"at": "Birkegg", "run": 5}, {"at": "Mühlau", "run": 20}, {"at": "Seestadt", "run": 5}]},
+      {"name": "Down", "passengers": 100, "calls": [{"at": "Seestadt"},
+        {"at": "Mühlau", "run": 5}, {"at": "Birkegg", "run": 20}, {"at": "Aarfeld", "run": 5}]}],
+    "connections": []}
+    `
+  with_tool(() => {
+    expect run_command("", input: input) == CommandResult {
+      exit_code: 2,
+      stderr: "connections: no train runs over single track Birkegg - Muhlau, so check the "
+        + "spelling of its stations, or remove it\n",
+    }
+  })
+}
+
 test "lost output exits with 3" with scenarios {
   with_tool(() => {
     process = start_command("shuttle.json")
