@@ -4,7 +4,7 @@ import ./hour { Minute }
 import ./network {
   Call, CallId, Connection, Line, Minutes, Network, Passengers, SingleTrack, are_lines_of,
 }
-import ./passages { are_passages, is_through }
+import ./passages { are_passages, is_through, is_used }
 import ./tracks { Name, may_use }
 
 pub data NetworkEntry is Json {
@@ -45,6 +45,7 @@ pub spec fn describes(file: NetworkEntry, network: Network) -> Bool {
     and (every at, entry in file.single_tracks {
       is_single_track(network.single_tracks[at], entry, network.calls)
     })
+    and (every entry in file.single_tracks { is_used(entry.stations, network.calls) })
     and network.connections.size == file.connections.size
     and every at, entry in file.connections {
       is_connection(network.connections[at], entry, network.lines, network.calls)

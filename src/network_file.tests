@@ -231,3 +231,14 @@ test "nor is one hidden by a name that's spelled another way, but reads the same
 
   expect_drawn_trips(network, drawn)
 }
+
+test "nor by a plain misspelling of either end" (seed: u32, pick: u32) {
+  var drawn = with_through_track(seed), rng = random.new(pick)
+  if drawn.file.single_tracks.is_empty() { return }
+  edit track = drawn.file.single_tracks[rng.below(drawn.file.single_tracks.size)]
+  edit name = track.stations[each(0, track.stations.size - 1)]
+  name = "{name}x"
+
+  network = railways.network_of(drawn.file) catch Invalid(_) { return }
+  expect_drawn_trips(network, drawn)
+}

@@ -20,6 +20,13 @@ pub spec fn runs_along(way: Way, stations: [Name], calls: [Call], id: Int) -> Bo
     and from < to
 }
 
+// Some train runs along the track, one way or the other.
+pub spec fn is_used(stations: [Name], calls: [Call]) -> Bool {
+  any id in 0..calls.size {
+    runs_along(:outbound, stations, calls, id) or runs_along(:inbound, stations, calls, id)
+  }
+}
+
 // Each passage is a trip over the whole track, and every run along the track is part of one.
 pub spec fn are_passages(passages: [Passage], way: Way, stations: [Name], calls: [Call]) -> Bool {
   (every passage in passages { is_passage(passage, way, stations, calls) })
