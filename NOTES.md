@@ -1,9 +1,6 @@
 # Notes
 
 ## Open questions
-- **Should a single track that no train uses be refused?** It's accepted, as a branch with no
-  service. But a misspelled end looks the same, and if a double track is listed over it, its trains
-  go unchecked and can meet head on. Refusing would stop that, but unused tracks would have to go.
 - **Where is the old C module?** The spec came without it, so legacy/ holds one that was written
   from the spec's description. It knows nothing of protected connections or stretched stops.
 - **What does "protected" promise?** Anyone can wait for the next hour's train, so it's taken to
@@ -38,6 +35,7 @@
 - A run may pass whatever any track lists between its ends, or between two other stations that it
   may pass. If that includes two stations of a single track, both of the run's ends have to be on
   that track. Otherwise the file is refused, since it doesn't say when the train is there.
+- A file is refused if no train runs over one of its single tracks, since an end may be misspelled.
 - If two stations are next to each other on a single track, a double track that lists both has to
   have them next to each other too. Otherwise the file is refused, since a halt may have been left
   off. A double track that really goes another way is listed in two parts, as B, Y and Y, C.

@@ -50,7 +50,7 @@ minutes, and passengers are counted per hour.
 | | `run` | The time from the call before. The first call has none. |
 | | `stop`, `stretch` | The shortest stop, and how much longer it may be. Both default to 0. |
 | | `aboard` | Who sits through the stop. It's needed with `stretch`. |
-| `single_tracks` | `stations` | In order, with every halt. Opposing trains pass only at the first and the last. |
+| `single_tracks` | `stations` | In order, with every halt. Opposing trains pass only at the first and the last. Some train has to run over it. |
 | | `margin` | How long it stays empty before a train enters the other way. It defaults to 0. |
 | `double_tracks` | `stations` | Trains can pass anywhere. Every run has to be on a track of one kind. |
 | `connections` | `at`, `from`, `to` | The station, and the two lines. |
@@ -66,6 +66,7 @@ minutes, and passengers are counted per hour.
   even if its line skips a halt, turns back or uses the track twice.
 - No other run passes two stations of a single track, by what the file's tracks list between its
   ends. The proof knows no more of the railway than those lists say (see NOTES.md).
+- Some train runs over each single track.
 
 **The timetable.** The search's answer is checked on every run. That check is proved to accept
 exactly the timetables in which:

@@ -7,7 +7,7 @@ import ./entries {
   is_call, is_connection, is_only_call, is_single_track, shows_its_tracks,
 }
 import ./network { Call, CallId, Connection, Line, Network, SingleTrack }
-import ./passages
+import ./passages { is_used, runs_along }
 import ./tracks { Name }
 
 pub data Invalid { message: Text }
@@ -43,6 +43,11 @@ fn network_of(file: NetworkEntry) -> Network {
   network.single_tracks = file.single_tracks.map(track => single_track(network, track))
   check_no_halt_is_left_off(file)
   network.connections = file.connections.map(change => connection(network, change))
+  check_single_tracks_are_used(network.single_tracks)
+  prove every at, entry in file.single_tracks { is_used(entry.stations, network.calls) } by {
+    has_train(network.single_tracks[at], entry, network.calls)
+  }
+
   network
 }
 
@@ -166,6 +171,30 @@ fn check_no_halt_is_left_off(file: NetworkEntry) {
           + "single track, or split the double track between them if it goes another way",
       }
     }
+  }
+}
+
+// Its trains may be on a double track that's listed over it, and that spells an end another way.
+fn check_single_tracks_are_used(singles: [SingleTrack]) {
+  for track in singles {
+    if track.outbound.is_empty() and track.inbound.is_empty() {
+      fail Invalid {
+        message: "no train runs over single track {track.name}, so check the spelling of its "
+          + "stations, or remove it",
+      }
+    }
+  }
+}
+
+proof fn has_train(track: SingleTrack, entry: SingleTrackEntry, calls: [Call]) {
+  require is_single_track(track, entry, calls)
+  require not (track.outbound.is_empty() and track.inbound.is_empty())
+  claim is_used(entry.stations, calls)
+
+  if track.outbound.first() is some(trip) {
+    prove runs_along(:outbound, entry.stations, calls, trip.leaves)
+  } else {
+    prove runs_along(:inbound, entry.stations, calls, track.inbound[0].leaves)
   }
 }
 

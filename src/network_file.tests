@@ -57,13 +57,20 @@ test "a run over unlisted track is refused" {
     == "Down runs from C to C, but no track joins them"
 }
 
-// A railway with one line. Each letter is a station, and each word is a track.
+// A railway with an express, and an inbound local on each single track. Each letter is a station,
+// and each word is a track.
 fn express(singles: Str, doubles: Str, calls: Str) -> Text {
-  stops = calls.char_list().map(station => `{"at": "` + "{station}" + `", "run": 9}`)
+  var lines: List<Text> = [line_of("Express", calls.char_list())]
+  for track in singles.words() { lines.push(line_of(track, track.char_list().reversed())) }
   var text = `{"single_tracks": [` + track_list(singles)
   text += `], "double_tracks": [` + track_list(doubles)
-  text += `], "lines": [{"name": "Express", "passengers": 1, "calls": [`
-  text + stops[0].replace(`, "run": 9`, "") + ", " + stops[1..].join(", ") + "]}]}"
+  text + `], "lines": [` + lines.join(", ") + "]}"
+}
+
+fn line_of(name: Str, stations: [Char]) -> Text {
+  stops = stations.map(station => `{"at": "` + "{station}" + `", "run": 9}`)
+  text = `{"name": "` + name + `", "passengers": 1, "calls": [`
+  text + stops[0].replace(`, "run": 9`, "") + ", " + stops[1..].join(", ") + "]}"
 }
 
 fn track_list(words: Str) -> Text {
@@ -123,6 +130,16 @@ test "a double track can't list a station between two that are next to each othe
 test "a double track that goes another way is split there, or is the rest of a ring" {
   network = parse(express("BC", each("ABH HCD", "CBHC"), "BH"))
   expect network.single_tracks[0].outbound.is_empty()
+}
+
+test "each single track needs a train, but only in one direction" {
+  expect refusal(`"margin": 1}`, `"margin": 1}, {"stations": ["C", "D"]}`)
+    == "no train runs over single track C - D, so check the spelling of its stations, or remove it"
+  expect refusal(`{"stations": ["A", "B"]}`, `{"stations": ["A", "B"]}, {"stations": ["C", "D"]}`)
+    is none
+
+  one_way = each(`{"stations": ["A", "B"]}`, `{"stations": ["B", "A"]}`)
+  expect refusal(`"margin": 1}`, `"margin": 1}, ` + one_way) is none
 }
 
 test "a train can't start, end or turn where there's no loop" {
@@ -232,13 +249,13 @@ test "nor is one hidden by a name that's spelled another way, but reads the same
   expect_drawn_trips(network, drawn)
 }
 
-test "nor by a plain misspelling of either end" (seed: u32, pick: u32) {
+test "a plain misspelling of either end is refused, and shown in the message" (
+  seed: u32,
+  pick: u32,
+) {
   var drawn = with_through_track(seed), rng = random.new(pick)
   if drawn.file.single_tracks.is_empty() { return }
   edit track = drawn.file.single_tracks[rng.below(drawn.file.single_tracks.size)]
-  edit name = track.stations[each(0, track.stations.size - 1)]
-  name = "{name}x"
-
-  network = railways.network_of(drawn.file) catch Invalid(_) { return }
-  expect_drawn_trips(network, drawn)
+  track.stations[each(0, track.stations.size - 1)] = "Typo"
+  expect railways.network_of(drawn.file) fails Invalid { message } and message.contains("Typo")
 }

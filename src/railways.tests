@@ -101,8 +101,21 @@ pub fn tangle(seed: u32, line_count: Size, express_chance: F64 = 0.0) -> Tangle 
     drawn.file.lines.push(any_line("L{line}", route, 3, edit rng))
   }
 
+  if not drawn.hides_a_train { double_unused_tracks(edit drawn) }
   drawn.file.connections = any_connections(drawn.file.lines, edit rng)
   drawn
+}
+
+// A file can't have a single track with no trains.
+fn double_unused_tracks(edit drawn: Tangle) {
+  for at in reverse 0..drawn.file.single_tracks.size {
+    if drawn.trips.any(trip => trip.track == at) { continue }
+    unused = drawn.file.single_tracks.remove(at)
+    drawn.file.double_tracks.push(DoubleTrackEntry { stations: unused.stations })
+    for edit trip in drawn.trips {
+      if trip.track > at { trip.track -= 1 }
+    }
+  }
 }
 
 fn add_section(edit file: NetworkEntry, at: Size, edit rng: Rng) -> Section {
