@@ -152,6 +152,27 @@ test "so is a single track that no train runs over, as when an end is misspelled
   })
 }
 
+test "so is a halt that the double track spells another way" with scenarios {
+  input = `
+    {"single_tracks": [{"stations": ["Birkegg", "Ruti", "Oberwil"]}],
+    "double_tracks": [{"stations": ["Birkegg", "Rüti", "Oberwil"]}],
+    "lines": [
+      {"name": "Local", "passengers": 200, "calls": [
+        {"at": "Birkegg"}, {"at": "Rüti", "run": 10}, {"at": "Oberwil", "run": 10}]},
+      {"name": "Express", "passengers": 100, "calls": [
+        {"at": "Oberwil"}, {"at": "Birkegg", "run": 15}]}],
+    "connections": []}
+    `
+  with_tool(() => {
+    expect run_command("", input: input) == CommandResult {
+      exit_code: 2,
+      stderr: "connections: single track Birkegg - Ruti - Oberwil and double track "
+        + "Birkegg - Rüti - Oberwil differ between Birkegg and Oberwil, so correct the list, or "
+        + "split the double track there if it goes another way\n",
+    }
+  })
+}
+
 test "lost output exits with 3" with scenarios {
   with_tool(() => {
     process = start_command("shuttle.json")
