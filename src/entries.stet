@@ -5,7 +5,7 @@ import ./network {
   Call, CallId, Connection, Line, Minutes, Network, Passengers, SingleTrack, are_lines_of,
 }
 import ./passages { are_passages, is_through, is_used }
-import ./tracks { Name, may_use }
+import ./tracks { Name, has_detour, may_use }
 
 pub data NetworkEntry is Json {
   lines: List<LineEntry>,
@@ -46,10 +46,17 @@ pub spec fn describes(file: NetworkEntry, network: Network) -> Bool {
       is_single_track(network.single_tracks[at], entry, network.calls)
     })
     and (every entry in file.single_tracks { is_used(entry.stations, network.calls) })
+    and has_no_detour(file)
     and network.connections.size == file.connections.size
     and every at, entry in file.connections {
       is_connection(network.connections[at], entry, network.lines, network.calls)
     }
+}
+
+pub spec fn has_no_detour(file: NetworkEntry) -> Bool {
+  every single in file.single_tracks {
+    every double in file.double_tracks { not has_detour(single.stations, double.stations) }
+  }
 }
 
 // These are the file's lines and calls, in its order, and there are no others.

@@ -259,3 +259,15 @@ test "a plain misspelling of either end is refused, and shown in the message" (
   track.stations[each(0, track.stations.size - 1)] = "Typo"
   expect railways.network_of(drawn.file) fails Invalid { message } and message.contains("Typo")
 }
+
+test "whichever of its halts are misspelled, no train is hidden from it" (seed: u32, pick: u32) {
+  var drawn = with_through_track(seed), rng = random.new(pick)
+  for edit track in drawn.file.single_tracks {
+    for edit station in track.stations {
+      if station.starts_with("H") and rng.chance(0.5) { station = "{station}x" }
+    }
+  }
+
+  network = railways.network_of(drawn.file) catch Invalid(_) { return }
+  expect_drawn_trips(network, drawn)
+}

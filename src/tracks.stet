@@ -86,6 +86,23 @@ pub fn joins(track: [Name], from: Name, to: Name) -> Bool {
   from != to and track.has(from) and track.has(to)
 }
 
+// The double track leaves the single track at one station, and next meets it at another. What it
+// lists between them may be the single track's own halts, misspelled or left off.
+pub spec fn has_detour(single: [Name], double: [Name]) -> Bool {
+  any last in 0..double.size {
+    any first in 0..last - 1 { is_detour(single, double, first, last) }
+  }
+}
+
+spec fn is_detour(single: [Name], double: [Name], first: Int, last: Int) -> Bool {
+  0 <= first < last - 1
+    and last < double.size
+    and double[first] != double[last]
+    and single.has(double[first])
+    and single.has(double[last])
+    and every at in first + 1..last { not single.has(double[at]) }
+}
+
 // Two stations that are next to each other on the single track, and that the double track only
 // lists with others between them. Those others may be halts on the single track.
 pub fn find_parted(single: [Name], double: [Name]) -> (Name, Name)? {
