@@ -13,11 +13,6 @@
   two trains may enter a single track together from the same end, and a fast one may overtake a slow
   one where there's no loop. Platforms aren't counted either. The alternative is to keep trains in
   order there, which the old module doesn't, so fewer of its timetables would be valid.
-- **Which way does a train go where tracks overlap?** The file doesn't say, so a single track wins.
-  A run between two of its stations is on it, even if a double track lists them too. But if each
-  lists a station of its own between them, as B, X, C and B, Y, C do, they're taken as two routes.
-  If they're really one, as when X is Y misspelled, a train that calls at Y isn't checked. The
-  alternative is to refuse such files, and have every parallel double track listed in two parts.
 
 ## Rules that always hold
 1. Opposing trains never meet on single track, including across the top of the hour.
@@ -36,9 +31,12 @@
   may pass. If that includes two stations of a single track, both of the run's ends have to be on
   that track. Otherwise the file is refused, since it doesn't say when the train is there.
 - A file is refused if no train runs over one of its single tracks, since an end may be misspelled.
+- A run between two stations of a single track is on it, even if a double track lists them too.
+- A file is refused if one double track lists a station of a single track, then only stations that
+  aren't on it, and then a different station of it. A halt may be misspelled or left off. A double
+  track that really goes another way is listed in two parts, as B, Y and Y, C.
 - If two stations are next to each other on a single track, a double track that lists both has to
-  have them next to each other too. Otherwise the file is refused, since a halt may have been left
-  off. A double track that really goes another way is listed in two parts, as B, Y and Y, C.
+  have them next to each other too.
 - The two directions of a route aren't tied together. To keep time for turning a train, add a
   protected connection with no passengers.
 - A line may visit a station twice, but a connection there has to mean one arrival and one departure.

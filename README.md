@@ -52,11 +52,24 @@ minutes, and passengers are counted per hour.
 | | `aboard` | Who sits through the stop. It's needed with `stretch`. |
 | `single_tracks` | `stations` | In order, with every halt. Opposing trains pass only at the first and the last. Some train has to run over it. |
 | | `margin` | How long it stays empty before a train enters the other way. It defaults to 0. |
-| `double_tracks` | `stations` | Trains can pass anywhere. Every run has to be on a track of one kind. |
+| `double_tracks` | `stations` | Trains can pass anywhere. Every run has to be on a track of one kind. List a second route between two stations of a single track in two parts, as B, Y and Y, C. |
 | `connections` | `at`, `from`, `to` | The station, and the two lines. |
 | | `walk`, `passengers` | The walking time, and how many change. |
 | | `protected` | If true, the onward train never leaves during the walk. |
 | | `within` | Optionally, a protected one's longest time from arrival to departure. Without it, that may be 59 minutes. |
+
+### What a misspelling can still hide
+Two spellings are two stations, and the command doesn't guess otherwise. Where a double track is
+listed over a single one, a train that uses the double track's spelling is taken to be on double
+track. That's refused in most files, but it goes unchecked, and can meet another head on, if:
+- An end is spelled in two ways, and some other train uses the single track's spelling. An example
+  is single track B, Muhlau and double track A, B, Mühlau, with a line to each.
+- A halt is misspelled or left off, no one double track lists it between two stations of the single
+  track, and some other train runs over the single track. An example is single track B, Ruti, O and
+  double tracks B, Rüti and Rüti, O, which is just how a second route is listed.
+
+Likewise, two single tracks that spell a station differently are taken for two routes, if each has
+a train.
 
 ## What's proved
 **The file.** If it's accepted:
@@ -65,8 +78,10 @@ minutes, and passengers are counted per hour.
 - Every run between two stations of a single track is checked against the trains that oppose it,
   even if its line skips a halt, turns back or uses the track twice.
 - No other run passes two stations of a single track, by what the file's tracks list between its
-  ends. The proof knows no more of the railway than those lists say (see NOTES.md).
+  ends. The proof knows no more of the railway than those lists say.
 - Some train runs over each single track.
+- No double track leaves a single track for stations that aren't on it, and then comes back to it
+  at a different station.
 
 **The timetable.** The search's answer is checked on every run. That check is proved to accept
 exactly the timetables in which:
@@ -93,8 +108,8 @@ None of this proves that the command finishes, or that it never panics.
 
 ## What's only tested
 - That a fair file is accepted, and what's said of a bad one. The JSON is read by Stet's own library.
-- That a file is refused if a double track shows a halt to be missing from a single track's list, or
-  if two stations' names read the same.
+- That a file is refused if a double track parts two neighbors on a single track with another of
+  its stations, or if two stations' names read the same.
 - That the input comes from the file that the command line names.
 - That the search finds valid timetables, and good ones.
 - Laying the report's rows out as text, and their order. So are the destinations, the notes on

@@ -108,9 +108,9 @@ test "so is a halt that's left off a single track's list" with scenarios {
   with_tool(() => {
     expect run_command("", input: input) == CommandResult {
       exit_code: 2,
-      stderr: "connections: single track B - C has no station between B and C, but double track "
-        + "A - B - Halt - C - D has. Add what's missing to the single track, or split the double "
-        + "track between them if it goes another way\n",
+      stderr: "connections: single track B - C and double track A - B - Halt - C - D differ "
+        + "between B and C, so correct the list, or split the double track there if it goes "
+        + "another way\n",
     }
   })
 }
@@ -170,6 +170,53 @@ test "so is a halt that the double track spells another way" with scenarios {
         + "Birkegg - Rüti - Oberwil differ between Birkegg and Oberwil, so correct the list, or "
         + "split the double track there if it goes another way\n",
     }
+  })
+}
+
+test "a second route that's listed in two parts is double track" with scenarios {
+  input = `
+    {"single_tracks": [{"stations": ["Aarfeld", "Mühlau", "Birkegg"]}],
+    "double_tracks": [
+      {"stations": ["Westheim", "Aarfeld", "Rüti"]}, {"stations": ["Rüti", "Birkegg"]}],
+    "lines": [
+      {"name": "IR", "passengers": 300, "calls": [
+        {"at": "Westheim"}, {"at": "Aarfeld", "run": 10}]},
+      {"name": "Slow", "passengers": 200, "calls": [
+        {"at": "Aarfeld"}, {"at": "Rüti", "run": 10}, {"at": "Birkegg", "run": 10}]},
+      {"name": "Fast", "passengers": 100, "calls": [
+        {"at": "Aarfeld"}, {"at": "Rüti", "run": 2}, {"at": "Birkegg", "run": 3}]},
+      {"name": "Local", "passengers": 50, "calls": [
+        {"at": "Aarfeld"}, {"at": "Mühlau", "run": 4}, {"at": "Birkegg", "run": 4}]}],
+    "connections": [
+      {"at": "Aarfeld", "from": "IR", "to": "Slow", "walk": 2, "passengers": 50},
+      {"at": "Aarfeld", "from": "IR", "to": "Fast", "walk": 3, "passengers": 10},
+      {"at": "Aarfeld", "from": "IR", "to": "Local", "walk": 2, "passengers": 20}]}
+    `
+  stdout = """
+    Departures
+      Westheim  :00  IR     to Aarfeld
+      Aarfeld   :12  Slow   to Birkegg
+                :12  Local  to Birkegg
+                :13  Fast   to Birkegg
+      Rüti      :15  Fast   to Birkegg
+                :22  Slow   to Birkegg
+      Mühlau    :16  Local  to Birkegg
+
+    Connections improved: 0
+
+    Connections worsened: 0
+
+    Connections unchanged: 3
+
+    Wait in passenger minutes an hour
+                          Old  New
+      Changing trains       0    0
+      In stretched stops    0    0
+      Total                 0    0
+
+    """
+  with_tool(() => {
+    expect run_command("", input: input) == CommandResult { stdout }
   })
 }
 

@@ -1,10 +1,10 @@
 // Reads a network from JSON. It refuses slips that could hide a train from the single-track rule,
-// such as a misspelled field, or a run over track that the file doesn't list. NOTES.md has those
+// such as a misspelled field, or a run over track that the file doesn't list. README.md has those
 // that it can't tell from a fair file.
 import json
 import ./entries {
   CallEntry, ConnectionEntry, LineEntry, NetworkEntry, SingleTrackEntry, describes, has_lines,
-  is_call, is_connection, is_only_call, is_single_track, shows_its_tracks,
+  has_no_detour, is_call, is_connection, is_only_call, is_single_track, shows_its_tracks,
 }
 import ./network { Call, CallId, Connection, Line, Network, SingleTrack }
 import ./passages { is_used, runs_along }
@@ -41,7 +41,7 @@ fn network_of(file: NetworkEntry) -> Network {
   }
 
   network.single_tracks = file.single_tracks.map(track => single_track(network, track))
-  check_no_halt_is_left_off(file)
+  check_halts_agree(file)
   network.connections = file.connections.map(change => connection(network, change))
   check_single_tracks_are_used(network.single_tracks)
   prove every at, entry in file.single_tracks { is_used(entry.stations, network.calls) } by {
@@ -160,15 +160,20 @@ fn single_track(network: Network, entry: SingleTrackEntry) -> SingleTrack {
   }
 }
 
-// A train that called at such a halt would seem to be on the double track all the way.
-fn check_no_halt_is_left_off(file: NetworkEntry) {
+// A train that called at a halt which only the double track has there would seem to be on the
+// double track all the way.
+fn check_halts_agree(file: NetworkEntry) {
+  claim if succeeds { has_no_detour(file) }
+
   for single in file.single_tracks {
     for double in file.double_tracks {
-      (from, to) = tracks.find_parted(single.stations, double.stations) else continue
+      (from, to) = tracks.find_detour(single.stations, double.stations)
+        else tracks.find_parted(single.stations, double.stations)
+        else continue
       fail Invalid {
-        message: "single track {single.stations.join(" - ")} has no station between {from} and "
-          + "{to}, but double track {double.stations.join(" - ")} has. Add what's missing to the "
-          + "single track, or split the double track between them if it goes another way",
+        message: "single track {single.stations.join(" - ")} and double track "
+          + "{double.stations.join(" - ")} differ between {from} and {to}, so correct the list, or "
+          + "split the double track there if it goes another way",
       }
     }
   }

@@ -111,25 +111,41 @@ test "a line that lists those ends holds the single track" {
 test "a run may skip stations where it keeps off the single track" {
   expect skipped("CD", "ABCD", "AC") is none
   expect skipped("BX", "ABCD", "AD") is none
-  expect skipped("BHD", "ABCDE", "ACE") is none
+  expect skipped("BHD", "ABC CDE", "ACE") is none
   expect skipped("BC", "AB CD AD", "AD") is none
   expect skipped("BC", "ABCA AZ", "AZ") is none
 }
 
 test "a double track can't list a station between two that are next to each other on a single" {
   source = express(each("BC", "CB", "BCX"), each("BHC", "ABHCD", "AB DCHGBA"), "BH")
-  expect parse(source) fails Invalid { message } and message.contains("has no station between")
+  expect parse(source) fails Invalid { message } and message.contains("differ between")
 
   expect parse(express("BXC", "ABHGXCD", "AB")) fails Invalid {
-    message: "single track B - X - C has no station between B and X, but double track "
-      + "A - B - H - G - X - C - D has. Add what's missing to the single track, or split the "
-      + "double track between them if it goes another way",
+    message: "single track B - X - C and double track A - B - H - G - X - C - D differ between B "
+      + "and X, so correct the list, or split the double track there if it goes another way",
   }
 }
 
-test "a double track that goes another way is split there, or is the rest of a ring" {
-  network = parse(express("BC", each("ABH HCD", "CBHC"), "BH"))
+test "not even one that the single track has somewhere else" {
+  expect parse(express("BCX", "ABXC", "AB")) fails Invalid { message }
+    and message.contains("differ between B and C")
+}
+
+test "nor can it leave a single track and come back at another station" {
+  single = each("BC", "BHC", "CHB", "BHCX")
+  source = express(single, each("BYC", "ABYZCD", "CBYC", "BZBYC", "AB BYC"), "BY")
+  expect parse(source) fails Invalid { message } and message.contains("differ between B and C")
+  expect parse(express("BHGC", "ABHYC", "AB")) fails Invalid { message }
+    and message.contains("differ between H and C")
+}
+
+test "a double track that goes another way is split there, or comes back to the same station" {
+  network = parse(express(each("BC", "BXC"), each("ABH HCD", "CBH HC", "BHGB"), "BH"))
   expect network.single_tracks[0].outbound.is_empty()
+}
+
+test "a ring is split by starting its list at a station off the single track" {
+  expect skipped("BC", "HCBH", "BC") is none
 }
 
 test "each single track needs a train, but only in one direction" {

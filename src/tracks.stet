@@ -103,8 +103,24 @@ spec fn is_detour(single: [Name], double: [Name], first: Int, last: Int) -> Bool
     and every at in first + 1..last { not single.has(double[at]) }
 }
 
+// The stations at which a detour starts and ends.
+pub fn find_detour(single: [Name], double: [Name]) -> (Name, Name)? {
+  claim (result is not none) == has_detour(single, double)
+
+  for last, to in double {
+    if not single.has(to) { continue }
+    first = double[..last].find_last_where(station => single.has(station)) else continue
+    if first + 1 < last and double[first] != to {
+      prove is_detour(single, double, first, last)
+      return (double[first], to)
+    }
+  }
+
+  none
+}
+
 // Two stations that are next to each other on the single track, and that the double track only
-// lists with others between them. Those others may be halts on the single track.
+// lists with others between them. Those others may be in the wrong place on the single track.
 pub fn find_parted(single: [Name], double: [Name]) -> (Name, Name)? {
   for at in 1..single.size {
     from = single[at - 1]
