@@ -220,6 +220,128 @@ test "a second route that's listed in two parts is double track" with scenarios 
   })
 }
 
+// IR feeds two trains that go on over the same single track.
+const junction = `
+  {"single_tracks": [{"stations": ["Aarfeld", "Birkegg"]}],
+  "double_tracks": [{"stations": ["Westheim", "Aarfeld"]}],
+  "lines": [
+    {"name": "IR", "passengers": 300, "calls": [{"at": "Westheim"}, {"at": "Aarfeld", "run": 10}]},
+    {"name": "Slow", "passengers": 200, "calls": [{"at": "Aarfeld"}, {"at": "Birkegg", "run": 20}]},
+    {"name": "Fast", "passengers": 100, "calls": [{"at": "Aarfeld"}, {"at": "Birkegg", "run": 5}]}],
+  "connections": [
+    {"at": "Aarfeld", "from": "IR", "to": "Slow", "walk": 2, "passengers": 50},
+    {"at": "Aarfeld", "from": "IR", "to": "Fast", "walk": 7, "passengers": 10}]}
+  `
+
+test "a fast train waits, so as not to overtake a slow one on single track" with scenarios {
+  stdout = """
+    Departures
+      Westheim  :00  IR    to Aarfeld
+      Aarfeld   :12  Slow  to Birkegg
+                :28  Fast  to Birkegg
+
+    Connections improved: 0
+
+    Connections worsened: 1
+      At       From  To    Passengers  Old wait  New wait
+      Aarfeld  IR    Fast          10         0        11
+
+    Connections unchanged: 1
+
+    Wait in passenger minutes an hour
+                          Old  New
+      Changing trains       0  110
+      In stretched stops    0    0
+      Total                 0  110
+
+    The old timetable isn't valid, so its wait sets no limit:
+      Slow and Fast don't keep their order on single track Aarfeld - Birkegg
+
+    """
+  with_tool(() => {
+    expect run_command("", input: junction) == CommandResult { stdout }
+  })
+}
+
+test "nor does it overtake across the top of the hour" with scenarios {
+  input = junction
+    .replace(`"run": 10`, `"run": 53`)
+    .replace(`2, "passengers": 50`, `2, "passengers": 10`)
+    .replace(`7, "passengers": 10`, `7, "passengers": 50`)
+  stdout = """
+    Departures
+      Westheim  :00  IR    to Aarfeld
+      Aarfeld   :00  Fast  to Birkegg
+                :01  Slow  to Birkegg
+
+    Connections improved: 0
+
+    Connections worsened: 1
+      At       From  To    Passengers  Old wait  New wait
+      Aarfeld  IR    Slow          10         0         6
+
+    Connections unchanged: 1
+
+    Wait in passenger minutes an hour
+                          Old  New
+      Changing trains       0   60
+      In stretched stops    0    0
+      Total                 0   60
+
+    The old timetable isn't valid, so its wait sets no limit:
+      Slow and Fast don't keep their order on single track Aarfeld - Birkegg
+
+    """
+  with_tool(() => {
+    expect run_command("", input: input) == CommandResult { stdout }
+  })
+}
+
+test "equally fast trains enter a minute apart, whatever the margin" with scenarios {
+  input = junction
+    .replace(`"Birkegg"]`, `"Birkegg"], "margin": 3`)
+    .replace(`"run": 20`, `"run": 10`)
+    .replace(`"run": 5`, `"run": 10`)
+    .replace(`7, "passengers": 10`, `2, "passengers": 10, "protected": true, "within": 59`)
+  stdout = """
+    Departures
+      Westheim  :00  IR    to Aarfeld
+      Aarfeld   :12  Slow  to Birkegg
+                :13  Fast  to Birkegg
+
+    Connections improved: 0
+
+    Connections worsened: 1
+      At       From  To    Passengers  Old wait  New wait
+      Aarfeld  IR    Fast          10         0         1  protected
+
+    Connections unchanged: 1
+
+    Wait in passenger minutes an hour
+                          Old  New
+      Changing trains       0   10
+      In stretched stops    0    0
+      Total                 0   10
+
+    The old timetable isn't valid, so its wait sets no limit:
+      Slow and Fast don't keep their order on single track Aarfeld - Birkegg
+
+    """
+  with_tool(() => {
+    expect run_command("", input: input) == CommandResult { stdout }
+  })
+}
+
+test "if one train takes 59 minutes longer than another, there's no timetable" with scenarios {
+  with_tool(() => {
+    expect run_command("", input: junction.replace(`"run": 20`, `"run": 64`)) == CommandResult {
+      exit_code: 1,
+      stderr: "connections: found no valid timetable. In the closest one:\n"
+        + "  Slow and Fast don't keep their order on single track Aarfeld - Birkegg\n",
+    }
+  })
+}
+
 test "lost output exits with 3" with scenarios {
   with_tool(() => {
     process = start_command("shuttle.json")
