@@ -9,6 +9,7 @@ pub data Times { arrival: Int, departure: Int }
 pub type Timetable { pub readonly network: Network, pub readonly times: List<Times> }
   claim keeps_running_times(@network, @times)
   claim trains_never_meet(@network, @times)
+  claim trains_keep_order(@network, @times)
   claim protects_connections(@network, @times)
 
 pub fn Timetable.checked(network: Network, times: [Times]) -> Timetable? {
@@ -24,6 +25,7 @@ pub fn Timetable.checked(network: Network, times: [Times]) -> Timetable? {
 pub spec fn is_valid(network: Network, times: [Times]) -> Bool {
   keeps_running_times(network, times)
     and trains_never_meet(network, times)
+    and trains_keep_order(network, times)
     and protects_connections(network, times)
 }
 
@@ -105,6 +107,32 @@ fn meet(track: SingleTrack, a: Passage, b: Passage, times: [Times]) -> Bool {
 // When a train keeps opposing ones off a single track.
 pub fn held(passage: Passage, margin: Int, times: [Times]) -> Span {
   Span { start: times[passage.enters].departure, end: times[passage.leaves].arrival + margin }
+}
+
+pub spec fn trains_keep_order(network: Network, times: [Times]) -> Bool {
+  every track in network.single_tracks {
+    all_keep_order(track.outbound, times) and all_keep_order(track.inbound, times)
+  }
+}
+
+// This takes each pair of trips once, even if they're made by the same line.
+spec fn all_keep_order(passages: [Passage], times: [Times]) -> Bool {
+  every a in passages {
+    every b in passages {
+      if a.enters < b.enters { keep_order(a, b, times) }
+    }
+  }
+}
+
+// In whichever hours two trains run, the same one is ahead at both ends of the track.
+spec fn keep_order(a: Passage, b: Passage, times: [Times]) -> Bool {
+  every hours: Int { one_is_ahead(a, b, times, hours) }
+}
+
+pub spec fn one_is_ahead(a: Passage, b: Passage, times: [Times], hours: Int) -> Bool {
+  entering = departure(times, b.enters) + 60 * hours - departure(times, a.enters)
+  leaving = arrival(times, b.leaves) + 60 * hours - arrival(times, a.leaves)
+  (entering >= 1 and leaving >= 1) or (entering <= -1 and leaving <= -1)
 }
 
 pub spec fn protects_connections(network: Network, times: [Times]) -> Bool {
