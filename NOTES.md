@@ -9,23 +9,24 @@
   arrives. The alternative is to require `within`, or to give it a default that the owner chooses.
 - **Does a stretched stop count as waiting?** It does here, for those on board. So neither the total
   nor the wait at changes alone can exceed a valid old timetable's.
-- **Do trains in the same direction need a headway?** The spec only keeps opposing trains apart, so
-  two trains may enter a single track together from the same end, and a fast one may overtake a slow
-  one where there's no loop. Platforms aren't counted either. The alternative is to keep trains in
-  order there, which the old module doesn't, so fewer of its timetables would be valid.
 
 ## Rules that always hold
 1. Opposing trains never meet on single track, including across the top of the hour.
-2. A protected connection always leaves the time to walk to the other train.
-3. Passengers never wait longer in total than under a valid old timetable.
-4. No train runs faster or stops more briefly than planned, or stands longer than it's allowed to.
-5. If the old timetable is valid, the command never says that it found none.
-6. What's printed is the timetable that was checked, and no worsened connection is left out.
+2. Trains that run the same way over a single track reach its far end in the order in which they
+   entered, including across the top of the hour.
+3. A protected connection always leaves the time to walk to the other train.
+4. Passengers never wait longer in total than under a valid old timetable.
+5. No train runs faster or stops more briefly than planned, or stands longer than it's allowed to.
+6. If the old timetable is valid, the command never says that it found none.
+7. What's printed is the timetable that was checked, and no worsened connection is left out.
 
 ## Other rules
 - A train holds a single track from its departure at one end until its arrival at the other. With no
   margin, an opposing train may leave in the minute that it arrives. A train that turns at the end
   has to wait out the margin too.
+- Two trips the same way that don't keep their order get a line in a list of faults, after the
+  conflicts and before the broken connections. The line that's earlier in the file is named first.
+- Platforms aren't counted.
 - A line can't start, end, turn or branch off at a halt inside a single track. Such a file is refused.
 - A run may pass whatever any track lists between its ends, or between two other stations that it
   may pass. If that includes two stations of a single track, both of the run's ends have to be on
@@ -41,7 +42,7 @@
   protected connection with no passengers.
 - A line may visit a station twice, but a connection there has to mean one arrival and one departure.
 - The old module gives a line the earliest minute with the fewest conflicts, and then the least wait.
-  Equally busy lines are placed in the file's order.
+  Equally busy lines are placed in the file's order. It takes no care of the order of trains.
 - A valid old timetable stays as it is unless the new one has less waiting. An invalid one is still
   compared with, and the report lists its faults.
 - The busiest line in each connected part of the network keeps its old start.

@@ -58,6 +58,10 @@ minutes, and passengers are counted per hour.
 | | `protected` | If true, the onward train never leaves during the walk. |
 | | `within` | Optionally, a protected one's longest time from arrival to departure. Without it, that may be 59 minutes. |
 
+Trains may follow each other over a single track, but one of them enters at least a minute before
+the other, and reaches the far end at least a minute before it. Only the track's two ends count, so
+their order at the halts in between isn't checked. The margin plays no part in this.
+
 ### What a misspelling can still hide
 Two spellings are two stations, and the command doesn't guess otherwise. Where a double track is
 listed over a single one, a train that uses the double track's spelling is taken to be on double
@@ -87,6 +91,9 @@ a train.
 exactly the timetables in which:
 - Opposing trains are never on a single track together, whichever hours they run in. A second proof,
   src/head_on.stet, shows from the file's own stations that no accepted timetable has such a moment.
+- Of two trains that run the same way over a single track, the same one is at least a minute ahead
+  at both ends, whichever hours they run in, and even if they're two trips of one line.
+  src/overtaking.stet shows that from the file's own stations too.
 - A protected connection's onward train never leaves during the walk, and leaves within its limit.
 - Every run takes its planned time, and every stop is within its limits.
 
@@ -118,4 +125,4 @@ None of this proves that the command finishes, or that it never panics.
 - The C module in legacy/ and its glue, src/old_module.c. Their placement is compared with a plain
   version in Stet for up to 8 lines, and with one in test/large.py for up to 200. They run in a
   sandbox. On every run they also score the new timetable and look for conflicts, and it's only
-  printed if they agree.
+  printed if they agree. They know nothing of the order of trains.

@@ -12,7 +12,10 @@ pub type Leg = Size
 pub data Segment { from: CallId, to: CallId }
 
 // Something that ties the times of two trains together.
-pub type Tie = connection(Connection) | opposing(a: Passage, b: Passage, margin: Minute)
+pub type Tie =
+  | connection(Connection)
+  | opposing(a: Passage, b: Passage, margin: Minute)
+  | following(a: Passage, b: Passage)
 
 // A tie as one of its legs sees it, with a leg of the other train.
 pub data Link { tie: Size, other: Leg }
@@ -42,9 +45,18 @@ pub fn Draft.new(network: Network, take times: List<Times>, penalty: F64) -> Dra
     for a in track.outbound {
       for b in track.inbound { draft.add_tie(:opposing(a, b, track.margin), penalty) }
     }
+
+    draft.add_following_ties(track.outbound, penalty)
+    draft.add_following_ties(track.inbound, penalty)
   }
 
   draft
+}
+
+fn Draft.add_following_ties(edit self, passages: [Passage], penalty: F64) {
+  for at, a in passages {
+    for b in passages[at + 1..] { @add_tie(:following(a, b), penalty) }
+  }
 }
 
 fn Draft.add_tie(edit self, tie: Tie, penalty: F64) {
@@ -63,7 +75,7 @@ fn Draft.add_tie(edit self, tie: Tie, penalty: F64) {
 fn Tie.legs(self) -> [Leg; 4] {
   match self {
     :connection(change) => [change.feeder - 1, change.feeder - 1, change.onward, change.onward]
-    :opposing(a, b, _) => [a.enters, a.leaves - 1, b.enters, b.leaves - 1]
+    :opposing(a, b, _) | :following(a, b) => [a.enters, a.leaves - 1, b.enters, b.leaves - 1]
   }
 }
 
@@ -147,6 +159,17 @@ fn Draft.add_tie_costs(self, edit prices: Prices, tie: Size, seen_from: Leg) {
         cost += penalty * F64(hour.overlap(moved_a, moved_b))
       }
     }
+    :following(a, b) => {
+      (entering, leaving) = timetable.lags(a, b, @times)
+      for at, edit cost in prices.costs {
+        shift = prices.earliest + at
+        leeway = hour.leeway(
+          entering + shift * (moves[2] - moves[0]),
+          leaving + shift * (moves[3] - moves[1]),
+        )
+        cost += penalty * F64(max(-leeway, 0))
+      }
+    }
   }
 }
 
@@ -176,6 +199,7 @@ fn Tie.broken_minutes(self, times: [Times]) -> Int {
     :opposing(a, b, margin) => {
       hour.overlap(timetable.held(a, margin, times), timetable.held(b, margin, times))
     }
+    :following(a, b) => max(-timetable.order_leeway(a, b, times), 0)
   }
 }
 

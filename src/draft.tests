@@ -36,7 +36,7 @@ test "each priced shift can be driven, and costs what it was priced at" (seed: u
 }
 
 test "a draft has no broken minutes exactly when it's valid" (seed: u32, pick: u32) {
-  network = railways.valley(seed, 2)
+  network = railways.valley(seed, each(2, 3))
   draft = Draft(network, railways.any_times(pick, network), 1.0)
   expect (draft.score().broken_minutes == 0)
     == (timetable.Timetable.checked(network, draft.times) is not none)

@@ -43,3 +43,25 @@ pub fn overlap(a: Span, b: Span) -> Int {
 
   max(a.end - a.start - lead, 0) + max(lead + b.end - b.start - 60, 0)
 }
+
+// Both times are after the top of the hour that's this many hours back, or both are before it.
+pub spec fn on_one_side(one: Int, other: Int, hours: Int) -> Bool {
+  min(one, other) + 60 * hours > 0 or max(one, other) + 60 * hours < 0
+}
+
+// How many minutes two times have to spare, before the top of an hour is at one of them or between
+// them. It's negative if that's already so, and the more so the further they have to move.
+pub fn leeway(one: Int, other: Int) -> Int {
+  claim (result >= 0) == every hours: Int { on_one_side(one, other, hours) }
+
+  // The hour that they're nearest to fitting in is the one halfway between them.
+  halfway = (one + other).floor_div(120)
+  prove if every hours: Int { on_one_side(one, other, hours) } {
+    on_one_side(one, other, -halfway) and on_one_side(one, other, -halfway - 1)
+  }
+
+  // If both are outside it, both count, so that the search gains by moving either one.
+  below = min(one, other) - (60 * halfway + 1)
+  above = 60 * halfway + 59 - max(one, other)
+  min(min(below, above), below + above)
+}

@@ -24,3 +24,6 @@ test "spans overlap exactly when they share a minute on the clock" {
     }
   }
 }
+
+expect leeway(1, 59) == 0 and leeway(-50, -55) == 4 and leeway(130, 177) == 2
+expect leeway(0, 0) == -1 and leeway(60, 70) == -1 and leeway(57, 70) == -4 and leeway(-2, 62) == -6

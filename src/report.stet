@@ -78,10 +78,12 @@ fn totals(before: Wait, after: Wait) -> Text {
     + indented(unicode.format_table(cells, [:left, :right, :right]))
 }
 
-// An indented line for each pair of trains that meet, and each protected connection that's broken.
+// An indented line for each pair of trains that meet or don't keep their order, and each protected
+// connection that's broken.
 pub fn faults(network: Network, times: [Times]) -> Text {
   claim result.is_empty()
     == (timetable.trains_never_meet(network, times)
+      and timetable.trains_keep_order(network, times)
       and timetable.protects_connections(network, times))
 
   var text = ""
@@ -89,6 +91,12 @@ pub fn faults(network: Network, times: [Times]) -> Text {
     outbound = network.line_name(meeting.outbound.enters)
     inbound = network.line_name(meeting.inbound.enters)
     text.add("  {outbound} and {inbound} conflict on single track {meeting.track}\n")
+  }
+
+  for overtaking in timetable.overtakings(network, times) {
+    a = network.line_name(overtaking.a.enters)
+    b = network.line_name(overtaking.b.enters)
+    text.add("  {a} and {b} don't keep their order on single track {overtaking.track}\n")
   }
 
   for connection in timetable.broken_connections(network, times) {

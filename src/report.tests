@@ -19,6 +19,25 @@ test "the example's report has the rows that the README shows" {
   expect rows.has("Total 4122 2816")
 }
 
+test "faults are listed by kind, and a pair that loses its order is named in the file's order" {
+  network = network_file.parse(`
+    {"single_tracks": [{"stations": ["B", "A"]}],
+    "lines": [
+      {"name": "Fast", "passengers": 1, "calls": [{"at": "A"}, {"at": "B", "run": 5}]},
+      {"name": "Slow", "passengers": 2, "calls": [{"at": "A"}, {"at": "B", "run": 20}]},
+      {"name": "Local", "passengers": 3, "calls": [{"at": "A"}, {"at": "B", "run": 9}]},
+      {"name": "Back", "passengers": 4, "calls": [{"at": "B"}, {"at": "A", "run": 5}]}],
+    "connections": [{"at": "B", "from": "Slow", "to": "Back", "walk": 0, "passengers": 1,
+      "protected": true, "within": 5}]}
+    `)
+  expect faults(network, timetable.from_starts(network, [2, 0, 5, 15])).lines() == [
+    "  Back and Slow conflict on single track B - A",
+    "  Fast and Slow don't keep their order on single track B - A",
+    "  Slow and Local don't keep their order on single track B - A",
+    "  the protected connection from Slow to Back at B is broken",
+  ]
+}
+
 // Changing a digit keeps most inputs readable, so that they reach the search and the report.
 test "a damaged example is refused or planned, and never panics" (position: u16, digit: u8) {
   var source = copy aarfeld

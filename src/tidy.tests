@@ -27,10 +27,10 @@ test "a line that only has to keep off a single track gets its old start back" {
 }
 
 test "tidying keeps a timetable valid, and adds no wait" (seed: u32, pick: u32) {
-  network = railways.valley(seed, 2, longest_run: 3)
+  network = railways.valley(seed, each(2, 3), longest_run: 3)
   found = railways.any_times(pick, network)
   if Timetable.checked(network, found) is none { return }
-  times = tidied(network, found, timetable.from_starts(network, [0, 0]))
+  times = tidied(network, found, timetable.from_starts(network, network.lines.map(_ => 0)))
   expect Timetable.checked(network, times) is not none
   expect Wait.of(network, times).total() <= Wait.of(network, found).total()
 }

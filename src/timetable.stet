@@ -18,6 +18,7 @@ pub fn Timetable.checked(network: Network, times: [Times]) -> Timetable? {
 
   if not is_drivable(network, times) { return none }
   if not meetings(network, times).is_empty() { return none }
+  if not overtakings(network, times).is_empty() { return none }
   if not broken_connections(network, times).is_empty() { return none }
   Timetable { network, times }
 }
@@ -117,10 +118,12 @@ pub spec fn trains_keep_order(network: Network, times: [Times]) -> Bool {
 
 // This takes each pair of trips once, even if they're made by the same line.
 spec fn all_keep_order(passages: [Passage], times: [Times]) -> Bool {
-  every a in passages {
-    every b in passages {
-      if a.enters < b.enters { keep_order(a, b, times) }
-    }
+  every a in passages { keeps_its_place(a, passages, times) }
+}
+
+spec fn keeps_its_place(a: Passage, passages: [Passage], times: [Times]) -> Bool {
+  every b in passages {
+    if a.enters < b.enters { keep_order(a, b, times) }
   }
 }
 
@@ -133,6 +136,55 @@ pub spec fn one_is_ahead(a: Passage, b: Passage, times: [Times], hours: Int) -> 
   entering = departure(times, b.enters) + 60 * hours - departure(times, a.enters)
   leaving = arrival(times, b.leaves) + 60 * hours - arrival(times, a.leaves)
   (entering >= 1 and leaving >= 1) or (entering <= -1 and leaving <= -1)
+}
+
+// Two trips that don't keep their order, even if they only draw level. `a` is earlier in the file.
+pub data Overtaking { track: Text, a: Passage, b: Passage }
+
+pub fn overtakings(network: Network, times: [Times]) -> List<Overtaking> {
+  claim result.is_empty() == trains_keep_order(network, times)
+
+  var found = List<Overtaking>()
+  for track in network.single_tracks {
+    found.extend(overtakings_among(track.outbound, track.name, times))
+    found.extend(overtakings_among(track.inbound, track.name, times))
+  }
+
+  found
+}
+
+fn overtakings_among(passages: [Passage], track: Str, times: [Times]) -> List<Overtaking> {
+  claim result.is_empty() == all_keep_order(passages, times)
+
+  var found = List<Overtaking>()
+  for at, a in passages {
+    invariant found.is_empty()
+      == every done in 0..at { keeps_its_place(passages[done], passages, times) }
+
+    others = passages.filter(b => a.enters < b.enters and order_leeway(a, b, times) < 0)
+    prove others.is_empty() == keeps_its_place(a, passages, times)
+    found.extend(others.map(b => Overtaking { track, a, b }))
+  }
+
+  found
+}
+
+// How much closer two trains may get before they lose their order. It's negative if they have.
+pub fn order_leeway(a: Passage, b: Passage, times: [Times]) -> Int {
+  claim (result >= 0) == keep_order(a, b, times)
+
+  (entering, leaving) = lags(a, b, times)
+  prove every hours: Int {
+    one_is_ahead(a, b, times, hours) == hour.on_one_side(entering, leaving, hours)
+  }
+
+  hour.leeway(entering, leaving)
+}
+
+// How long after a that b enters a single track, and how long after a it reaches the far end.
+pub fn lags(a: Passage, b: Passage, times: [Times]) -> (Int, Int) {
+  entering = times[b.enters].departure - times[a.enters].departure
+  (entering, times[b.leaves].arrival - times[a.leaves].arrival)
 }
 
 pub spec fn protects_connections(network: Network, times: [Times]) -> Bool {

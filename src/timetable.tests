@@ -32,6 +32,50 @@ test "a train that stands at a halt still holds the track" {
   expect meetings(network, with_stretch(from_starts(network, [55, 6]), 1)).size == 1
 }
 
+// Slow takes 20 minutes and stands at the halt from 9 to 11. Fast takes 5.
+const chase = `
+  {"single_tracks": [{"stations": ["A", "Halt", "B"], "margin": 9}],
+  "lines": [
+    {"name": "Slow", "passengers": 50, "calls": [
+      {"at": "A"},
+      {"at": "Halt", "run": 9, "stop": 2, "stretch": 2, "aboard": 30},
+      {"at": "B", "run": 9}]},
+    {"name": "Fast", "passengers": 20, "calls": [{"at": "A"}, {"at": "B", "run": 5}]}]}
+  `
+
+test "a train is a minute ahead at both ends, either way and across the top of the hour" {
+  stations = each(`["A", "Halt", "B"]`, `["B", "Halt", "A"]`)
+  network = network_file.parse(chase.replace(`["A", "Halt", "B"]`, stations))
+  stretch = each(0, 2)
+  for fast in 0..60 {
+    times = with_stretch(from_starts(network, [55, fast]), stretch)
+    expect (Timetable.checked(network, times) is not none) == (11 + stretch <= fast <= 54)
+  }
+}
+
+test "a train that's on the track for hours may be followed, by one that's nearly as slow" {
+  fast_run = each(5, 80, 81, 139, 197, 198)
+  source = chase.replace(`"run": 9}`, `"run": 128}`).replace(`"run": 5`, `"run": ` + "{fast_run}")
+  network = network_file.parse(source)
+  valid = List
+    .filled_by(60, fast => from_starts(network, [0, fast]))
+    .count(times => overtakings(network, times).is_empty())
+  expect valid == max(59 - (139 - fast_run).abs(), 0)
+}
+
+test "two trips of one line keep their order too" {
+  back = each(39, 40, 41, 55, 56, 57)
+  network = network_file.parse(
+    `
+      {"single_tracks": [{"stations": ["A", "B"]}],
+      "double_tracks": [{"stations": ["B", "C"]}, {"stations": ["C", "A"]}],
+      "lines": [{"name": "Ring", "passengers": 1, "calls": [{"at": "A"}, {"at": "B", "run": 20},
+        {"at": "C", "run": 1}, {"at": "A", "run": BACK}, {"at": "B", "run": 5}]}]}
+      `.replace("BACK", "{back - 1}")
+  )
+  expect overtakings(network, from_starts(network, [0])).is_empty() == (back is 39 | 56 | 57)
+}
+
 test "a protected connection leaves after the walk and within its limit" {
   network = network_file.parse(branch)
   for down in 0..60 {

@@ -6,7 +6,7 @@ import random
 import re
 import subprocess
 from collections import defaultdict, namedtuple
-from itertools import product
+from itertools import combinations, product
 
 # A train is a list of these, and a timetable has a train for each line's name.
 Visit = namedtuple("Visit", "station arrival departure")
@@ -77,6 +77,21 @@ def occupancy(times):
     return held
 
 
+def out_of_order(times):
+    """Each track, and the two lines, where trains going the same way don't keep their order."""
+    entered = defaultdict(list)
+    for name, train in times.items():
+        loops = [visit for visit in train if not is_halt(visit.station)]
+        for start, end in zip(loops, loops[1:]):
+            entry = start.departure % 60
+            track = track_between(start.station, end.station)
+            entered[track].append((name, entry, entry + end.arrival - start.departure))
+    for track, passages in entered.items():
+        for (a, a_in, a_out), (b, b_in, b_out) in combinations(passages, 2):
+            if any((b_in + hour - a_in) * (b_out + hour - a_out) <= 0 for hour in (-60, 0, 60)):
+                yield track, a, b
+
+
 def visits(train, station):
     return [visit for visit in train if visit.station == station]
 
@@ -103,8 +118,10 @@ def railway(seed, line_count, side, single_share, protected_share, is_tangled=Fa
             network["lines"].append({"name": name, "passengers": passengers, "calls": calls})
 
     held = occupancy(hidden)
+    overtaken = {min(track, track[::-1]) for track, _, _ in out_of_order(hidden)}
     for track in sorted(track for track in held if track < track[::-1]):
-        if not held[track] & held[track[::-1]] and rng.random() < single_share:
+        is_drawn = not held[track] & held[track[::-1]] and rng.random() < single_share
+        if is_drawn and track not in overtaken:
             network["single_tracks"].append({"stations": track, "margin": 1})
         else:
             network["double_tracks"].append({"stations": track})
@@ -201,7 +218,21 @@ def old_timetable(network):
     return times
 
 
+def order_faults(network, times):
+    names = {
+        track["stations"][::way]: " - ".join(track["stations"])
+        for track in network["single_tracks"] for way in (1, -1)
+    }
+    in_file_order = {line["name"]: times[line["name"]] for line in network["lines"]}
+    return sorted(
+        f"  {a} and {b} don't keep their order on single track {names[track]}"
+        for track, a, b in out_of_order(in_file_order) if track in names
+    )
+
+
 def is_valid(network, times):
+    if order_faults(network, times):
+        return False
     held = occupancy(times)
     tracks = [track["stations"] for track in network["single_tracks"]]
     return not any(held[track] & held[track[::-1]] for track in tracks) and all(
@@ -230,6 +261,8 @@ def check(network):
     old_times = old_timetable(network)
     assert is_valid(network, times)
     assert is_valid(network, old_times) == (not old_faults)
+    listed = sorted(row for row in report.splitlines() if "keep their order" in row)
+    assert listed == order_faults(network, old_times)
 
     left = len(network["connections"])
     for section, trend, sign in ((improved, "improved", 1), (worsened, "worsened", -1)):
@@ -249,8 +282,10 @@ def check(network):
 
 
 if __name__ == "__main__":
-    old, new, was_valid = check(railway(1, 40, 9, single_share=0.2, protected_share=0))
-    assert was_valid and new < 0.9 * old, (old, new)
+    # The first one's old timetable has trains that don't keep their order, and no other fault.
+    for seed in (1, 2):
+        old, new, was_valid = check(railway(seed, 40, 9, single_share=0.2, protected_share=0))
+        assert was_valid == (seed == 2) and new < 0.9 * old, (old, new)
 
     for seed, line_count, side in ((2, 20, 7), (3, 40, 10), (4, 200, 24)):
         _, _, was_valid = check(railway(seed, line_count, side, 1, protected_share=0.3))
