@@ -152,23 +152,47 @@ fn Draft.add_tie_costs(self, edit prices: Prices, tie: Size, seen_from: Leg) {
     :opposing(a, b, margin) => {
       held_a = timetable.held(a, margin, @times)
       held_b = timetable.held(b, margin, @times)
-      for at, edit cost in prices.costs {
-        shift = prices.earliest + at
+
+      // From a's last minute on the track to b's first, and from a's first to b's last.
+      nearest = Gap { minutes: held_b.start - (held_a.end - 1), drift: moves[2] - moves[1] }
+      furthest = Gap { minutes: held_b.end - 1 - held_a.start, drift: moves[3] - moves[0] }
+      prices.add_penalties(penalty, nearest, furthest, shift => {
         moved_a = moved(held_a, shift * moves[0], shift * moves[1])
         moved_b = moved(held_b, shift * moves[2], shift * moves[3])
-        cost += penalty * F64(hour.overlap(moved_a, moved_b))
-      }
+        hour.overlap(moved_a, moved_b)
+      })
     }
     :following(a, b) => {
-      (entering, leaving) = timetable.lags(a, b, @times)
-      for at, edit cost in prices.costs {
-        shift = prices.earliest + at
-        leeway = hour.leeway(
-          entering + shift * (moves[2] - moves[0]),
-          leaving + shift * (moves[3] - moves[1]),
-        )
-        cost += penalty * F64(max(-leeway, 0))
-      }
+      lags = timetable.lags(a, b, @times)
+      entering = Gap { minutes: lags.0, drift: moves[2] - moves[0] }
+      leaving = Gap { minutes: lags.1, drift: moves[3] - moves[1] }
+      prices.add_penalties(penalty, entering, leaving, shift => {
+        -hour.leeway(entering.after(shift), leaving.after(shift))
+      })
+    }
+  }
+}
+
+// The time from one train to another. Each minute of a shift adds `drift`, which is -1, 0 or 1.
+data Gap { minutes: Int, drift: Int }
+
+fn Gap.after(self, shift: Int) -> Int { @minutes + shift * @drift }
+
+// How many more minutes of shift it can take before it's a whole number of hours, up to 60.
+fn Gap.until_whole_hours(self, shift: Int) -> Int { 60 - hour.minute_of(@drift * @after(shift)) }
+
+// A tie on single track that holds goes on holding until one of its two gaps is a whole number of
+// hours. Most shifts can be passed over that way.
+fn Prices.add_penalties(edit self, penalty: F64, one: Gap, other: Gap, broken_by: fn(Int) -> Int) {
+  var at = 0
+  while at < @costs.size {
+    shift = @earliest + at
+    minutes = broken_by(shift)
+    if minutes > 0 {
+      @costs[at] += penalty * F64(minutes)
+      at += 1
+    } else {
+      at += min(one.until_whole_hours(shift), other.until_whole_hours(shift))
     }
   }
 }

@@ -22,7 +22,7 @@ fn Draft.plain_cost(self) -> F64 {
 }
 
 test "each priced shift can be driven, and costs what it was priced at" (seed: u32, pick: u32) {
-  network = railways.valley(seed, 4)
+  network = railways.valley(seed, 4, longest_run: each(8, 70))
   var draft = Draft(network, railways.any_times(pick, network), 500.0)
   group = any_group(pick, network)
   prices = draft.prices(group)
