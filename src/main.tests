@@ -342,6 +342,17 @@ test "if one train takes 59 minutes longer than another, there's no timetable" w
   })
 }
 
+test "a protected connection has to say how long it may take" with scenarios {
+  input = junction.replace(`2, "passengers": 50`, `8, "passengers": 50, "protected": true`)
+  with_tool(() => {
+    expect run_command("", input: input) == CommandResult {
+      exit_code: 2,
+      stderr: "connections: connection from IR to Slow at Aarfeld: protected needs within, the "
+        + "longest time from arrival to departure. Write 59 to allow any wait\n",
+    }
+  })
+}
+
 test "lost output exits with 3" with scenarios {
   with_tool(() => {
     process = start_command("shuttle.json")
