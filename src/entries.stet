@@ -115,7 +115,7 @@ pub spec fn is_connection(
   connection.walk == entry.walk
     and connection.passengers == entry.passengers
     and (connection.protected_within is not none) == entry.protected
-    and (if connection.protected_within is some(within) { within == (entry.within else 59) })
+    and connection.protected_within == entry.within
     and (any from in lines {
       from.name == entry.from
         and is_only_call(connection.feeder, entry.at, calls, from.first + 1, from.last)
