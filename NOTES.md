@@ -1,20 +1,14 @@
 # Notes
 
 ## Open questions
-- **Where is the old C module?** The spec came without it, so legacy/ holds one that was written
-  from the spec's description. It knows nothing of protected connections or stretched stops.
-- **What does "protected" promise?** Anyone can wait for the next hour's train, so it's taken to
-  mean that the onward train never leaves during the walk. A connection may add a longest time too.
-  Without one, the search may move a train that was just caught to a minute before the feeder
-  arrives. The alternative is to require `within`, or to give it a default that the owner chooses.
-- **Does a stretched stop count as waiting?** It does here, for those on board. So neither the total
-  nor the wait at changes alone can exceed a valid old timetable's.
+None.
 
 ## Rules that always hold
 1. Opposing trains never meet on single track, including across the top of the hour.
 2. Trains that run the same way over a single track reach its far end in the order in which they
    entered, including across the top of the hour.
-3. A protected connection always leaves the time to walk to the other train.
+3. A protected connection always leaves the time to walk to the other train, which leaves within the
+   limit that the file gives.
 4. Passengers never wait longer in total than under a valid old timetable.
 5. No train runs faster or stops more briefly than planned, or stands longer than it's allowed to.
 6. If the old timetable is valid, the command never says that it found none.
@@ -39,10 +33,13 @@
 - If two stations are next to each other on a single track, a double track that lists both has to
   have them next to each other too.
 - The two directions of a route aren't tied together. To keep time for turning a train, add a
-  protected connection with no passengers.
+  protected connection with no passengers, and a `within` of 59.
 - A line may visit a station twice, but a connection there has to mean one arrival and one departure.
+- A stretched stop counts as waiting, for those on board.
+- The C module in legacy/ stands for the old one, and was written from the spec's description. It
+  knows nothing of protected connections, stretched stops or the order of trains.
 - The old module gives a line the earliest minute with the fewest conflicts, and then the least wait.
-  Equally busy lines are placed in the file's order. It takes no care of the order of trains.
+  Equally busy lines are placed in the file's order.
 - A valid old timetable stays as it is unless the new one has less waiting. An invalid one is still
   compared with, and the report lists its faults.
 - The busiest line in each connected part of the network keeps its old start.

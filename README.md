@@ -56,7 +56,7 @@ minutes, and passengers are counted per hour.
 | `connections` | `at`, `from`, `to` | The station, and the two lines. |
 | | `walk`, `passengers` | The walking time, and how many change. |
 | | `protected` | If true, the onward train never leaves during the walk. |
-| | `within` | Optionally, a protected one's longest time from arrival to departure. Without it, that may be 59 minutes. |
+| | `within` | The longest time from arrival to departure, which every protected one needs. 59 allows any wait. |
 
 Trains may follow each other over a single track, but one of them enters at least a minute before
 the other, and reaches the far end at least a minute before it. Only the track's two ends count, so
@@ -77,8 +77,8 @@ a train.
 
 ## What's proved
 **The file.** If it's accepted:
-- The lines, runs, stops, walks, margins and protected connections that are checked are the file's,
-  with none added or left out.
+- The lines, runs, stops, walks, margins, protected connections and their limits that are checked
+  are the file's, with none added or left out.
 - Every run between two stations of a single track is checked against the trains that oppose it,
   even if its line skips a halt, turns back or uses the track twice.
 - No other run passes two stations of a single track, by what the file's tracks list between its

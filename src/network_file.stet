@@ -206,6 +206,14 @@ proof fn has_train(track: SingleTrack, entry: SingleTrackEntry, calls: [Call]) {
 fn connection(network: Network, entry: ConnectionEntry) -> Connection {
   claim if succeeds { is_connection(result, entry, network.lines, network.calls) }
 
+  if entry.protected and entry.within is none {
+    fail invalid(
+      entry,
+      "protected needs within, the longest time from arrival to departure. "
+        + "Write 59 to allow any wait",
+    )
+  }
+
   if entry.within is some(within) and (not entry.protected or within < entry.walk) {
     fail invalid(entry, "within needs protected, and can't be less than walk")
   }
@@ -222,7 +230,7 @@ fn connection(network: Network, entry: ConnectionEntry) -> Connection {
     onward,
     walk: entry.walk,
     passengers: entry.passengers,
-    protected_within: if entry.protected { entry.within else 59 } else { none },
+    protected_within: entry.within,
   }
 }
 

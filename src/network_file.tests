@@ -15,7 +15,8 @@ const valley = `
       {"at": "C", "run": 6}]},
     {"name": "Down", "passengers": 20, "calls": [{"at": "C"}, {"at": "B", "run": 9}]}],
   "connections": [
-    {"at": "C", "from": "Up", "to": "Down", "walk": 2, "passengers": 7, "protected": true}]}
+    {"at": "C", "from": "Up", "to": "Down", "walk": 2, "passengers": 7,
+      "protected": true, "within": 59}]}
   `
 
 // The message for the valley with one piece of its text replaced.
@@ -45,8 +46,9 @@ test "a train that turns at the end of the track uses it in both directions" {
 test "a connection names an arrival and a departure" {
   expect parse(valley).connections
     == [Connection { feeder: 3, onward: 4, walk: 2, passengers: 7, protected_within: 59 }]
-  expect parse(valley.replace("true", `true, "within": 2`)).connections[0].protected_within == 2
-  expect parse(valley.replace("true", "false")).connections[0].protected_within is none
+  expect parse(valley.replace("59", "2")).connections[0].protected_within == 2
+  expect parse(valley.replace(`true, "within": 59`, "false")).connections[0].protected_within
+    is none
 }
 
 test "a run over unlisted track is refused" {
@@ -189,8 +191,10 @@ test "mistakes in connections are named" {
     == "connection from Up to Up at C: Up has to leave there exactly once"
   expect refusal(`"run": 6}`, `"run": 6}, {"at": "B", "run": 9}, {"at": "C", "run": 9}`)
     == "connection from Up to Down at C: Up has to arrive there exactly once"
-  expect refusal("true", each(`true, "within": 1`, `false, "within": 5`))
+  expect refusal(`true, "within": 59`, each(`true, "within": 1`, `false, "within": 5`))
     == "connection from Up to Down at C: within needs protected, and can't be less than walk"
+  expect refusal(`, "within": 59`, each("", `, "within": null`)) is some(message)
+    and message.starts_with("connection from Up to Down at C: protected needs within")
 }
 
 test "a misspelled field, a number out of range and an unprintable name are refused" {

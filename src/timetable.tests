@@ -84,8 +84,8 @@ test "a protected connection leaves after the walk and within its limit" {
   }
 }
 
-test "with no limit, a protected connection only mustn't leave during the walk" {
-  network = network_file.parse(branch.replace(`, "within": 6`, ""))
+test "with a limit of 59, a protected connection only mustn't leave during the walk" {
+  network = network_file.parse(branch.replace(`"within": 6`, `"within": 59`))
   for down in 0..60 {
     expect broken_connections(network, from_starts(network, [48, down])).is_empty()
       == (down is not 58 | 59 | 0)
