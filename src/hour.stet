@@ -45,7 +45,7 @@ pub fn overlap(a: Span, b: Span) -> Int {
 }
 
 // Both times are after the top of the hour that's this many hours back, or both are before it.
-pub spec fn on_one_side(one: Int, other: Int, hours: Int) -> Bool {
+spec fn on_one_side(one: Int, other: Int, hours: Int) -> Bool {
   min(one, other) + 60 * hours > 0 or max(one, other) + 60 * hours < 0
 }
 

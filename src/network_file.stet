@@ -7,7 +7,7 @@ import ./entries {
   has_no_detour, is_call, is_connection, is_only_call, is_single_track, shows_its_tracks,
 }
 import ./network { Call, CallId, Connection, Line, Network, SingleTrack }
-import ./passages { is_used, runs_along }
+import ./passages { is_used }
 import ./tracks { Name }
 
 pub data Invalid { message: Text }
@@ -191,16 +191,11 @@ fn check_single_tracks_are_used(singles: [SingleTrack]) {
   }
 }
 
+// A passage is made of runs along the track, so a track that has one is used.
 proof fn has_train(track: SingleTrack, entry: SingleTrackEntry, calls: [Call]) {
   require is_single_track(track, entry, calls)
   require not (track.outbound.is_empty() and track.inbound.is_empty())
   claim is_used(entry.stations, calls)
-
-  if track.outbound.first() is some(trip) {
-    prove runs_along(:outbound, entry.stations, calls, trip.leaves)
-  } else {
-    prove runs_along(:inbound, entry.stations, calls, track.inbound[0].leaves)
-  }
 }
 
 fn connection(network: Network, entry: ConnectionEntry) -> Connection {

@@ -2,7 +2,7 @@
 // file's stations, so it doesn't trust the lists of passages that the check works from.
 import ./entries { NetworkEntry, describes }
 import ./network { Call, Passage }
-import ./passages { Way, are_passages, is_passage, runs_along }
+import ./passages { Way, are_passages, is_passage }
 import ./timetable { Timetable, one_is_ahead }
 import ./tracks { Name }
 
@@ -44,8 +44,6 @@ proof fn is_listed(trip: Passage, listed: [Passage], way: Way, stations: [Name],
   require are_passages(listed, way, stations, calls) and is_passage(trip, way, stations, calls)
   claim listed.has(trip)
 
-  prove runs_along(way, stations, calls, trip.enters + 1)
-
   found = listed.first_where(other => other.enters <= trip.enters < other.leaves) else return
   are_one_trip(found, trip, way, stations, calls)
 }
@@ -55,9 +53,4 @@ proof fn are_one_trip(a: Passage, b: Passage, way: Way, stations: [Name], calls:
   require is_passage(a, way, stations, calls) and is_passage(b, way, stations, calls)
   require a.enters <= b.enters < a.leaves
   claim a == b
-
-  if a.enters < b.enters { prove runs_along(way, stations, calls, b.enters) }
-  if a.leaves != b.leaves {
-    prove runs_along(way, stations, calls, min(a.leaves, b.leaves) + 1)
-  }
 }

@@ -162,7 +162,6 @@ fn overtakings_among(passages: [Passage], track: Str, times: [Times]) -> List<Ov
       == every done in 0..at { keeps_its_place(passages[done], passages, times) }
 
     others = passages.filter(b => a.enters < b.enters and order_leeway(a, b, times) < 0)
-    prove others.is_empty() == keeps_its_place(a, passages, times)
     found.extend(others.map(b => Overtaking { track, a, b }))
   }
 
@@ -174,10 +173,6 @@ pub fn order_leeway(a: Passage, b: Passage, times: [Times]) -> Int {
   claim (result >= 0) == keep_order(a, b, times)
 
   (entering, leaving) = lags(a, b, times)
-  prove every hours: Int {
-    one_is_ahead(a, b, times, hours) == hour.on_one_side(entering, leaving, hours)
-  }
-
   hour.leeway(entering, leaving)
 }
 

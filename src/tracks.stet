@@ -110,10 +110,7 @@ pub fn find_detour(single: [Name], double: [Name]) -> (Name, Name)? {
   for last, to in double {
     if not single.has(to) { continue }
     first = double[..last].find_last_where(station => single.has(station)) else continue
-    if first + 1 < last and double[first] != to {
-      prove is_detour(single, double, first, last)
-      return (double[first], to)
-    }
+    if first + 1 < last and double[first] != to { return (double[first], to) }
   }
 
   none
