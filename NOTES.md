@@ -4,7 +4,8 @@
 None.
 
 ## Rules that always hold
-1. Opposing trains never meet on single track, including across the top of the hour.
+1. Opposing trains never meet on single track, including across the top of the hour. A file is
+   refused if it would hide them behind an unused single track, or a double track around part of one.
 2. Trains that run the same way over a single track reach its far end in the order in which they
    entered, including across the top of the hour.
 3. A protected connection always leaves the time to walk to the other train, which leaves within the

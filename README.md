@@ -31,9 +31,10 @@ Part of what that prints:
       Total               4122  2816
 
 A connection's wait is the time on the platform after the walk. On four cores, 40 lines take about
-3 seconds, and 200 from 12 to 30. A line's share of that grows with the square of its calls.
-`--sweeps 5000` searches five times as long. The search may miss the best timetable, or fail to find
-a valid one that exists.
+3 seconds, and 200 from 12 to 30. A line's share of that grows with the square of its calls, and a
+single track's with the square of its trains. `--sweeps 5000` searches five times as long. The
+search may miss the best timetable, or fail to find a valid one that exists. In trials with up to
+30 lines sharing two single tracks it always found one, but with 50 or more it often didn't.
 
 The exit code is 1 if no valid timetable was found, 2 for bad input, 3 if output was lost, and 4 if
 the C module disagrees about the new timetable's conflicts or wait.

@@ -142,7 +142,9 @@ test "a stop at a halt is stretched, so that a fast train can keep its place" {
     "lines": [
       {"name": "Slow", "passengers": 90, "calls": [{"at": "A"}, {"at": "B", "run": 80}]},
       {"name": "Fast", "passengers": 20, "calls": [
-        {"at": "A"}, {"at": "Halt", "run": 5, "stretch": 20, "aboard": 10}, {"at": "B", "run": 5}]}]}
+        {"at": "A"},
+        {"at": "Halt", "run": 5, "stretch": 20, "aboard": 10},
+        {"at": "B", "run": 5}]}]}
     `)
   expect Wait.of(network, Plan(network, brief).chosen.times) == Wait { changing: 0, aboard: 120 }
 }
