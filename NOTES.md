@@ -14,6 +14,11 @@ None.
 5. No train runs faster or stops more briefly than planned, or stands longer than it's allowed to.
 6. If the old timetable is valid, the command never says that it found none.
 7. What's printed is the timetable that was checked, and no worsened connection is left out.
+8. No train leaves outside its window, including across the top of the hour. No other rule gives way
+   to a window, and a timetable that misses one isn't valid, even if it's the old one.
+9. If the file gives every line's minutes and they're valid, there's always a timetable, and its total
+   wait is no more than today's.
+10. Every departure that moves from today's minute is marked, and no other is.
 
 ## Other rules
 - A train holds a single track from its departure at one end until its arrival at the other. With no
@@ -21,6 +26,7 @@ None.
   has to wait out the margin too.
 - Two trips the same way that don't keep their order get a line in a list of faults, after the
   conflicts and before the broken connections. The line that's earlier in the file is named first.
+- Departures outside their windows come last in a list of faults, in the file's order.
 - Platforms aren't counted.
 - A line can't start, end, turn or branch off at a halt inside a single track. Such a file is refused.
 - A run may pass whatever any track lists between its ends, or between two other stations that it
@@ -38,12 +44,25 @@ None.
 - A line may visit a station twice, but a connection there has to mean one arrival and one departure.
 - A stretched stop counts as waiting, for those on board.
 - The C module in legacy/ stands for the old one, and was written from the spec's description. It
-  knows nothing of protected connections, stretched stops or the order of trains.
+  knows nothing of protected connections, windows or the order of trains, and stretches no stop.
+- In the old timetable, the lines that run today run as given, even if they clash, and their
+  stretched stops count as waiting. The old module places the new lines around them.
 - The old module gives a line the earliest minute with the fewest conflicts, and then the least wait.
   Equally busy lines are placed in the file's order.
 - A valid old timetable stays as it is unless the new one has less waiting. An invalid one is still
   compared with, and the report lists its faults.
-- The busiest line in each connected part of the network keeps its old start.
+- The wait at changes alone may only rise above a valid old timetable's if that has a stretched stop.
+- Each part of the network that connections and single tracks tie together has a lead. That's its
+  busiest line that runs today, or else its busiest line, and the first in the file on a tie. Of the
+  ways to turn the whole part around the hour that keep its windows, the printed one starts the lead
+  nearest to its old start. Later beats earlier by as much.
+- A line that runs today isn't changed if putting it alone back to all of today's minutes would give
+  a valid timetable with no more total wait.
+- A departure of a line that runs today is marked if it moves, even where its call has no `today`.
+  A new line's never is.
+- A file is refused if a last call has `today` or `window`, or a later call has `today` and the first
+  doesn't. So is a `today` that the train can't make, with the shortest stop at each call that has none.
+- Windows that can't all be kept aren't a mistake in the file, even on one line. The exit code is 1.
 - The same file and options always give the same timetable.
 - If no valid timetable is found, none is printed, and the closest one's faults go to standard error.
 - Every call but a line's last is printed as a departure, even if its stop is 0 minutes.
