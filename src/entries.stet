@@ -24,6 +24,7 @@ pub data CallEntry {
   stop: Minutes = 0,
   stretch: Minute = 0,
   aboard: Passengers?,
+  window: [Minute; 2]?,
 }
 
 pub data ConnectionEntry {
@@ -83,6 +84,8 @@ pub spec fn is_call(call: Call, line: Int, entry: CallEntry) -> Bool {
     and call.stop == entry.stop
     and call.stretch == entry.stretch
     and call.aboard == (entry.aboard else 0)
+    and call.window?.first == entry.window.map(minutes => minutes[0])
+    and call.window?.last == entry.window.map(minutes => minutes[1])
 }
 
 // Each run is on some listed track, and has both of its ends on any single track that it may use.

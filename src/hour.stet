@@ -18,6 +18,29 @@ pub fn wait(now: Int, hourly: Int) -> Minute {
   minute_of(hourly - now)
 }
 
+// As a timetable prints it, such as :05.
+pub fn clock_face(time: Int) -> Text { ":{minute_of(time).zero_pad(2)}" }
+
+// The minutes from `first` forward to `last`, with both of them, in every hour.
+pub data Window { first: Minute, last: Minute }
+
+pub spec fn is_inside(window: Window, time: Int) -> Bool {
+  minute = time.floor_mod(60)
+  if window.first <= window.last {
+    window.first <= minute <= window.last
+  } else {
+    minute >= window.first or minute <= window.last
+  }
+}
+
+// How far a time has to move, either way, to be inside.
+pub fn Window.missed_by(self, time: Int) -> Size {
+  claim (result == 0) == is_inside(self, time)
+
+  late_by = wait(@first, time) - wait(@first, @last)
+  if late_by <= 0 { 0 } else { min(late_by, wait(time, @first)) }
+}
+
 // The time from `start` until just before `end`, in every hour.
 pub data Span { start: Int, end: Int } where start < end
 

@@ -27,3 +27,19 @@ test "spans overlap exactly when they share a minute on the clock" {
 
 expect leeway(1, 59) == 0 and leeway(-50, -55) == 4 and leeway(130, 177) == 2
 expect leeway(0, 0) == -1 and leeway(60, 70) == -1 and leeway(57, 70) == -4 and leeway(-2, 62) == -6
+
+test "a window has the minutes that the hand passes from its first to its last" {
+  for first in 0..60 {
+    for length in [1, 2, 11, 59, 60] {
+      window = Window { first, last: (first + length - 1) % 60 }
+      for time in first - 120..first - 60 {
+        expect (window.missed_by(time) == 0) == (time < first - 120 + length)
+      }
+    }
+  }
+}
+
+test "a window is missed by the minutes to its nearer end" {
+  window = Window { first: 55, last: 5 }
+  expect window.missed_by(12) == 7 and window.missed_by(113) == 2 and window.missed_by(30) == 25
+}

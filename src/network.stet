@@ -1,6 +1,6 @@
 // The railway that a timetable is made for. Its parts refer to each other by their positions in
 // the Network's lists.
-import ./hour { Minute }
+import ./hour { Minute, Window }
 
 // These two ranges keep every sum within 64 bits, in C as well.
 pub type Minutes = Int where 0 <= it <= 24 * 60
@@ -26,6 +26,7 @@ pub data Call {
   stop: Minutes,       // the shortest stop
   stretch: Minute,     // how much longer the stop may be
   aboard: Passengers,  // who sits through the stop
+  window: Window?,     // when the train may leave
 }
 
 // Track with no place to pass between its two ends.

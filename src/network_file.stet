@@ -6,6 +6,7 @@ import ./entries {
   CallEntry, ConnectionEntry, LineEntry, NetworkEntry, SingleTrackEntry, describes, has_lines,
   has_no_detour, is_call, is_connection, is_only_call, is_single_track, shows_its_tracks,
 }
+import ./hour { Window }
 import ./network { Call, CallId, Connection, Line, Network, SingleTrack }
 import ./passages { is_used }
 import ./tracks { Name }
@@ -85,6 +86,7 @@ fn call_problem(call: CallEntry, is_first: Bool, is_last: Bool) -> Text? {
   }
 
   if call.stretch > 0 and call.aboard is none { return "a stretch needs the number aboard" }
+  if is_last and call.window is not none { return "the last call can't have a window" }
   none
 }
 
@@ -130,6 +132,7 @@ fn add_line(edit network: Network, entry: LineEntry) {
       stop: call.stop,
       stretch: call.stretch,
       aboard: call.aboard else 0,
+      window: call.window.map(minutes => Window { first: minutes[0], last: minutes[1] }),
     })
   }
 

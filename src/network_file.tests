@@ -179,6 +179,18 @@ test "mistakes in lines and tracks are named" {
     == "single track [B - Halt - C - B] needs two or more stations, each listed once"
 }
 
+test "a window is two minutes, on any call but the last" {
+  network = parse(valley.replace(`"run": 4`, `"run": 4, "window": [55, 5]`))
+  expect network.calls[1].window == Window { first: 55, last: 5 }
+  expect refusal(`"run": 6`, `"run": 6, "window": [0, 59]`)
+    == "Up at C: the last call can't have a window"
+
+  window =
+    each("[]", "[7]", "[7, 8, 9]", "[7, 60]", "[-1, 7]", "[7, 7.5]", "[7, null]", "7", `"77"`)
+  expect refusal(`"run": 4`, `"run": 4, "window": ` + window) is some(message)
+    and message.contains("lines[0].calls[1].window")
+}
+
 test "stations have to differ in more than their spacing, but an accent or a dot is enough" {
   spaced = valley.replace(`"Halt"`, `"Bad Au"`).replace(`"A"`, each(`"BadAu"`, `"Bad\u00a0Au"`))
   expect parse(spaced) fails Invalid { message } and message.contains("differ only in")

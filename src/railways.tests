@@ -41,6 +41,7 @@ fn any_line(name: Name, route: [Name], longest_run: Int, edit rng: Rng) -> LineE
       stop: if is_end { 0 } else { rng.below(2) },
       stretch: if is_end { 0 } else { rng.below(5) },
       aboard: rng.below(80),
+      window: none,
     })
   }
 

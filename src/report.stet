@@ -1,5 +1,6 @@
 // What the planner reads.
 import unicode
+import ./hour { clock_face }
 import ./network { Network }
 import ./plan { Plan }
 import ./rows { Row, Trend, lists_changes, lists_departures }
@@ -78,13 +79,14 @@ fn totals(before: Wait, after: Wait) -> Text {
     + indented(unicode.format_table(cells, [:left, :right, :right]))
 }
 
-// An indented line for each pair of trains that meet or don't keep their order, and each protected
-// connection that's broken.
+// An indented line for each pair of trains that meet or don't keep their order, each protected
+// connection that's broken, and each departure outside its window.
 pub fn faults(network: Network, times: [Times]) -> Text {
   claim result.is_empty()
     == (timetable.trains_never_meet(network, times)
       and timetable.trains_keep_order(network, times)
-      and timetable.protects_connections(network, times))
+      and timetable.protects_connections(network, times)
+      and timetable.keeps_windows(network, times))
 
   var text = ""
   for meeting in timetable.meetings(network, times) {
@@ -104,6 +106,14 @@ pub fn faults(network: Network, times: [Times]) -> Text {
     to = network.line_name(connection.onward)
     station = network.calls[connection.feeder].station
     text.add("  the protected connection from {from} to {to} at {station} is broken\n")
+  }
+
+  for missed in timetable.missed_windows(network, times) {
+    line = network.line_name(missed.call)
+    station = network.calls[missed.call].station
+    minute = clock_face(times[missed.call].departure)
+    window = "{clock_face(missed.window.first)} to {clock_face(missed.window.last)}"
+    text.add("  {line} leaves {station} at {minute}, outside its window {window}\n")
   }
 
   text

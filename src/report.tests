@@ -38,6 +38,27 @@ test "faults are listed by kind, and a pair that loses its order is named in the
   ]
 }
 
+test "missed windows come last, in the file's order" {
+  network = network_file.parse(`
+    {"double_tracks": [{"stations": ["A", "B", "C"]}],
+    "lines": [
+      {"name": "Up", "passengers": 1, "calls": [
+        {"at": "A", "window": [7, 7]},
+        {"at": "B", "run": 22, "window": [55, 5]},
+        {"at": "C", "run": 5}]},
+      {"name": "Down", "passengers": 2, "calls": [
+        {"at": "C", "window": [1, 59]}, {"at": "A", "run": 9}]}],
+    "connections": [{"at": "C", "from": "Up", "to": "Down", "walk": 0, "passengers": 1,
+      "protected": true, "within": 5}]}
+    `)
+  expect faults(network, timetable.from_starts(network, [50, 0])).lines() == [
+    "  the protected connection from Up to Down at C is broken",
+    "  Up leaves A at :50, outside its window :07 to :07",
+    "  Up leaves B at :12, outside its window :55 to :05",
+    "  Down leaves C at :00, outside its window :01 to :59",
+  ]
+}
+
 // Changing a digit keeps most inputs readable, so that they reach the search and the report.
 test "a damaged example is refused or planned, and never panics" (position: u16, digit: u8) {
   var source = copy aarfeld

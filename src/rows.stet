@@ -72,7 +72,7 @@ fn departure(chosen: Timetable, id: CallId) -> Row {
   line = chosen.network.lines[call.line]
   var row: Row = [
     call.station,
-    ":{hour.minute_of(chosen.times[id].departure).zero_pad(2)}",
+    hour.clock_face(chosen.times[id].departure),
     line.name,
     "to {chosen.network.calls[line.last].station}",
   ]

@@ -1,6 +1,6 @@
 // What makes a timetable valid, and what it costs its passengers. The spec functions state the
 // rules over all hours, and the code beside each is proved to give the same answer.
-import ./hour { Span }
+import ./hour { Span, Window }
 import ./network { Call, CallId, Connection, Network, Passage, SingleTrack }
 
 // When a train makes one call. The times keep counting along a line, and don't wrap at 60.
@@ -11,6 +11,7 @@ pub type Timetable { pub readonly network: Network, pub readonly times: List<Tim
   claim trains_never_meet(@network, @times)
   claim trains_keep_order(@network, @times)
   claim protects_connections(@network, @times)
+  claim keeps_windows(@network, @times)
 
 pub fn Timetable.checked(network: Network, times: [Times]) -> Timetable? {
   claim (result is not none) == is_valid(network, times)
@@ -20,6 +21,7 @@ pub fn Timetable.checked(network: Network, times: [Times]) -> Timetable? {
   if not meetings(network, times).is_empty() { return none }
   if not overtakings(network, times).is_empty() { return none }
   if not broken_connections(network, times).is_empty() { return none }
+  if not missed_windows(network, times).is_empty() { return none }
   Timetable { network, times }
 }
 
@@ -28,6 +30,7 @@ pub spec fn is_valid(network: Network, times: [Times]) -> Bool {
     and trains_never_meet(network, times)
     and trains_keep_order(network, times)
     and protects_connections(network, times)
+    and keeps_windows(network, times)
 }
 
 // Each run takes exactly its time, and each stop is within its limits.
@@ -219,6 +222,26 @@ fn is_broken(connection: Connection, times: [Times]) -> Bool {
   prove change_time(connection, times, caught) == minutes
 
   minutes > within
+}
+
+pub spec fn keeps_windows(network: Network, times: [Times]) -> Bool {
+  every id, call in network.calls {
+    if call.window is some(window) { hour.is_inside(window, departure(times, id)) }
+  }
+}
+
+pub data MissedWindow { call: CallId, window: Window }
+
+pub fn missed_windows(network: Network, times: [Times]) -> List<MissedWindow> {
+  claim result.is_empty() == keeps_windows(network, times)
+
+  var found = List<MissedWindow>()
+  for id, call in network.calls {
+    window = call.window else continue
+    if window.missed_by(times[id].departure) > 0 { found.push(MissedWindow { call: id, window }) }
+  }
+
+  found
 }
 
 // The minutes on the platform after the walk. Whoever misses a train waits for the next hour's.

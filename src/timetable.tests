@@ -92,6 +92,15 @@ test "with a limit of 59, a protected connection only mustn't leave during the w
   }
 }
 
+test "a window is on the departure, after any stretch, and may span the top of the hour" {
+  network = network_file.parse(branch.replace(`"run": 4`, `"run": 4, "window": [58, 3]`))
+  stretch = each(0, 2)
+  for up in 0..60 {
+    times = with_stretch(from_starts(network, [up, (up + 16) % 60]), stretch)
+    expect (Timetable.checked(network, times) is not none) == (53 <= up + stretch <= 58)
+  }
+}
+
 test "runs and stops keep their lengths" {
   network = network_file.parse(branch)
   var times = from_starts(network, [0, 15])
