@@ -1,7 +1,7 @@
 // A timetable that the search is working on. Its one move shifts a group of legs by the same number
 // of minutes. Where the group ends in the middle of a line, that stretches or shortens a stop.
 // Runs and stops always keep their limits, while the other rules may be broken at a price.
-import ./hour { Minute, Span }
+import ./hour { Minute, Span, Window }
 import ./network { CallId, Connection, Network, Passage }
 import ./timetable { Times }
 
@@ -11,13 +11,15 @@ pub type Leg = Size
 // The legs of one line, from its departure at `from` to its arrival at `to`.
 pub data Segment { from: CallId, to: CallId }
 
-// Something that ties the times of two trains together.
+// Something that ties the times of two trains together, or one train to the clock.
 pub type Tie =
   | connection(Connection)
   | opposing(a: Passage, b: Passage, margin: Minute)
   | following(a: Passage, b: Passage)
+  | window(call: CallId, Window)
 
-// A tie as one of its legs sees it, with a leg of the other train.
+// A tie as one of its legs sees it, with a leg of the other train. For a window, that's the same
+// leg.
 pub data Link { tie: Size, other: Leg }
 
 // A stretched minute costs a little even on an empty train, so none is added for nothing.
@@ -50,6 +52,10 @@ pub fn Draft.new(network: Network, take times: List<Times>, penalty: F64) -> Dra
     draft.add_following_ties(track.inbound, penalty)
   }
 
+  for id, call in network.calls {
+    if call.window is some(window) { draft.add_tie(:window(id, window), penalty) }
+  }
+
   draft
 }
 
@@ -76,6 +82,7 @@ fn Tie.legs(self) -> [Leg; 4] {
   match self {
     :connection(change) => [change.feeder - 1, change.feeder - 1, change.onward, change.onward]
     :opposing(a, b, _) | :following(a, b) => [a.enters, a.leaves - 1, b.enters, b.leaves - 1]
+    :window(call, _) => [call; 4]
   }
 }
 
@@ -137,8 +144,9 @@ fn Draft.add_tie_costs(self, edit prices: Prices, tie: Size, seen_from: Leg) {
   var moves = [0; 4]  // 1 for each of those legs that's in the group
   for at, leg in legs { moves[at] = Int(@is_moving[leg]) }
 
-  // A tie inside the group doesn't change, and any other is counted at its first moving leg.
-  if moves.sum() == 4 or legs.first_where(leg => @is_moving[leg]) != seen_from { return }
+  // A tie between trains in the group doesn't change. Any other is counted at its first moving leg.
+  if moves.sum() == 4 and @ties[tie] is not :window(..) { return }
+  if legs.first_where(leg => @is_moving[leg]) != seen_from { return }
 
   penalty = @penalties[tie]
   match @ties[tie] {
@@ -169,6 +177,9 @@ fn Draft.add_tie_costs(self, edit prices: Prices, tie: Size, seen_from: Leg) {
       prices.add_penalties(penalty, entering, leaving, shift => {
         -hour.leeway(entering.after(shift), leaving.after(shift))
       })
+    }
+    :window(call, window) => for at, edit cost in prices.costs {
+      cost += penalty * F64(window.missed_by(@times[call].departure + prices.earliest + at))
     }
   }
 }
@@ -224,6 +235,7 @@ fn Tie.broken_minutes(self, times: [Times]) -> Int {
       hour.overlap(timetable.held(a, margin, times), timetable.held(b, margin, times))
     }
     :following(a, b) => max(-timetable.order_leeway(a, b, times), 0)
+    :window(call, window) => window.missed_by(times[call].departure)
   }
 }
 

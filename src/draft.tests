@@ -13,6 +13,13 @@ fn any_group(seed: u32, network: Network) -> List<Segment> {
   group
 }
 
+// The valley as it is, and with windows.
+fn any_valley(seed: u32, line_count: Size, longest_run: Int = 8) -> Network {
+  network = railways.valley(seed, line_count, longest_run)
+  if each(true, false) { return network }
+  railways.with_windows(seed, network, railways.any_times(seed, network))
+}
+
 // Works the cost out afresh, from the whole timetable.
 fn Draft.plain_cost(self) -> F64 {
   score = @score()
@@ -22,7 +29,7 @@ fn Draft.plain_cost(self) -> F64 {
 }
 
 test "each priced shift can be driven, and costs what it was priced at" (seed: u32, pick: u32) {
-  network = railways.valley(seed, 4, longest_run: each(8, 70))
+  network = any_valley(seed, 4, longest_run: each(8, 70))
   var draft = Draft(network, railways.any_times(pick, network), 500.0)
   group = any_group(pick, network)
   prices = draft.prices(group)
@@ -36,7 +43,7 @@ test "each priced shift can be driven, and costs what it was priced at" (seed: u
 }
 
 test "a draft has no broken minutes exactly when it's valid" (seed: u32, pick: u32) {
-  network = railways.valley(seed, each(2, 3))
+  network = any_valley(seed, each(2, 3))
   draft = Draft(network, railways.any_times(pick, network), 1.0)
   expect (draft.score().broken_minutes == 0)
     == (timetable.Timetable.checked(network, draft.times) is not none)

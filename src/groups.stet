@@ -81,5 +81,6 @@ fn is_tight(tie: Tie, draft: Draft) -> Bool {
       hour.overlap(timetable.held(a, wider, draft.times), timetable.held(b, wider, draft.times)) > 0
     }
     :following(a, b) => timetable.order_leeway(a, b, draft.times) <= tight_minutes
+    :window(..) => false  // It has no other line to pull in.
   }
 }

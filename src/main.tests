@@ -353,6 +353,71 @@ test "a protected connection has to say how long it may take" with scenarios {
   })
 }
 
+test "trains leave in their windows, which the old module knows nothing of" with scenarios {
+  input = `
+    {"single_tracks": [
+      {"stations": ["Aarfeld", "Birkegg"], "margin": 1},
+      {"stations": ["Birkegg", "Oberwil"], "margin": 1}],
+    "double_tracks": [{"stations": ["Westheim", "Aarfeld", "Seestadt"]}],
+    "lines": [
+      {"name": "IR", "passengers": 600, "calls": [
+        {"at": "Westheim", "window": [38, 38]}, {"at": "Aarfeld", "run": 19}]},
+      {"name": "School", "passengers": 100, "calls": [
+        {"at": "Aarfeld"},
+        {"at": "Birkegg", "run": 9, "stop": 1, "stretch": 3, "aboard": 10, "window": [13, 20]},
+        {"at": "Oberwil", "run": 8}]},
+      {"name": "S2", "passengers": 50, "calls": [
+        {"at": "Aarfeld", "window": [50, 1]}, {"at": "Seestadt", "run": 12}]}],
+    "connections": [
+      {"at": "Aarfeld", "from": "IR", "to": "School", "walk": 3, "passengers": 40},
+      {"at": "Aarfeld", "from": "IR", "to": "S2", "walk": 2, "passengers": 30,
+        "protected": true, "within": 10}]}
+    `
+  stdout = """
+    Departures
+      Westheim  :38  IR      to Aarfeld
+      Aarfeld   :00  School  to Oberwil
+                :59  S2      to Seestadt
+      Birkegg   :13  School  to Oberwil   stop stretched by 3 min
+
+    Connections improved: 0
+
+    Connections worsened: 0
+
+    Connections unchanged: 2
+
+    Wait in passenger minutes an hour
+                          Old  New
+      Changing trains       0    0
+      In stretched stops    0   30
+      Total                 0   30
+
+    The old timetable isn't valid, so its wait sets no limit:
+      IR leaves Westheim at :00, outside its window :38 to :38
+      School leaves Birkegg at :32, outside its window :13 to :20
+      S2 leaves Aarfeld at :21, outside its window :50 to :01
+
+    """
+  with_tool(() => {
+    expect run_command("", input: input) == CommandResult { stdout }
+  })
+}
+
+test "a line can't run faster, or stand longer, to keep both of its windows" with scenarios {
+  input = `
+    {"double_tracks": [{"stations": ["A", "B", "C"]}],
+    "lines": [{"name": "S1", "passengers": 1, "calls": [
+      {"at": "A", "window": [55, 55]},
+      {"at": "B", "run": 9, "stop": 1, "stretch": 2, "aboard": 5, "window": [8, 4]},
+      {"at": "C", "run": 8}]}]}
+    `
+  with_tool(() => {
+    outcome = run_command("", input: input)
+    expect outcome.exit_code == 1 and outcome.stdout.is_empty()
+    expect outcome.stderr.contains("outside its window")
+  })
+}
+
 test "lost output exits with 3" with scenarios {
   with_tool(() => {
     process = start_command("shuttle.json")

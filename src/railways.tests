@@ -4,7 +4,7 @@ import random { Rng }
 import ./entries {
   CallEntry, ConnectionEntry, DoubleTrackEntry, LineEntry, NetworkEntry, SingleTrackEntry,
 }
-import ./hour { Minute }
+import ./hour { Minute, Window }
 import ./network { Network, Passage }
 import ./network_file
 import ./timetable { Times }
@@ -187,4 +187,37 @@ pub fn any_times(seed: u32, network: Network) -> List<Times> {
 
 pub fn starts(network: Network, times: [Times]) -> List<Minute> {
   network.lines.map(line => hour.minute_of(times[line.first].departure))
+}
+
+// Drops the trips and the protection that make these times invalid.
+pub fn fitted_to(take network: Network, times: [Times]) -> Network {
+  broken = timetable.broken_connections(network, times)
+  for edit connection in network.connections {
+    if broken.has(connection) { connection.protected_within = none }
+  }
+
+  clashing = timetable.meetings(network, times).map(meeting => meeting.inbound)
+    + timetable.overtakings(network, times).map(overtaking => overtaking.b)
+  for edit track in network.single_tracks {
+    track.outbound.retain(passage => not clashing.has(passage))
+    track.inbound.retain(passage => not clashing.has(passage))
+  }
+
+  network
+}
+
+// Gives some departures a window that these times keep. Half of those are pinned to their minute.
+pub fn with_windows(seed: u32, take network: Network, times: [Times]) -> Network {
+  var rng = random.new(seed)
+  chance = rng.float() / 3.0
+  for line in copy network.lines {
+    for id in line.first..line.last {
+      if not rng.chance(chance) { continue }
+      length = if rng.chance(0.5) { 1 } else { 1 + rng.below(60) }
+      first = hour.minute_of(times[id].departure - rng.below(length))
+      network.calls[id].window = Window { first, last: hour.minute_of(first + length - 1) }
+    }
+  }
+
+  network
 }

@@ -45,6 +45,17 @@ test "with three lines, the search does as well as trying every start" {
   expect compared == 7
 }
 
+test "if windows are drawn around a valid timetable, the search finds one that keeps them" {
+  seed = u32(each(0..20))
+  drawn = railways.valley(seed, 6, longest_run: 2)
+  known = railways.any_times(seed, drawn)
+  network = railways.with_windows(seed, railways.fitted_to(drawn, known), known)
+  expect wait_if_valid(network, known) is not none
+
+  found = improve(network, old_module.old_times(network), Effort { runs: 4, sweeps: 200 })
+  expect wait_if_valid(network, found) is not none
+}
+
 test "the same network gets the same answer" {
   network = railways.valley(3, 4)
   start = old_module.old_times(network)

@@ -58,13 +58,30 @@ fn restore_start(edit draft: Draft, line: Line, old_start: Int) {
 }
 
 // Lines that are tied to each other can go around the hour together at no cost, so the busiest of
-// them gets its old start back.
+// them starts as near to its old start as their windows allow.
 fn realign(edit draft: Draft, old_times: [Times]) {
   for _, lines in tied_lines(draft) {
     busiest = lines.min_by(line => -line.passengers) else panic("no part is empty")
-    minutes = old_times[busiest.first].departure - draft.times[busiest.first].departure
-    draft.shift(lines.map(whole), minutes)
+    to_old_start = old_times[busiest.first].departure - draft.times[busiest.first].departure
+    late_by = nearest_first.first_where(late => can_turn(draft, lines, to_old_start + late))
+      else panic("a valid timetable keeps its windows as it is")
+    draft.shift(lines.map(whole), to_old_start + late_by)
   }
+}
+
+// Each way to be early or late within an hour, in the order 0, 1, -1, 2, -2 and so on.
+const nearest_first: List<Int> =
+  List.filled_by(60, at => at - 29).sorted_by(late => (late.abs(), -late))
+
+fn can_turn(draft: Draft, lines: [Line], minutes: Int) -> Bool {
+  for line in lines {
+    for id in line.first..line.last {
+      window = draft.network.calls[id].window else continue
+      if window.missed_by(draft.times[id].departure + minutes) > 0 { return false }
+    }
+  }
+
+  true
 }
 
 // The parts of the network that have no tie between them.

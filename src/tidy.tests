@@ -51,3 +51,21 @@ test "the busiest line in each connected part gets its old start back" {
   times = tidied(network, found, timetable.from_starts(network, [30, 2, 10, 30]))
   expect railways.starts(network, times) == [56, 2, 10, 18]
 }
+
+test "a window keeps the busiest line as near to its old start as it can be, and later on a tie" {
+  (window, start) = each(("[25, 35]", 30), ("[35, 25]", 35), ("[36, 25]", 25), ("[0, 0]", 0))
+  network = network_file.parse(
+    `
+      {"double_tracks": [{"stations": ["A", "B"]}],
+      "lines": [
+        {"name": "In", "passengers": 1, "calls": [
+          {"at": "A", "window": WINDOW}, {"at": "B", "run": 59}]},
+        {"name": "Busy", "passengers": 9, "calls": [{"at": "B"}, {"at": "A", "run": 5}]}],
+      "connections": [{"at": "B", "from": "In", "to": "Busy", "walk": 1, "passengers": 3}]}
+      `.replace("WINDOW", window)
+  )
+  last = network.calls[0].window?.last else panic("In has a window")
+  found = timetable.from_starts(network, [last, last])
+  times = tidied(network, found, timetable.from_starts(network, [0, 30]))
+  expect railways.starts(network, times) == [start, start]
+}
