@@ -20,7 +20,8 @@ const last_temperature = 0.1
 const first_penalty = 2.0
 
 // How many times dearer a tie gets if it's broken in every sweep of a run.
-const penalty_growth = 1e9
+const gentle_growth = 1e9
+const steep_growth = 1e60
 
 // A shift that's dearer than the cheapest by this many temperatures is too unlikely to weigh.
 const negligible = 12.0
@@ -37,6 +38,7 @@ pub fn improve(network: Network, start: [Times], effort: Effort) -> List<Times> 
 fn anneal(network: Network, start: [Times], sweeps: Sweeps, seed: Int) -> Found {
   scale = average_passengers(network)
   legs = all_legs(network)
+  growth = penalty_growth(network, seed)
   var rng = random.new(seed), draft = Draft(network, start, first_penalty * scale)
   var best = Found { score: draft.score(), times: start }
   for sweep in 0..sweeps {
@@ -49,10 +51,18 @@ fn anneal(network: Network, start: [Times], sweeps: Sweeps, seed: Int) -> Found 
 
     score = draft.score()
     if score < best.score { best = Found { score, times: draft.times } }
-    draft.raise_penalties(penalty_growth.pow(1.0 / F64(sweeps)))
+    draft.raise_penalties(growth.pow(1.0 / F64(sweeps)))
   }
 
   best
+}
+
+// Windows leave far fewer valid timetables, and a gentle run may settle on short waits that are
+// near none of them. A steep run seldom does, but tends to end with longer waits, so the two take
+// turns.
+fn penalty_growth(network: Network, seed: Int) -> F64 {
+  has_windows = network.calls.any(call => call.window is not none)
+  if has_windows and seed % 2 == 1 { steep_growth } else { gentle_growth }
 }
 
 // This is at least 1, so that conflicts have a price where nobody changes trains.

@@ -107,7 +107,7 @@ def wait(connection, times):
 
 
 def railway(seed, line_count, side, single_share, protected_share, is_tangled=False):
-    """Builds the rules around a hidden timetable, so that a valid one is known to exist."""
+    """Builds the rules around a hidden timetable, so that a valid one exists, and returns both."""
     rng = random.Random(seed)
     network, hidden = defaultdict(list), {}
     for number in range(line_count // 2):
@@ -126,18 +126,22 @@ def railway(seed, line_count, side, single_share, protected_share, is_tangled=Fa
         else:
             network["double_tracks"].append({"stations": track})
 
+    add_connections(rng, network, hidden, 0.2, protected_share)
+    return network, hidden
+
+
+def add_connections(rng, network, hidden, share, protected_share):
     for feeder, onward in product(hidden, hidden):
         arrivals, departures = hidden[feeder][1:], hidden[onward][:-1]
         for station, _, _ in arrivals:
             is_clear = len(visits(departures, station)) == 1 == len(visits(arrivals, station))
-            if feeder == onward or not is_clear or rng.random() > 0.2:
+            if feeder == onward or not is_clear or rng.random() > share:
                 continue
             connection = {"at": station, "from": feeder, "to": onward}
             connection.update(walk=rng.randint(1, 4), passengers=rng.choice([2, 5, 10, 20, 80]))
             if 4 <= change_time(connection, hidden) <= 15 and rng.random() < protected_share:
                 connection.update(protected=True, within=15)
             network["connections"].append(connection)
-    return network
 
 
 def printed_departures(network, section):
@@ -230,8 +234,21 @@ def order_faults(network, times):
     )
 
 
+def window_faults(network, times):
+    faults = []
+    for line in network["lines"]:
+        for call, visit in zip(line["calls"], times[line["name"]]):
+            (first, last), minute = call.get("window", (0, 59)), visit.departure % 60
+            if minute not in [*range(60), *range(60)][first:last + (1 if first <= last else 61)]:
+                faults.append(
+                    f"  {line['name']} leaves {call['at']} at :{minute:02}, "
+                    f"outside its window :{first:02} to :{last:02}"
+                )
+    return faults
+
+
 def is_valid(network, times):
-    if order_faults(network, times):
+    if order_faults(network, times) or window_faults(network, times):
         return False
     held = occupancy(times)
     tracks = [track["stations"] for track in network["single_tracks"]]
@@ -263,6 +280,8 @@ def check(network):
     assert is_valid(network, old_times) == (not old_faults)
     listed = sorted(row for row in report.splitlines() if "keep their order" in row)
     assert listed == order_faults(network, old_times)
+    listed = [row for row in report.splitlines() if "outside its window" in row]
+    assert listed == window_faults(network, old_times)
 
     left = len(network["connections"])
     for section, trend, sign in ((improved, "improved", 1), (worsened, "worsened", -1)):
@@ -284,12 +303,15 @@ def check(network):
 if __name__ == "__main__":
     # The first one's old timetable has trains that don't keep their order, and no other fault.
     for seed in (1, 2):
-        old, new, was_valid = check(railway(seed, 40, 9, single_share=0.2, protected_share=0))
+        network, _ = railway(seed, 40, 9, single_share=0.2, protected_share=0)
+        old, new, was_valid = check(network)
         assert was_valid == (seed == 2) and new < 0.9 * old, (old, new)
 
     for seed, line_count, side in ((2, 20, 7), (3, 40, 10), (4, 200, 24)):
-        _, _, was_valid = check(railway(seed, line_count, side, 1, protected_share=0.3))
+        network, _ = railway(seed, line_count, side, 1, protected_share=0.3)
+        _, _, was_valid = check(network)
         assert not was_valid
 
     for seed, line_count, side in ((5, 6, 5), (6, 12, 7), (7, 20, 10)):
-        check(railway(seed, line_count, side, 1, protected_share=0.3, is_tangled=True))
+        network, _ = railway(seed, line_count, side, 1, protected_share=0.3, is_tangled=True)
+        check(network)
