@@ -24,6 +24,7 @@ pub data CallEntry {
   stop: Minutes = 0,
   stretch: Minute = 0,
   aboard: Passengers?,
+  today: Minute?,
   window: [Minute; 2]?,
 }
 
@@ -84,6 +85,7 @@ pub spec fn is_call(call: Call, line: Int, entry: CallEntry) -> Bool {
     and call.stop == entry.stop
     and call.stretch == entry.stretch
     and call.aboard == (entry.aboard else 0)
+    and call.today == entry.today
     and call.window?.first == entry.window.map(minutes => minutes[0])
     and call.window?.last == entry.window.map(minutes => minutes[1])
 }

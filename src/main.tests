@@ -418,6 +418,93 @@ test "a line can't run faster, or stand longer, to keep both of its windows" wit
   })
 }
 
+test "today's timetable stays if none is better, and its stretched stop counts" with scenarios {
+  input = `
+    {"single_tracks": [
+      {"stations": ["Aarfeld", "Birkegg"], "margin": 1},
+      {"stations": ["Aarfeld", "Lindach"], "margin": 1}],
+    "double_tracks": [{"stations": ["Westheim", "Aarfeld", "Seestadt"]}],
+    "lines": [
+      {"name": "IR", "passengers": 600, "calls": [
+        {"at": "Westheim", "today": 50},
+        {"at": "Aarfeld", "run": 19, "stop": 1, "stretch": 3, "aboard": 20, "today": 12},
+        {"at": "Seestadt", "run": 23}]},
+      {"name": "S1", "passengers": 200, "calls": [
+        {"at": "Birkegg", "today": 1},
+        {"at": "Aarfeld", "run": 9, "stop": 1},
+        {"at": "Lindach", "run": 11}]}],
+    "connections": [
+      {"at": "Aarfeld", "from": "IR", "to": "S1", "walk": 2, "passengers": 40},
+      {"at": "Aarfeld", "from": "S1", "to": "IR", "walk": 2, "passengers": 50}]}
+    `
+  stdout = """
+    Departures
+      Westheim  :50  IR  to Seestadt
+      Aarfeld   :11  S1  to Lindach
+                :12  IR  to Seestadt  stop stretched by 2 min
+      Birkegg   :01  S1  to Lindach
+
+    Connections improved: 0
+
+    Connections worsened: 0
+
+    Connections unchanged: 2
+
+    Wait in passenger minutes an hour
+                          Old  New
+      Changing trains       0    0
+      In stretched stops   40   40
+      Total                40   40
+
+    """
+  with_tool(() => {
+    expect run_command("", input: input) == CommandResult { stdout }
+  })
+}
+
+test "no other rule gives way to a window" with scenarios {
+  input = `
+    {"single_tracks": [{"stations": ["Aarfeld", "Birkegg"], "margin": 1}],
+    "double_tracks": [],
+    "lines": [
+      {"name": "Up", "passengers": 200, "calls": [
+        {"at": "Aarfeld", "today": 50, "window": [50, 50]}, {"at": "Birkegg", "run": 15}]},
+      {"name": "Down", "passengers": 100, "calls": [
+        {"at": "Birkegg", "today": 4, "window": [55, 5]}, {"at": "Aarfeld", "run": 15}]}],
+    "connections": []}
+    `
+  with_tool(() => {
+    outcome = run_command("", input: input)
+    expect outcome.exit_code == 1 and outcome.stdout.is_empty()
+
+    // The closest may have the conflict or miss a window, since either is out by one minute.
+    expect outcome.stderr.starts_with("connections: found no valid timetable.")
+    expect outcome.stderr.lines().size == 2
+  })
+}
+
+test "a minute that the train can't make today is refused" with scenarios {
+  input = `
+    {"single_tracks": [
+      {"stations": ["Aarfeld", "Birkegg"], "margin": 1},
+      {"stations": ["Birkegg", "Oberwil"], "margin": 1}],
+    "double_tracks": [],
+    "lines": [
+      {"name": "S1", "passengers": 200, "calls": [
+        {"at": "Aarfeld", "today": 55},
+        {"at": "Birkegg", "run": 9, "stop": 1, "stretch": 2, "aboard": 30, "today": 4},
+        {"at": "Oberwil", "run": 8}]}],
+    "connections": []}
+    `
+  with_tool(() => {
+    expect run_command("", input: input) == CommandResult {
+      exit_code: 2,
+      stderr: "connections: S1 at Birkegg: today is :04, but the runs, stops and stretches only "
+        + "allow :05 to :07\n",
+    }
+  })
+}
+
 test "lost output exits with 3" with scenarios {
   with_tool(() => {
     process = start_command("shuttle.json")

@@ -26,6 +26,7 @@ pub data Call {
   stop: Minutes,       // the shortest stop
   stretch: Minute,     // how much longer the stop may be
   aboard: Passengers,  // who sits through the stop
+  today: Minute?,      // when the train leaves now
   window: Window?,     // when the train may leave
 }
 
@@ -50,6 +51,9 @@ pub data Connection {
 }
 
 pub fn Network.line_name(self, call: CallId) -> Str { @lines[@calls[call].line].name }
+
+// Any other line is new.
+pub fn Network.runs_today(self, line: Line) -> Bool { @calls[line.first].today is not none }
 
 // Each call is within its line's range, and all but a line's first end a run that takes some time.
 pub spec fn are_lines_of(lines: [Line], calls: [Call]) -> Bool {

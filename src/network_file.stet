@@ -6,9 +6,10 @@ import ./entries {
   CallEntry, ConnectionEntry, LineEntry, NetworkEntry, SingleTrackEntry, describes, has_lines,
   has_no_detour, is_call, is_connection, is_only_call, is_single_track, shows_its_tracks,
 }
-import ./hour { Window }
+import ./hour { Window, clock_face }
 import ./network { Call, CallId, Connection, Line, Network, SingleTrack }
 import ./passages { is_used }
+import ./timetable
 import ./tracks { Name }
 
 pub data Invalid { message: Text }
@@ -41,6 +42,7 @@ fn network_of(file: NetworkEntry) -> Network {
     add_line(edit network, line)
   }
 
+  check_today_is_drivable(network)
   network.single_tracks = file.single_tracks.map(track => single_track(network, track))
   check_halts_agree(file)
   network.connections = file.connections.map(change => connection(network, change))
@@ -75,6 +77,10 @@ fn check_calls(line: LineEntry) {
     if call_problem(call, at == 0, at == line.calls.size - 1) is some(problem) {
       fail Invalid { message: "{line.name} at {call.at}: {problem}" }
     }
+
+    if call.today is not none and line.calls[0].today is none {
+      fail Invalid { message: "{line.name} at {call.at}: today has to be on the first call too" }
+    }
   }
 }
 
@@ -87,6 +93,7 @@ fn call_problem(call: CallEntry, is_first: Bool, is_last: Bool) -> Text? {
 
   if call.stretch > 0 and call.aboard is none { return "a stretch needs the number aboard" }
   if is_last and call.window is not none { return "the last call can't have a window" }
+  if is_last and call.today is not none { return "the last call can't have today" }
   none
 }
 
@@ -132,12 +139,28 @@ fn add_line(edit network: Network, entry: LineEntry) {
       stop: call.stop,
       stretch: call.stretch,
       aboard: call.aboard else 0,
+      today: call.today,
       window: call.window.map(minutes => Window { first: minutes[0], last: minutes[1] }),
     })
   }
 
   last = network.calls.size - 1
   network.lines.push(Line { name: entry.name, passengers: entry.passengers, first, last })
+}
+
+fn check_today_is_drivable(network: Network) {
+  times = timetable.from_zero(network)
+  for id, call in network.calls {
+    if timetable.stretch_of(call, times[id]) <= call.stretch { continue }
+    earliest = times[id].arrival + call.stop
+    var possible = clock_face(earliest)
+    if call.stretch > 0 { possible.add(" to {clock_face(earliest + call.stretch)}") }
+    fail Invalid {
+      message: "{network.line_name(id)} at {call.station}: today is "
+        + "{clock_face(times[id].departure)}, but the runs, stops and stretches only allow "
+        + possible,
+    }
+  }
 }
 
 fn single_track(network: Network, entry: SingleTrackEntry) -> SingleTrack {

@@ -191,6 +191,44 @@ test "a window is two minutes, on any call but the last" {
     and message.contains("lines[0].calls[1].window")
 }
 
+test "today is a minute, on a first call and any later one but the last" {
+  expect parse(valley.replace(`"A"}`, `"A", "today": 59}`)).calls[0].today == 59
+  expect refusal(`"run": 6`, `"run": 6, "today": 0`) == "Up at C: the last call can't have today"
+  expect refusal(`"run": 4`, `"run": 4, "today": 5`)
+    == "Up at B: today has to be on the first call too"
+  expect refusal(`"A"}`, `"A", "today": ` + each("60", "-1", "1.5", `"7"`) + "}") is some(message)
+    and message.contains("lines[0].calls[0].today")
+}
+
+// Up leaves A at :53 today, and so can leave B from :58 to :01.
+fn today_refusal(at_b: Int?, at_halt: Int?) -> Text? {
+  var source = valley.replace(`"A"}`, `"A", "today": 53}`)
+  if at_b is some(minute) {
+    source = source.replace(`"run": 4`, `"run": 4, "today": ` + "{minute}")
+  }
+
+  if at_halt is some(minute) {
+    source = source.replace(`"run": 5`, `"run": 5, "today": ` + "{minute}")
+  }
+
+  _ = parse(source) catch e { return e.message }
+  none
+}
+
+test "today's stop is from the shortest to the longest, across the top of the hour too" {
+  minute = each(0..60)
+  expect (today_refusal(minute, none) is none) == (minute is 58 | 59 | 0 | 1)
+  expect (today_refusal(1, minute) is none) == (minute == 6)
+}
+
+test "a call with no today has the shortest stop, and the first impossible minute is named" {
+  expect today_refusal(none, 3) is none
+  expect today_refusal(none, 4)
+    == "Up at Halt: today is :04, but the runs, stops and stretches only allow :03"
+  expect today_refusal(57, 30)
+    == "Up at B: today is :57, but the runs, stops and stretches only allow :58 to :01"
+}
+
 test "stations have to differ in more than their spacing, but an accent or a dot is enough" {
   spaced = valley.replace(`"Halt"`, `"Bad Au"`).replace(`"A"`, each(`"BadAu"`, `"Bad\u00a0Au"`))
   expect parse(spaced) fails Invalid { message } and message.contains("differ only in")

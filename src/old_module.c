@@ -17,11 +17,14 @@ static takt_block block(Network network, TimesList times, Passage passage, int64
   return (takt_block){entry, times.data[passage.leaves].arrival + margin - entry.minutes};
 }
 
-// Every line starts at minute 0 here, so its events happen at the given times.
-static takt_plan plan_of(Network network, TimesList times, bool is_placed) {
+// Every line starts at minute 0 here, so its events happen at the given times. A line that runs
+// today is always placed.
+static takt_plan plan_of(Network network, TimesList times, bool are_new_lines_placed) {
   struct { takt_line *data; size_t size; } lines = {0};
   for (size_t i = 0; i < network.lines.size; i++) {
-    stet_push(&lines, (takt_line){network.lines.data[i].passengers, 0, is_placed});
+    Line line = network.lines.data[i];
+    bool is_placed = are_new_lines_placed || network.calls.data[line.first].today.is_some;
+    stet_push(&lines, (takt_line){line.passengers, 0, is_placed});
   }
 
   struct { takt_transfer *data; size_t size; } transfers = {0};

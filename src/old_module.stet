@@ -1,11 +1,11 @@
 // The railway's C module, in legacy/. old_module.c answers the port by calling it.
 import ./hour { Minute }
 import ./network { Network }
-import ./timetable { Times, follows_starts, wait_aboard }
+import ./timetable { Times, follows_starts, has_no_stretch }
 
 pub port OldModule {
-  // The minute at which each line starts, when the busiest is placed first and none is revisited.
-  // `from_zero` has the times as they'd be if every line started at minute 0.
+  // The minute at which each new line starts, when the busiest is placed first and none is
+  // revisited. `from_zero` has today's lines as they run, and each new line from minute 0.
   place(network: Network, from_zero: [Times]) readonly -> List<Minute>
     require from_zero.size == network.calls.size
 
@@ -18,9 +18,10 @@ pub port OldModule {
     require times.size == network.calls.size
 }
 
-// The old timetable. It may have conflicts, and takes no care of protected connections.
+// The old timetable, which has today's lines as they run, and the new ones placed around them. It
+// may have conflicts, and takes no care of protected connections or windows.
 pub fn old_times(network: Network) -> List<Times> {
-  // C is asked once, about this network, and each line starts when it says.
+  // C is asked once, about this network, and each new line starts when it says.
   claim OldModule.place.calls.size == 1
   claim any OldModule.place(asked, from_zero) returned starts {
     asked == network
@@ -28,11 +29,7 @@ pub fn old_times(network: Network) -> List<Times> {
       and follows_starts(network, starts, result)
   }
 
-  claim wait_aboard(network, result) == 0
+  claim if network.calls.all(call => call.today is none) { has_no_stretch(network, result) }
 
-  from_zero = timetable.from_starts(network, List<Minute>.filled(network.lines.size, 0))
-  starts = OldModule.place(network, from_zero)
-  times = timetable.from_starts(network, starts)
-  proof timetable.no_wait_aboard(network, starts, times)
-  times
+  timetable.from_starts(network, OldModule.place(network, timetable.from_zero(network)))
 }

@@ -30,6 +30,33 @@ test "a line that fits nowhere is placed with a conflict" {
   expect OldModule.conflicts(network, old_times(network)) == 1
 }
 
+test "a new line is fitted to one that runs today, even if it's busier" {
+  network = network_file.parse(shuttle.replace(`{"at": "A"}`, `{"at": "A", "today": 55}`))
+  expect railways.starts(network, old_times(network)) == [55, 8]
+}
+
+test "lines that run today stay as they are, even if they clash" {
+  network = network_file.parse(shuttle.replace(`"}, {`, `", "today": 55}, {`))
+  expect railways.starts(network, old_times(network)) == [55, 55]
+  expect OldModule.conflicts(network, old_times(network)) == 1
+}
+
+test "the old timetable has every minute and stretch of today's" (seed: u32, pick: u32) {
+  drawn = railways.valley(seed, 4, longest_run: each(8, 70))
+  today = railways.any_times(pick, drawn)
+  network = railways.with_today(pick, drawn, today, chance: 0.6)
+  times = old_times(network)
+  for id, call in network.calls {
+    stretch = timetable.stretch_of(call, times[id])
+    if network.runs_today(network.lines[call.line]) {
+      expect (times[id].departure - today[id].departure) % 60 == 0
+      expect stretch == timetable.stretch_of(call, today[id])
+    } else {
+      expect stretch == 0
+    }
+  }
+}
+
 test "an empty network has no times" { expect old_times(Network {}).is_empty() }
 
 fn any_railway(seed: u32, line_count: Size) -> Network {
@@ -67,8 +94,14 @@ test "a line isn't revisited when a later one would gain by it" {
 // The old placement, as NOTES.md gives it. Each start is tried on the lines placed so far.
 fn plain_starts(network: Network) -> List<Minute> {
   ids = List.filled_by(network.lines.size, id => id)
-  var starts = List<Minute>.filled(ids.size, 0), is_placed = List.filled(ids.size, false)
+  var starts = List<Minute>.filled(ids.size, 0)
+  var is_placed = network.lines.map(line => network.runs_today(line))
   for id in ids.sorted_by(line => -network.lines[line].passengers) {
+    if network.calls[network.lines[id].first].today is some(minute) {
+      starts[id] = minute
+      continue
+    }
+
     is_placed[id] = true
     placed = only_among(network, is_placed)
     var costs = List<(Int, Int)>()
@@ -101,5 +134,6 @@ fn only_among(network: Network, is_placed: [Bool]) -> Network {
 test "C places up to eight lines as a plain version does" (seed: u32, size: u8) {
   var network = any_railway(seed, 3 + Int(size) % 6)
   for edit line in network.lines { line.passengers %= 4 }  // So that some are equally busy.
+  network = railways.with_today(seed, network, railways.any_times(seed, network), each(0.0, 0.5))
   expect railways.starts(network, old_times(network)) == plain_starts(network)
 }

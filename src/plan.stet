@@ -27,9 +27,10 @@ pub fn Plan.new(network: Network, effort: Effort) -> Plan {
     }
   }
 
-  // Stretched stops can't make up for longer waits at changes.
+  // The wait at changes alone can only rise if the old timetable has a stretched stop.
   claim if succeeds and is_valid(network, result.old_times) {
     wait_changing(network, result.chosen.times) <= wait_changing(network, result.old_times)
+      or not timetable.has_no_stretch(network, result.old_times)
   }
 
   // A valid old timetable always gives an answer, unless C disagrees about that answer.
@@ -48,6 +49,7 @@ pub fn Plan.new(network: Network, effort: Effort) -> Plan {
   proposed = search.improve(network, old_times, effort)
   plan = choose(network, old_times, proposed) else fail Refusal.none_found(proposed)
   if not old_module_agrees(plan.chosen) { fail Refusal.old_module_disagrees }
+  proof timetable.no_wait_aboard(network, old_times)
   proof timetable.wait_aboard_is_not_negative(network, plan.chosen.times)
   plan
 }

@@ -67,6 +67,15 @@ test "a connection is protected even if the invalid old timetable had less waiti
   expect Wait.of(network, plan.chosen.times).total() == 9 * 35 + 5
 }
 
+test "a valid timetable of today's is never lost, or made worse" (seed: u32, pick: u32) {
+  drawn = railways.valley(seed, 5, longest_run: 2)
+  today = railways.any_times(pick, drawn)
+  fitted = railways.with_windows(pick, railways.fitted_to(drawn, today), today)
+  network = railways.with_today(pick, fitted, today, chance: 1.0)
+  plan = Plan(network, Effort { runs: 2, sweeps: each(1, 10) })
+  expect Wait.of(network, plan.chosen.times).total() <= Wait.of(network, today).total()
+}
+
 test "a timetable is refused if the C module finds a conflict, or another wait" {
   if each(true, false) {
     OldModule.conflicts.answer_next(1)

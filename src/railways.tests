@@ -41,6 +41,7 @@ fn any_line(name: Name, route: [Name], longest_run: Int, edit rng: Rng) -> LineE
       stop: if is_end { 0 } else { rng.below(2) },
       stretch: if is_end { 0 } else { rng.below(5) },
       aboard: rng.below(80),
+      today: none,
       window: none,
     })
   }
@@ -201,6 +202,23 @@ pub fn fitted_to(take network: Network, times: [Times]) -> Network {
   for edit track in network.single_tracks {
     track.outbound.retain(passage => not clashing.has(passage))
     track.inbound.retain(passage => not clashing.has(passage))
+  }
+
+  network
+}
+
+// Has each line run today at these times, with the given chance. Some calls with the shortest stop
+// don't say so.
+pub fn with_today(seed: u32, take network: Network, times: [Times], chance: F64) -> Network {
+  var rng = random.new(seed)
+  for line in copy network.lines {
+    if not rng.chance(chance) { continue }
+    for id in line.first..line.last {
+      is_needed = id == line.first or timetable.stretch_of(network.calls[id], times[id]) > 0
+      if is_needed or rng.chance(0.5) {
+        network.calls[id].today = hour.minute_of(times[id].departure)
+      }
+    }
   }
 
   network

@@ -275,10 +275,12 @@ pub spec fn total_wait(network: Network, times: [Times]) -> Int {
   wait_changing(network, times) + wait_aboard(network, times)
 }
 
-// Nobody sits through a stretched stop in the old module's kind of timetable.
-pub proof fn no_wait_aboard(network: Network, starts: [hour.Minute], times: [Times]) {
-  require follows_starts(network, starts, times)
-  claim wait_aboard(network, times) == 0
+pub spec fn has_no_stretch(network: Network, times: [Times]) -> Bool {
+  every id, call in network.calls { departure(times, id) == arrival(times, id) + call.stop }
+}
+
+pub proof fn no_wait_aboard(network: Network, times: [Times]) {
+  claim if has_no_stretch(network, times) { wait_aboard(network, times) == 0 }
 }
 
 pub proof fn wait_aboard_is_not_negative(network: Network, times: [Times]) {
@@ -307,18 +309,24 @@ pub fn Wait.total(self) -> Int { @changing + @aboard }
 spec fn arrival(times: [Times], call: Int) -> Int { times.get(call)?.arrival else 0 }
 spec fn departure(times: [Times], call: Int) -> Int { times.get(call)?.departure else 0 }
 
-// Each line starts at its minute in `starts`, and no stop is stretched.
+// A train leaves at the first chance that's at its `today`, and after the shortest stop where it
+// has none. A new line starts at its minute in `starts`.
 pub spec fn follows_starts(network: Network, starts: [hour.Minute], times: [Times]) -> Bool {
   times.size == network.calls.size
     and every id, call in network.calls { is_on_plan(call, id, starts, times) }
 }
 
 spec fn is_on_plan(call: Call, id: Int, starts: [hour.Minute], times: [Times]) -> Bool {
-  departure(times, id) == arrival(times, id) + call.stop
+  stretch = departure(times, id) - arrival(times, id) - call.stop
+  (if call.today is some(minute) {
+    0 <= stretch < 60 and departure(times, id).floor_mod(60) == minute
+  } else {
+    stretch == 0
+  })
     and if call.run is some(run) {
       arrival(times, id) == departure(times, id - 1) + run
     } else {
-      starts.get(call.line) is some(start) and arrival(times, id) == start
+      (call.today else starts.get(call.line)) is some(start) and arrival(times, id) == start
     }
 }
 
@@ -329,10 +337,16 @@ pub fn from_starts(network: Network, starts: [hour.Minute]) -> List<Times> {
   for id, call in network.calls {
     invariant times.size == id and now == departure(times, id - 1)
 
-    now = if call.run is some(run) { now + run } else { starts[call.line] }
-    times.push(Times { arrival: now, departure: now + call.stop })
-    now += call.stop
+    arrives = if call.run is some(run) { now + run } else { call.today else starts[call.line] }
+    now = arrives + call.stop
+    if call.today is some(minute) { now += hour.wait(now, minute) }
+    times.push(Times { arrival: arrives, departure: now })
   }
 
   times
+}
+
+// Today's lines as they run, and each new line from minute 0.
+pub fn from_zero(network: Network) -> List<Times> {
+  from_starts(network, List<hour.Minute>.filled(network.lines.size, 0))
 }
