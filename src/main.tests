@@ -505,6 +505,136 @@ test "a minute that the train can't make today is refused" with scenarios {
   })
 }
 
+test "a departure that moves is marked, even if its call has no today" with scenarios {
+  input = `
+    {"single_tracks": [
+      {"stations": ["Aarfeld", "Birkegg"], "margin": 1},
+      {"stations": ["Birkegg", "Oberwil"], "margin": 1}],
+    "double_tracks": [{"stations": ["Westheim", "Aarfeld"]}],
+    "lines": [
+      {"name": "IR", "passengers": 600, "calls": [
+        {"at": "Westheim", "today": 47}, {"at": "Aarfeld", "run": 19}]},
+      {"name": "S1 up", "passengers": 200, "calls": [
+        {"at": "Aarfeld", "today": 21},
+        {"at": "Birkegg", "run": 9, "stop": 1},
+        {"at": "Oberwil", "run": 8}]},
+      {"name": "S1 down", "passengers": 180, "calls": [
+        {"at": "Oberwil", "today": 45},
+        {"at": "Birkegg", "run": 8, "stop": 1, "today": 54},
+        {"at": "Aarfeld", "run": 9}]}],
+    "connections": [{"at": "Aarfeld", "from": "IR", "to": "S1 up", "walk": 3, "passengers": 70}]}
+    `
+  stdout = """
+    Departures
+      Westheim  :47  IR       to Aarfeld
+      Aarfeld   :09  S1 up    to Oberwil  was :21
+      Birkegg   :19  S1 up    to Oberwil  was :31
+                :54  S1 down  to Aarfeld
+      Oberwil   :45  S1 down  to Aarfeld
+
+    Connections improved: 1
+      At       From  To     Passengers  Old wait  New wait
+      Aarfeld  IR    S1 up          70        12         0
+
+    Connections worsened: 0
+
+    Connections unchanged: 0
+
+    Wait in passenger minutes an hour
+                          Old  New
+      Changing trains     840    0
+      In stretched stops    0    0
+      Total               840    0
+
+    """
+  with_tool(() => {
+    expect run_command("", input: input) == CommandResult { stdout }
+  })
+}
+
+test "the wait at changes may rise, if that saves more in one of today's stretched stops"
+    with scenarios {
+  input = `
+    {"single_tracks": [{"stations": ["Aarfeld", "Birkegg"], "margin": 1}],
+    "double_tracks": [{"stations": ["Westheim", "Aarfeld", "Seestadt"]}],
+    "lines": [
+      {"name": "IR", "passengers": 600, "calls": [
+        {"at": "Westheim", "today": 55, "window": [55, 55]},
+        {"at": "Aarfeld", "run": 10, "stop": 1, "stretch": 4, "aboard": 300, "today": 9},
+        {"at": "Seestadt", "run": 20}]},
+      {"name": "S1", "passengers": 200, "calls": [
+        {"at": "Birkegg", "today": 57, "window": [57, 57]}, {"at": "Aarfeld", "run": 9}]}],
+    "connections": [{"at": "Aarfeld", "from": "S1", "to": "IR", "walk": 3, "passengers": 10}]}
+    `
+  stdout = """
+    Departures
+      Westheim  :55  IR  to Seestadt
+      Aarfeld   :06  IR  to Seestadt  was :09
+      Birkegg   :57  S1  to Aarfeld
+
+    Connections improved: 0
+
+    Connections worsened: 1
+      At       From  To  Passengers  Old wait  New wait
+      Aarfeld  S1    IR          10         0        57
+
+    Connections unchanged: 0
+
+    Wait in passenger minutes an hour
+                          Old  New
+      Changing trains       0  570
+      In stretched stops  900    0
+      Total               900  570
+
+    """
+  with_tool(() => {
+    expect run_command("", input: input) == CommandResult { stdout }
+  })
+}
+
+test "a departure that moves may have a stretched stop too" with scenarios {
+  input = `
+    {"single_tracks": [
+      {"stations": ["Aarfeld", "Birkegg"], "margin": 1},
+      {"stations": ["Birkegg", "Oberwil"], "margin": 1}],
+    "double_tracks": [{"stations": ["Westheim", "Aarfeld"]}],
+    "lines": [
+      {"name": "IR", "passengers": 600, "calls": [
+        {"at": "Westheim", "today": 50}, {"at": "Aarfeld", "run": 19}]},
+      {"name": "S1", "passengers": 200, "calls": [
+        {"at": "Aarfeld", "today": 12, "window": [55, 5]},
+        {"at": "Birkegg", "run": 9, "stop": 1, "stretch": 2, "aboard": 30,
+          "today": 23, "window": [16, 25]},
+        {"at": "Oberwil", "run": 8}]}],
+    "connections": [{"at": "Aarfeld", "from": "IR", "to": "S1", "walk": 3, "passengers": 70}]}
+    `
+  stdout = """
+    Departures
+      Westheim  :43  IR  to Aarfeld  was :50
+      Aarfeld   :05  S1  to Oberwil  was :12
+      Birkegg   :16  S1  to Oberwil  was :23, stop stretched by 1 min
+
+    Connections improved: 0
+
+    Connections worsened: 0
+
+    Connections unchanged: 1
+
+    Wait in passenger minutes an hour
+                          Old  New
+      Changing trains       0    0
+      In stretched stops   30   30
+      Total                30   30
+
+    The old timetable isn't valid, so its wait sets no limit:
+      S1 leaves Aarfeld at :12, outside its window :55 to :05
+
+    """
+  with_tool(() => {
+    expect run_command("", input: input) == CommandResult { stdout }
+  })
+}
+
 test "lost output exits with 3" with scenarios {
   with_tool(() => {
     process = start_command("shuttle.json")

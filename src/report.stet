@@ -10,7 +10,7 @@ pub fn of_plan(plan: Plan) -> Text {
   // Each table is made from the right rows or numbers, and is in the report. Laying it out is only
   // tested.
   claim any departure_table(shown) returned text {
-    lists_departures(shown, plan.chosen) and result.starts_with(text)
+    lists_departures(shown, plan) and result.starts_with(text)
   }
 
   claim every wanted: Trend {
@@ -32,7 +32,7 @@ pub fn of_plan(plan: Plan) -> Text {
   improved = rows.changes(plan, :improved)
   worsened = rows.changes(plan, :worsened)
   sections: List<Text> = [
-    departure_table(rows.departures(plan.chosen)),
+    departure_table(rows.departures(plan)),
     change_table(:improved, improved),
     change_table(:worsened, worsened),
     "Connections unchanged: {network.connections.size - improved.size - worsened.size}\n",

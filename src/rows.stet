@@ -7,16 +7,16 @@ import ./timetable { Timetable, platform_minutes }
 pub type Row = List<Text>
 
 // There's a row for each call that a train leaves from, and no other.
-pub spec fn lists_departures(rows: [Row], chosen: Timetable) -> Bool {
-  network = chosen.network
+pub spec fn lists_departures(rows: [Row], plan: Plan) -> Bool {
+  network = plan.chosen.network
   rows.size == range_list(0, network.calls.size).count(id => is_left(network, id))
     and (every id in 0..network.calls.size {
       if is_left(network, id) {
-        any row in rows { shows_departure(row, chosen, id) }
+        any row in rows { shows_departure(row, plan, id) }
       }
     })
     and every row in rows {
-      any id in 0..network.calls.size { is_left(network, id) and shows_departure(row, chosen, id) }
+      any id in 0..network.calls.size { is_left(network, id) and shows_departure(row, plan, id) }
     }
 }
 
@@ -24,20 +24,44 @@ spec fn is_left(network: Network, id: Int) -> Bool {
   network.calls.get(id) is some(call) and network.lines.get(call.line)?.last != id
 }
 
-spec fn shows_departure(row: Row, chosen: Timetable, id: Int) -> Bool {
-  call = chosen.network.calls.get(id) else return false
-  line = chosen.network.lines.get(call.line) else return false
-  minute = chosen.times[id].departure.floor_mod(60)
+spec fn shows_departure(row: Row, plan: Plan, id: Int) -> Bool {
+  network = plan.chosen.network
+  call = network.calls.get(id) else return false
+  line = network.lines.get(call.line) else return false
   row.size >= 4
     and row[0] == call.station
-    and row[1] == [':', '0' + minute / 10, '0' + minute % 10]
+    and is_minute(row[1], plan.chosen.times[id].departure)
     and row[2] == line.name
+    and if moved_from(plan, id) is some(before) {
+      row.size == 5 and is_mark(row[4], before)
+    } else {
+      row.size == 4 or (row.size == 5 and row[4].starts_with("stop"))
+    }
 }
 
-pub fn departures(chosen: Timetable) -> List<Row> {
-  claim lists_departures(result, chosen)
+spec fn is_minute(text: [u8], time: Int) -> Bool {
+  minute = time.floor_mod(60)
+  text == [':', '0' + minute / 10, '0' + minute % 10]
+}
 
-  in_order(leaving_calls(chosen.network), chosen).map(id => departure(chosen, id))
+spec fn is_mark(note: [u8], time: Int) -> Bool {
+  note.size >= 7 and note.starts_with("was ") and is_minute(note[4..7], time)
+}
+
+// When a train leaves today, if its line runs today and it's to leave at another minute.
+spec fn moved_from(plan: Plan, id: Int) -> Int? {
+  network = plan.chosen.network
+  line = try network.lines.get((try network.calls.get(id)).line)
+  _ = try network.calls.get(line.first)?.today
+  before = (try plan.old_times.get(id)).departure
+  after = (try plan.chosen.times.get(id)).departure
+  if (after - before) % 60 == 0 { none } else { before }
+}
+
+pub fn departures(plan: Plan) -> List<Row> {
+  claim lists_departures(result, plan)
+
+  in_order(leaving_calls(plan.chosen.network), plan.chosen).map(id => departure(plan, id))
 }
 
 fn leaving_calls(network: Network) -> List<CallId> {
@@ -65,9 +89,10 @@ fn in_order(ids: [CallId], chosen: Timetable) -> List<CallId> {
   ids.sorted_by(id => (first_named[calls[id].station], hour.minute_of(chosen.times[id].departure)))
 }
 
-fn departure(chosen: Timetable, id: CallId) -> Row {
-  claim shows_departure(result, chosen, id)
+fn departure(plan: Plan, id: CallId) -> Row {
+  claim shows_departure(result, plan, id)
 
+  chosen = plan.chosen
   call = chosen.network.calls[id]
   line = chosen.network.lines[call.line]
   var row: Row = [
@@ -77,8 +102,19 @@ fn departure(chosen: Timetable, id: CallId) -> Row {
     "to {chosen.network.calls[line.last].station}",
   ]
 
+  var note = ""
+  before = plan.old_times[id].departure
+  if chosen.network.runs_today(line) and hour.wait(before, chosen.times[id].departure) > 0 {
+    note = "was {hour.clock_face(before)}"
+  }
+
   stretch = timetable.stretch_of(call, chosen.times[id])
-  if stretch > 0 { row.push("stop stretched by {stretch} min") }
+  if stretch > 0 {
+    if not note.is_empty() { note.add(", ") }
+    note.add("stop stretched by {stretch} min")
+  }
+
+  if not note.is_empty() { row.push(note) }
   row
 }
 
