@@ -1,8 +1,8 @@
-// A timetable that the search is working on. Its one move shifts a group of legs by the same number
-// of minutes. Where the group ends in the middle of a line, that stretches or shortens a stop.
-// Runs and stops always keep their limits, while the other rules may be broken at a price.
+// A timetable that the search is working on. Its main move shifts a group of legs by the same
+// number of minutes. Where the group ends in the middle of a line, that stretches or shortens a
+// stop. Runs and stops always keep their limits, while the other rules may be broken at a price.
 import ./hour { Minute, Span, Window }
-import ./network { CallId, Connection, Network, Passage }
+import ./network { CallId, Connection, Line, Network, Passage }
 import ./timetable { Times }
 
 // The run from one call to the next, numbered by the call that it leaves.
@@ -226,6 +226,11 @@ pub fn Draft.shift(edit self, group: [Segment], minutes: Int) {
       if call != segment.to or call == line.last { @times[call].departure += minutes }
     }
   }
+}
+
+// The times have to keep the line's runs and stops within their limits.
+pub fn Draft.retime(edit self, line: Line, times: [Times]) {
+  for at, time in times { @times[line.first + at] = time }
 }
 
 fn Tie.broken_minutes(self, times: [Times]) -> Int {

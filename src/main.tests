@@ -635,6 +635,48 @@ test "a departure that moves may have a stretched stop too" with scenarios {
   })
 }
 
+test "the busiest line that runs today keeps its start, and a new line isn't marked"
+    with scenarios {
+  input = `
+    {"single_tracks": [{"stations": ["Aarfeld", "Birkegg"], "margin": 1}],
+    "double_tracks": [{"stations": ["Westheim", "Aarfeld", "Seestadt"]}],
+    "lines": [
+      {"name": "New", "passengers": 900, "calls": [
+        {"at": "Aarfeld"}, {"at": "Seestadt", "run": 20}]},
+      {"name": "IR", "passengers": 600, "calls": [
+        {"at": "Westheim", "today": 40}, {"at": "Aarfeld", "run": 19}]},
+      {"name": "S1", "passengers": 200, "calls": [
+        {"at": "Birkegg", "today": 10}, {"at": "Aarfeld", "run": 9}]}],
+    "connections": [
+      {"at": "Aarfeld", "from": "IR", "to": "New", "walk": 3, "passengers": 20},
+      {"at": "Aarfeld", "from": "S1", "to": "New", "walk": 2, "passengers": 50}]}
+    `
+  stdout = """
+    Departures
+      Aarfeld   :02  New  to Seestadt
+      Westheim  :40  IR   to Aarfeld
+      Birkegg   :51  S1   to Aarfeld   was :10
+
+    Connections improved: 1
+      At       From  To   Passengers  Old wait  New wait
+      Aarfeld  IR    New          20        19         0
+
+    Connections worsened: 0
+
+    Connections unchanged: 1
+
+    Wait in passenger minutes an hour
+                          Old  New
+      Changing trains     380    0
+      In stretched stops    0    0
+      Total               380    0
+
+    """
+  with_tool(() => {
+    expect run_command("", input: input) == CommandResult { stdout }
+  })
+}
+
 test "lost output exits with 3" with scenarios {
   with_tool(() => {
     process = start_command("shuttle.json")

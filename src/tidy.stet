@@ -18,7 +18,12 @@ pub fn tidied(network: Network, found: [Times], old_times: [Times]) -> List<Time
     restore_start(edit draft, line, old_times[line.first].departure)
   }
 
-  draft.times
+  // Putting a line back can free its part to turn, which moves the line again. That has to end,
+  // since each turn brings a lead nearer to its old start, and nothing takes one further away.
+  loop {
+    realign(edit draft, old_times)
+    if not put_back(edit draft, old_times) { return draft.times }
+  }
 }
 
 // Gives each line, and its parts before and after each stop, their cheapest shifts. Returns whether
@@ -57,12 +62,35 @@ fn restore_start(edit draft: Draft, line: Line, old_start: Int) {
   if prices.cost_of(minutes) <= prices.cost_of(0) { draft.shift([whole(line)], minutes) }
 }
 
-// Lines that are tied to each other can go around the hour together at no cost, so the busiest of
-// them starts as near to its old start as their windows allow.
+// Gives each line that runs today all of today's minutes, if that's valid and adds no wait. Returns
+// whether any line went back.
+fn put_back(edit draft: Draft, old_times: [Times]) -> Bool {
+  var has_moved = false, score = draft.score()
+  for line in draft.network.lines {
+    if not draft.network.runs_today(line) { continue }
+    today = old_times[line.first..=line.last]
+    current = copy draft.times[line.first..=line.last]
+    if current == today { continue }
+
+    draft.retime(line, today)
+    if draft.score() <= score {
+      score = draft.score()
+      has_moved = true
+    } else {
+      draft.retime(line, current)
+    }
+  }
+
+  has_moved
+}
+
+// Lines that are tied to each other can go around the hour together at no cost, so their lead
+// starts as near to its old start as their windows allow.
 fn realign(edit draft: Draft, old_times: [Times]) {
   for _, lines in tied_lines(draft) {
-    busiest = lines.min_by(line => -line.passengers) else panic("no part is empty")
-    to_old_start = old_times[busiest.first].departure - draft.times[busiest.first].departure
+    lead = lines.min_by(line => (not draft.network.runs_today(line), -line.passengers))
+      else panic("no part is empty")
+    to_old_start = old_times[lead.first].departure - draft.times[lead.first].departure
     late_by = nearest_first.first_where(late => can_turn(draft, lines, to_old_start + late))
       else panic("a valid timetable keeps its windows as it is")
     draft.shift(lines.map(whole), to_old_start + late_by)

@@ -1,3 +1,4 @@
+import random
 import ./network_file
 import ./railways
 import ./timetable { Timetable, Wait }
@@ -68,4 +69,115 @@ test "a window keeps the busiest line as near to its old start as it can be, and
   found = timetable.from_starts(network, [last, last])
   times = tidied(network, found, timetable.from_starts(network, [0, 30]))
   expect railways.starts(network, times) == [start, start]
+}
+
+test "a line that runs today gets its stretched stop back, if nobody sits through it" {
+  aboard = each(0, 1)
+  network = network_file.parse(
+    `
+      {"double_tracks": [{"stations": ["A", "B", "C"]}],
+      "lines": [{"name": "S1", "passengers": 1, "calls": [
+        {"at": "A", "today": 58},
+        {"at": "B", "run": 5, "stretch": 9, "today": 7, "aboard": ABOARD},
+        {"at": "C", "run": 5}]}]}
+      `.replace("ABOARD", "{aboard}")
+  )
+  times = tidied(network, railways.any_times(1, network), timetable.from_zero(network))
+  expect times.map(time => time.departure) == if aboard == 0 { [58, 67, 72] } else { [58, 63, 68] }
+}
+
+// A drawn railway, a valid timetable for it, and an old one that's mostly a few minutes off that.
+fn any_case(seed: u32) -> (Network, List<Times>, List<Times>) {
+  var rng = random.new(seed), drawn = railways.network_of(railways.tangle(seed, 6).file)
+  drawn.connections.retain(_ => rng.chance(0.2))
+  for edit line in drawn.lines { line.passengers %= 3 }
+  for edit call in drawn.calls { call.aboard *= rng.below(2) }
+  found = railways.any_times(seed, drawn)
+  var today = copy found
+  for line in drawn.lines { today = turned(today, [line], rng.below(13) - 6) }
+
+  fitted = railways.with_windows(seed, railways.fitted_to(drawn, found), found)
+  network = railways.with_today(seed, fitted, today, chance: 0.7)
+  (network, found, timetable.from_starts(network, railways.starts(network, today)))
+}
+
+fn turned(take times: List<Times>, lines: [Line], minutes: Int) -> List<Times> {
+  for line in lines {
+    for edit time in times[line.first..=line.last] {
+      time = Times { arrival: time.arrival + minutes, departure: time.departure + minutes }
+    }
+  }
+
+  times
+}
+
+// Each line's part, as the lowest id in it.
+fn plain_parts(network: Network) -> List<Int> {
+  var tied: List<List<Size>> = network.connections.map(change => [change.feeder, change.onward])
+  for track in network.single_tracks {
+    tied.push((track.outbound + track.inbound).map(passage => passage.enters))
+  }
+
+  var parts = List<Int>.filled_by(network.lines.size, id => id)
+  for calls in tied {
+    joined = calls.map(call => parts[network.calls[call].line])
+    lowest = joined.min() else continue
+    parts = parts.map(part => if joined.has(part) { lowest } else { part })
+  }
+
+  parts
+}
+
+// Lower is nearer, and of two that are as near, the later one is lower.
+fn distance(start: Int, old_start: Int) -> Int {
+  min(2 * hour.wait(old_start, start), 2 * hour.wait(start, old_start) + 1)
+}
+
+fn expect_leads_are_nearest(network: Network, times: [Times], old_times: [Times]) {
+  parts = plain_parts(network)
+  for part in Set.of(parts) {
+    lines = network.lines.filter(line => parts[network.calls[line.first].line] == part)
+    running = lines.filter(line => network.calls[line.first].today is not none)
+    candidates = if running.is_empty() { lines } else { running }
+    lead = candidates.sorted_by(line => -line.passengers)[0]
+    start = times[lead.first].departure
+    old_start = old_times[lead.first].departure
+    for minutes in 1..60 {
+      if distance(start + minutes, old_start) < distance(start, old_start) {
+        expect Timetable.checked(network, turned(times, lines, minutes)) is none
+      }
+    }
+  }
+}
+
+fn expect_no_line_can_go_back(network: Network, times: [Times], old_times: [Times]) {
+  for line in network.lines {
+    var back = copy times, is_changed = false
+    for id in line.first..=line.last {
+      back[id] = old_times[id]
+      is_changed = is_changed or (times[id].departure - old_times[id].departure) % 60 != 0
+    }
+
+    if network.calls[line.first].today is none or not is_changed { continue }
+    expect Timetable.checked(network, back) is none
+      or Wait.of(network, back).total() > Wait.of(network, times).total()
+  }
+}
+
+fn expect_nothing_moves_for_nothing(seed: u32) {
+  (network, found, old_times) = any_case(seed)
+  times = tidied(network, found, old_times)
+  expect Timetable.checked(network, times) is not none
+  expect Wait.of(network, times).total() <= Wait.of(network, found).total()
+  expect_leads_are_nearest(network, times, old_times)
+  expect_no_line_can_go_back(network, times, old_times)
+}
+
+test "each lead is as near as it can be, and no line could go back to today's minutes" (seed: u32) {
+  expect_nothing_moves_for_nothing(seed)
+}
+
+// In the second of these, it's only after a line gets all of today's minutes back.
+test "a part turns again, once a line that has moved back no longer holds it" {
+  expect_nothing_moves_for_nothing(each(146, 2239))
 }
