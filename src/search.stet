@@ -15,13 +15,13 @@ pub type Sweeps = Int where it >= 1
 pub data Effort { runs: Size = 8, sweeps: Sweeps } where runs > 0
 
 // Temperatures and the first penalty are multiples of an average connection's passengers.
-const first_temperature = 30.0
-const last_temperature = 0.1
-const first_penalty = 2.0
+data Schedule {
+  first_temperature: F64 = 30.0,
+  first_penalty: F64 = 2.0,
+  penalty_growth: F64 = 1e9,  // how many times dearer a tie gets if it's broken in every sweep
+}
 
-// How many times dearer a tie gets if it's broken in every sweep of a run.
-const gentle_growth = 1e9
-const steep_growth = 1e60
+const last_temperature = 0.1
 
 // A shift that's dearer than the cheapest by this many temperatures is too unlikely to weigh.
 const negligible = 12.0
@@ -38,7 +38,7 @@ pub fn improve(network: Network, start: [Times], effort: Effort) -> List<Times> 
 fn anneal(network: Network, start: [Times], sweeps: Sweeps, seed: Int) -> Found {
   scale = average_passengers(network)
   legs = all_legs(network)
-  growth = penalty_growth(network, seed)
+  Schedule { first_temperature, first_penalty, penalty_growth } = schedule(network, seed)
   var rng = random.new(seed), draft = Draft(network, start, first_penalty * scale)
   var best = Found { score: draft.score(), times: start }
   for sweep in 0..sweeps {
@@ -51,18 +51,26 @@ fn anneal(network: Network, start: [Times], sweeps: Sweeps, seed: Int) -> Found 
 
     score = draft.score()
     if score < best.score { best = Found { score, times: draft.times } }
-    draft.raise_penalties(growth.pow(1.0 / F64(sweeps)))
+    draft.raise_penalties(penalty_growth.pow(1.0 / F64(sweeps)))
   }
 
   best
 }
 
-// Windows leave far fewer valid timetables, and a gentle run may settle on short waits that are
-// near none of them. A steep run seldom does, but tends to end with longer waits, so the two take
-// turns.
-fn penalty_growth(network: Network, seed: Int) -> F64 {
-  has_windows = network.calls.any(call => call.window is not none)
-  if has_windows and seed % 2 == 1 { steep_growth } else { gentle_growth }
+fn schedule(network: Network, seed: Int) -> Schedule {
+  // Heat wipes out the start, so one run stays cold and looks near today's timetable. It's the
+  // first, which wins a tie.
+  if seed == 0 and network.lines.any(line => network.runs_today(line)) {
+    return Schedule { first_temperature: last_temperature, first_penalty: 20.0 }
+  }
+
+  // Windows leave far fewer valid timetables, and a run may settle on short waits that are near
+  // none of them. One whose penalties grow steeply seldom does, but tends to end with longer waits.
+  if seed % 2 == 1 and network.calls.any(call => call.window is not none) {
+    return Schedule { penalty_growth: 1e60 }
+  }
+
+  Schedule {}
 }
 
 // This is at least 1, so that conflicts have a price where nobody changes trains.

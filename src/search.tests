@@ -52,7 +52,7 @@ test "if windows are drawn around a valid timetable, the search finds one that k
   network = railways.with_windows(seed, railways.fitted_to(drawn, known), known)
   expect wait_if_valid(network, known) is not none
 
-  found = improve(network, old_module.old_times(network), Effort { runs: 4, sweeps: 200 })
+  found = improve(network, old_module.old_times(network), brief)
   expect wait_if_valid(network, found) is not none
 }
 

@@ -11,6 +11,9 @@ from itertools import combinations, product
 # A train is a list of these, and a timetable has a train for each line's name.
 Visit = namedtuple("Visit", "station arrival departure")
 
+# The printed timetable, the old and new total waits, and how many departures are marked.
+Outcome = namedtuple("Outcome", "times old new was_valid moved")
+
 
 def is_halt(station):
     return station.startswith("Halt")
@@ -145,19 +148,22 @@ def add_connections(rng, network, hidden, share, protected_share):
 
 
 def printed_departures(network, section):
-    """For each line, its rows as (station, minute, stretch)."""
+    """For each line, its rows as (station, minute, stretch). Then the marks on those that moved."""
     ends = {line["name"]: line["calls"][-1]["at"] for line in network["lines"]}
-    pattern = r"  (\S*) +:(\d\d)  (\S+ \S+) +to (\S+)(?: +stop stretched by (\d+) min)?"
-    rows, station, order = defaultdict(list), None, []
+    pattern = r"  (\S*) +:(\d\d)  (\S+ \S+) +to (\S+)"
+    pattern += r"(?: +was :(\d\d))?(?:(?(5), | +)stop stretched by (\d+) min)?"
+    rows, marks, station, order = defaultdict(list), [], None, []
     named = [call["at"] for line in network["lines"] for call in line["calls"]]
     for row in section.splitlines()[1:]:
-        name, minute, line, end, stretch = re.fullmatch(pattern, row).groups()
+        name, minute, line, end, was, stretch = re.fullmatch(pattern, row).groups()
         station = name or station
         assert end == ends[line], row
         rows[line].append((station, int(minute), int(stretch or 0)))
+        if was:
+            marks.append((line, station, int(minute), int(was)))
         order.append((named.index(station), minute))
     assert order == sorted(order)
-    return rows
+    return rows, marks
 
 
 def drives(calls, rows, train):
@@ -175,31 +181,46 @@ def drives(calls, rows, train):
             yield from drives(calls, rows[:at] + rows[at + 1:], train + [visit])
 
 
-def printed_times(network, section):
-    """Drives each train by the printed departures, and adds up the wait in stretched stops."""
-    rows, times, aboard = printed_departures(network, section), {}, 0
+def printed_times(network, rows):
+    """Drives each train by the printed departures."""
+    times = {}
     for line in network["lines"]:
         train = times[line["name"]] = next(drives(line["calls"], rows[line["name"]], []), None)
         assert train, line["name"]
-        for call, visit in zip(line["calls"][1:-1], train[1:]):
-            aboard += (visit.departure - visit.arrival - call["stop"]) * call["aboard"]
-    return times, aboard
+    return times
 
 
-def unstretched(line, now):
+def waits(network, times):
+    """The passenger minutes spent changing trains, and in stretched stops."""
+    changing = sum(change["passengers"] * wait(change, times) for change in network["connections"])
+    return changing, sum(
+        (visit.departure - visit.arrival - call["stop"]) * call["aboard"]
+        for line in network["lines"]
+        for call, visit in zip(line["calls"][1:-1], times[line["name"]][1:])
+    )
+
+
+def runs_today(line):
+    return "today" in line["calls"][0]
+
+
+def driven(line, now):
+    """The train that starts now, and stands no longer than it has to, or than it does today."""
     train = []
     for call in line["calls"]:
         arrival = now + call.get("run", 0)
         now = arrival + call.get("stop", 0)
+        while now % 60 != call.get("today", now % 60):
+            now += 1
         train.append(Visit(call["at"], arrival, now))
     return train
 
 
 def old_timetable(network):
-    """Places the busiest line first, at the earliest minute with the fewest conflicts and waits."""
+    """Places today's lines, then the rest, busiest first, with the fewest conflicts and waits."""
     singles = {track["stations"][::way] for track in network["single_tracks"] for way in (1, -1)}
     times, placed = {}, defaultdict(list)
-    for line in sorted(network["lines"], key=lambda line: -line["passengers"]):
+    for line in sorted(network["lines"], key=lambda line: (not runs_today(line), -line["passengers"])):
         name = line["name"]
         changes = [
             change for change in network["connections"]
@@ -208,7 +229,7 @@ def old_timetable(network):
         ]
 
         def cost(start):
-            times[name] = unstretched(line, start)
+            times[name] = driven(line, start)
             conflicts = sum(
                 bool(minutes & other)
                 for track, minutes in trips(times[name]) if track in singles
@@ -216,7 +237,8 @@ def old_timetable(network):
             )
             return conflicts, sum(change["passengers"] * wait(change, times) for change in changes)
 
-        times[name] = unstretched(line, min(range(60), key=cost))
+        start = line["calls"][0]["today"] if runs_today(line) else min(range(60), key=cost)
+        times[name] = driven(line, start)
         for track, minutes in trips(times[name]):
             placed[track].append(minutes)
     return times
@@ -270,14 +292,30 @@ def changed_rows(network, old_times, times, sign):
     return [list(map(str, row)) for row in rows]
 
 
+def check_moves(network, old_times, times, marks):
+    """Just the departures that move are marked, and no line could go back to today's minutes."""
+    moves, total = [], sum(waits(network, times))
+    for name in (line["name"] for line in network["lines"] if runs_today(line)):
+        moved = [
+            (name, new.station, new.departure % 60, old.departure % 60)
+            for old, new in zip(old_times[name][:-1], times[name])
+            if old.departure % 60 != new.departure % 60
+        ]
+        back = {**times, name: old_times[name]}
+        assert not moved or sum(waits(network, back)) > total or not is_valid(network, back), name
+        moves += moved
+    assert sorted(marks) == sorted(moves)
+
+
 def check(network):
-    """Returns the old and new total waits, and whether the old timetable was valid."""
     report = subprocess.check_output([os.environ["PROGRAM"]], input=json.dumps(network), text=True)
     departures, improved, worsened, unchanged, totals, *old_faults = report.split("\n\n")
-    times, aboard = printed_times(network, departures)
+    rows, marks = printed_departures(network, departures)
+    times = printed_times(network, rows)
     old_times = old_timetable(network)
     assert is_valid(network, times)
     assert is_valid(network, old_times) == (not old_faults)
+    check_moves(network, old_times, times, marks)
     listed = sorted(row for row in report.splitlines() if "keep their order" in row)
     assert listed == order_faults(network, old_times)
     listed = [row for row in report.splitlines() if "outside its window" in row]
@@ -291,26 +329,23 @@ def check(network):
         left -= len(rows)
     assert unchanged == f"Connections unchanged: {left}"
 
-    old, changing = (
-        sum(change["passengers"] * wait(change, timetable) for change in network["connections"])
-        for timetable in (old_times, times)
-    )
-    new = changing + aboard
-    assert list(map(int, re.findall(r"\d+", totals))) == [old, changing, 0, aboard, old, new]
-    return old, new, not old_faults
+    before, after = waits(network, old_times), waits(network, times)
+    old, new = sum(before), sum(after)
+    assert list(map(int, re.findall(r"\d+", totals))) == [*sum(zip(before, after), ()), old, new]
+    assert old_faults or new <= old
+    return Outcome(times, old, new, was_valid=not old_faults, moved=len(marks))
 
 
 if __name__ == "__main__":
     # The first one's old timetable has trains that don't keep their order, and no other fault.
     for seed in (1, 2):
         network, _ = railway(seed, 40, 9, single_share=0.2, protected_share=0)
-        old, new, was_valid = check(network)
+        _, old, new, was_valid, _ = check(network)
         assert was_valid == (seed == 2) and new < 0.9 * old, (old, new)
 
     for seed, line_count, side in ((2, 20, 7), (3, 40, 10), (4, 200, 24)):
         network, _ = railway(seed, line_count, side, 1, protected_share=0.3)
-        _, _, was_valid = check(network)
-        assert not was_valid
+        assert not check(network).was_valid
 
     for seed, line_count, side in ((5, 6, 5), (6, 12, 7), (7, 20, 10)):
         network, _ = railway(seed, line_count, side, 1, protected_share=0.3, is_tangled=True)
