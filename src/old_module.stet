@@ -1,7 +1,7 @@
 // The railway's C module, in legacy/. old_module.c answers the port by calling it.
 import ./hour { Minute }
 import ./network { Network }
-import ./timetable { Times, follows_starts, has_no_stretch }
+import ./timetable { Times, follows_starts, has_no_stretch, is_todays }
 
 pub port OldModule {
   // The minute at which each new line starts, when the busiest is placed first and none is
@@ -31,5 +31,20 @@ pub fn old_times(network: Network) -> List<Times> {
 
   claim if network.calls.all(call => call.today is none) { has_no_stretch(network, result) }
 
-  timetable.from_starts(network, OldModule.place(network, timetable.from_zero(network)))
+  // Whatever C says, it can't move a line that runs today.
+  claim every today: List<Times> {
+    if is_todays(network, today) { result == today }
+  }
+
+  starts = OldModule.place(network, timetable.from_zero(network))
+  times = timetable.from_starts(network, starts)
+  prove every today: List<Times> {
+    if is_todays(network, today) { times == today }
+  } by {
+    if is_todays(network, today) {
+      timetable.follows_today(network, starts, times, today, times.size)
+    }
+  }
+
+  times
 }

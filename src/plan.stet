@@ -40,6 +40,17 @@ pub fn Plan.new(network: Network, effort: Effort) -> Plan {
     }
   }
 
+  // So does a valid timetable that runs today, and nobody is offered one with more waiting.
+  claim every today: List<Times> {
+    if timetable.is_todays(network, today) and is_valid(network, today) {
+      if succeeds {
+        total_wait(network, result.chosen.times) <= total_wait(network, today)
+      } else {
+        fails :old_module_disagrees
+      }
+    }
+  }
+
   claim (fails :old_module_disagrees) == (old_module_agrees returned false)
   claim if succeeds {
     any old_module_agrees(asked) returned true { asked == result.chosen }

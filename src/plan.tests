@@ -73,6 +73,7 @@ test "a valid timetable of today's is never lost, or made worse" (seed: u32, pic
   fitted = railways.with_windows(pick, railways.fitted_to(drawn, today), today)
   network = railways.with_today(pick, fitted, today, chance: 1.0)
   plan = Plan(network, Effort { runs: 2, sweeps: each(1, 10) })
+  claim timetable.is_todays(network, plan.old_times)
   expect Wait.of(network, plan.chosen.times).total() <= Wait.of(network, today).total()
 }
 

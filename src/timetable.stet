@@ -346,6 +346,35 @@ pub fn from_starts(network: Network, starts: [hour.Minute]) -> List<Times> {
   times
 }
 
+// Every line runs today, and these are its times: it leaves at each minute that's given, and has
+// the shortest stop where none is.
+pub spec fn is_todays(network: Network, times: [Times]) -> Bool {
+  keeps_running_times(network, times) and every id, call in network.calls {
+    (call.run is not none or call.today == arrival(times, id))
+      and if call.today is some(minute) {
+        departure(times, id).floor_mod(60) == minute
+      } else {
+        departure(times, id) == arrival(times, id) + call.stop
+      }
+  }
+}
+
+// If every line runs today, the starts make no difference, and the first `count` times are today's.
+pub proof fn follows_today(
+  network: Network,
+  starts: [hour.Minute],
+  times: [Times],
+  today: [Times],
+  count: Int,
+) {
+  require follows_starts(network, starts, times) and is_todays(network, today)
+  require 0 <= count <= times.size
+  decreases count
+  claim every id in 0..count { times[id] == today[id] }
+
+  if count > 0 { follows_today(network, starts, times, today, count - 1) }
+}
+
 // Today's lines as they run, and each new line from minute 0.
 pub fn from_zero(network: Network) -> List<Times> {
   from_starts(network, List<hour.Minute>.filled(network.lines.size, 0))
