@@ -4,6 +4,7 @@
 import ./hour { Minute, Span, Window }
 import ./network { CallId, Connection, Line, Network, Passage }
 import ./timetable { Times }
+import ./windows
 
 // The run from one call to the next, numbered by the call that it leaves.
 pub type Leg = Size
@@ -24,6 +25,9 @@ pub data Link { tie: Size, other: Leg }
 
 // A stretched minute costs a little even on an empty train, so none is added for nothing.
 const stretch_cost = 1.0 / 1024.0
+
+// This is far more than any wait, so no shift that breaks such a tie is ever worth making.
+pub const prohibitive = 1e30
 
 pub type Draft {
   pub readonly network: read Network,
@@ -253,6 +257,14 @@ pub fn Draft.score(self) -> Score {
   Score {
     broken_minutes: @ties.sum(tie => tie.broken_minutes(@times)),
     wait: timetable.Wait.of(@network, @times).total(),
+  }
+}
+
+// Moves each line into its windows, and makes them too dear to leave.
+pub fn Draft.hold_windows(edit self) {
+  @times = windows.fitted(@network, @times)
+  for at, tie in @ties {
+    if tie is :window(..) { @penalties[at] = prohibitive }
   }
 }
 

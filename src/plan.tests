@@ -159,6 +159,20 @@ test "a stop at a halt is stretched, so that a fast train can keep its place" {
   expect Wait.of(network, Plan(network, brief).chosen.times) == Wait { changing: 0, aboard: 120 }
 }
 
+test "many stops are stretched to reach a window, even if it's more than half an hour on" {
+  network = network_file.parse(`
+    {"double_tracks": [{"stations": ["A", "B", "C", "D", "E", "F"]}],
+    "lines": [{"name": "S1", "passengers": 1, "calls": [
+      {"at": "A", "window": [7, 7]},
+      {"at": "B", "run": 5, "stretch": 10, "aboard": 30},
+      {"at": "C", "run": 5, "stretch": 10, "aboard": 30},
+      {"at": "D", "run": 5, "stretch": 10, "aboard": 31},
+      {"at": "E", "run": 5, "stretch": 10, "aboard": 30, "window": [5, 5]},
+      {"at": "F", "run": 5}]}]}
+    `)
+  expect Wait.of(network, Plan(network, brief).chosen.times).total() == 30 * 30 + 8 * 31
+}
+
 // Whether a train turns at an end of the track, and can't stand there for as long as the margin.
 fn has_too_quick_a_turn(track: SingleTrack, network: Network) -> Bool {
   passages = track.outbound + track.inbound

@@ -18,7 +18,8 @@ pub data Effort { runs: Size = 8, sweeps: Sweeps } where runs > 0
 data Schedule {
   first_temperature: F64 = 30.0,
   first_penalty: F64 = 2.0,
-  penalty_growth: F64 = 1e9,  // how many times dearer a tie gets if it's broken in every sweep
+  penalty_growth: F64 = 1e9,    // how many times dearer a tie gets if it's broken in every sweep
+  holds_windows: Bool = false,  // whether lines start in their windows, and are kept there
 }
 
 const last_temperature = 0.1
@@ -38,9 +39,11 @@ pub fn improve(network: Network, start: [Times], effort: Effort) -> List<Times> 
 fn anneal(network: Network, start: [Times], sweeps: Sweeps, seed: Int) -> Found {
   scale = average_passengers(network)
   legs = all_legs(network)
-  Schedule { first_temperature, first_penalty, penalty_growth } = schedule(network, seed)
+  Schedule { first_temperature, first_penalty, penalty_growth, holds_windows } =
+    schedule(network, seed)
   var rng = random.new(seed), draft = Draft(network, start, first_penalty * scale)
   var best = Found { score: draft.score(), times: start }
+  if holds_windows { draft.hold_windows() }
   for sweep in 0..sweeps {
     cooled = (last_temperature / first_temperature).pow(F64(sweep + 1) / F64(sweeps))
     for leg in legs {
@@ -65,9 +68,10 @@ fn schedule(network: Network, seed: Int) -> Schedule {
   }
 
   // Windows leave far fewer valid timetables, and a run may settle on short waits that are near
-  // none of them. One whose penalties grow steeply seldom does, but tends to end with longer waits.
+  // none of them. One that holds the windows and raises penalties steeply seldom does, but tends to
+  // end with longer waits.
   if seed % 2 == 1 and network.calls.any(call => call.window is not none) {
-    return Schedule { penalty_growth: 1e60 }
+    return Schedule { penalty_growth: 1e60, holds_windows: true }
   }
 
   Schedule {}

@@ -1,12 +1,9 @@
 // Takes out the changes that a random search leaves behind, and that gain nothing.
 import graph { UnionFind }
-import ./draft { Draft, Segment }
+import ./draft { Draft, Segment, prohibitive }
 import ./hour
 import ./network { Line, Network }
 import ./timetable { Times }
-
-// This is far more than any wait, so no shift that breaks a rule is ever worth making.
-const prohibitive = 1e30
 
 pub fn tidied(network: Network, found: [Times], old_times: [Times]) -> List<Times> {
   var draft = Draft(network, found, prohibitive)
