@@ -1,7 +1,10 @@
 # Notes
 
 ## Open questions
-None.
+- Should a move from today's minute have a price? The rules only undo moves that gain nothing, one
+  line or one turn at a time. So a timetable that saves a single passenger minute wins, even if most
+  departures move. After one run got a minute longer, about half of the trials still moved over a
+  third of them.
 
 ## Rules that always hold
 1. Opposing trains never meet on single track, including across the top of the hour. A file is
@@ -16,8 +19,8 @@ None.
 7. What's printed is the timetable that was checked, and no worsened connection is left out.
 8. No train leaves outside its window, including across the top of the hour. No other rule gives way
    to a window, and a timetable that misses one isn't valid, even if it's the old one.
-9. If the file gives every line's minutes and they're valid, there's always a timetable, and its total
-   wait is no more than today's.
+9. If the file gives every line's minutes and they're valid, there's always a timetable, and its
+   total wait is no more than today's.
 10. Every departure that moves from today's minute is marked, and no other is.
 
 ## Other rules
@@ -51,7 +54,7 @@ None.
   Equally busy lines are placed in the file's order.
 - A valid old timetable stays as it is unless the new one has less waiting. An invalid one is still
   compared with, and the report lists its faults.
-- The wait at changes alone may only rise above a valid old timetable's if that has a stretched stop.
+- The wait at changes alone may only rise above a valid old timetable's if that has a stretch.
 - Each part of the network that connections and single tracks tie together has a lead. That's its
   busiest line that runs today, or else its busiest line, and the first in the file on a tie. Of the
   ways to turn the whole part around the hour that keep its windows, the printed one starts the lead
@@ -61,10 +64,12 @@ None.
 - A departure of a line that runs today is marked if it moves, even where its call has no `today`.
   A new line's never is.
 - A file is refused if a last call has `today` or `window`, or a later call has `today` and the first
-  doesn't. So is a `today` that the train can't make, with the shortest stop at each call that has none.
+  doesn't. So is a `today` that the train can't make, with the shortest stop at each call that has
+  none.
 - Windows that can't all be kept aren't a mistake in the file, even on one line. The exit code is 1.
 - The same file and options always give the same timetable.
 - If no valid timetable is found, none is printed, and the closest one's faults go to standard error.
+  That's the one found that's out by the fewest minutes, from a window or from any other rule.
 - Every call but a line's last is printed as a departure, even if its stop is 0 minutes.
 - Names are compared exactly. A file is refused if two stations differ only in case, in spacing, in
   invisible characters or in how an accent is encoded.

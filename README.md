@@ -1,9 +1,10 @@
 # Connections Every Hour
 
 Plans a railway timetable that repeats every hour, so that passengers wait less when they change.
-The old C module places the busiest line first and never revisits it. This command starts from that
-timetable, shifts connected groups of lines together and stretches stops. It prints each station's
-departure minutes, and the connections that got better or worse.
+The old timetable is today's, as far as you give it. The old C module places any other lines, the
+busiest first, and never revisits them. This command starts from that timetable, shifts connected
+groups of lines together and stretches stops. It prints each station's departure minutes, and the
+connections that got better or worse.
 
     stet build                       # needs a C compiler; keep tmp/main.foreign beside tmp/main
     tmp/main examples/aarfeld.json
@@ -34,7 +35,8 @@ A connection's wait is the time on the platform after the walk. On four cores, 4
 3 seconds, and 200 from 12 to 30. A line's share of that grows with the square of its calls, and a
 single track's with the square of its trains. `--sweeps 5000` searches five times as long. The
 search may miss the best timetable, or fail to find a valid one that exists. In trials with up to
-30 lines sharing two single tracks it always found one, but with 50 or more it often didn't.
+30 lines sharing two single tracks it found one at least nine times in ten, but with 50 or more it
+often didn't. Pinning a third of the lines made it no less reliable, and little slower.
 
 The exit code is 1 if no valid timetable was found, 2 for bad input, 3 if output was lost, and 4 if
 the C module disagrees about the new timetable's conflicts or wait.
@@ -51,6 +53,8 @@ minutes, and passengers are counted per hour.
 | | `run` | The time from the call before. The first call has none. |
 | | `stop`, `stretch` | The shortest stop, and how much longer it may be. Both default to 0. |
 | | `aboard` | Who sits through the stop. It's needed with `stretch`. |
+| | `today` | The minute at which the train leaves now. A line runs today if its first call has it, and any other line is new. A later call without it has the shortest stop. |
+| | `window` | When the train may leave, from the first minute forward to the second, both included. `[7, 7]` pins it to :07. It doesn't need `today`. |
 | `single_tracks` | `stations` | In order, with every halt. Opposing trains pass only at the first and the last. Some train has to run over it. |
 | | `margin` | How long it stays empty before a train enters the other way. It defaults to 0. |
 | `double_tracks` | `stations` | Trains can pass anywhere. Every run has to be on a track of one kind. List a second route between two stations of a single track in two parts, as B, Y and Y, C. |
@@ -62,6 +66,29 @@ minutes, and passengers are counted per hour.
 Trains may follow each other over a single track, but one of them enters at least a minute before
 the other, and reaches the far end at least a minute before it. Only the track's two ends count, so
 their order at the halts in between isn't checked. The margin plays no part in this.
+
+### Today's timetable, and windows
+Any call but a line's last may have either field. This train leaves at :12 and :23 today, and has to
+leave Aarfeld between :55 and :05:
+
+    {"name": "S1", "passengers": 200, "calls": [
+      {"at": "Aarfeld", "today": 12, "window": [55, 5]},
+      {"at": "Birkegg", "run": 9, "stop": 1, "stretch": 2, "aboard": 30,
+        "today": 23, "window": [16, 25]},
+      {"at": "Oberwil", "run": 8}]}
+
+The report marks each departure that moves from today's minute, and lists the old timetable's faults:
+
+      Aarfeld   :05  S1  to Oberwil  was :12
+      Birkegg   :16  S1  to Oberwil  was :23, stop stretched by 1 min
+
+    The old timetable isn't valid, so its wait sets no limit:
+      S1 leaves Aarfeld at :12, outside its window :55 to :05
+
+A line goes back to today's minutes if it can do so alone, with no more total wait. Each connected
+part of the network starts its busiest line that runs today as near to today's minute as the part's
+windows allow. But any saving counts, however small, and may move most of the departures. To hold a
+train in place, pin it.
 
 ### What a misspelling can still hide
 Two spellings are two stations, and the command doesn't guess otherwise. Where a double track is
@@ -78,8 +105,8 @@ a train.
 
 ## What's proved
 **The file.** If it's accepted:
-- The lines, runs, stops, walks, margins, protected connections and their limits that are checked
-  are the file's, with none added or left out.
+- The lines, runs, stops, walks, margins, protected connections and their limits, windows and
+  today's minutes that are used are the file's, with none added or left out.
 - Every run between two stations of a single track is checked against the trains that oppose it,
   even if its line skips a halt, turns back or uses the track twice.
 - No other run passes two stations of a single track, by what the file's tracks list between its
@@ -97,17 +124,24 @@ exactly the timetables in which:
   src/overtaking.stet shows that from the file's own stations too.
 - A protected connection's onward train never leaves during the walk, and leaves within its limit.
 - Every run takes its planned time, and every stop is within its limits.
+- No train leaves outside its window, including across the top of the hour. src/off_window.stet shows
+  that from the file's own minutes too.
 
-**The old timetable.** Its lines start at the minutes that the C module gave for this network, and no
-stop is stretched. If it's valid:
-- The new total wait is no more than the old, and nor is the wait at changes alone.
+**The old timetable.** Its trains leave at each `today` that's given, and have the shortest stop
+elsewhere. Its new lines start at the minutes that the C module gave for this network. If it's valid:
+- The new total wait is no more than the old. Nor is the wait at changes alone, unless the old
+  timetable has a stretched stop.
 - It stays as it is, unless the new one has less waiting.
 - The command never exits with 1. It would still exit with 4 if the C module disagreed.
+
+If every line runs today and those times are valid, they are the old timetable, so all three hold of
+them.
 
 **The report.** Apart from the help, all that goes to standard output is one report, of the checked
 timetable for the input that was read. Once the options are accepted, the exit code is 0 only if all
 of it was written. Its tables are made from:
-- A row for each departure and no other, with the right station, minute and line.
+- A row for each departure and no other, with the right station, minute and line. It has `was` and
+  the old minute if its line runs today and it leaves at another minute, and not otherwise.
 - A row for each improved or worsened connection and no other, with the right station, lines,
   passengers and waits.
 - The right totals for both timetables.
@@ -118,12 +152,16 @@ None of this proves that the command finishes, or that it never panics.
 - That a fair file is accepted, and what's said of a bad one. The JSON is read by Stet's own library.
 - That a file is refused if a double track parts two neighbors on a single track with another of
   its stations, or if two stations' names read the same.
+- That a `today` which the train can't make is refused, and so is either field on the wrong call.
 - That the input comes from the file that the command line names.
 - That the search finds valid timetables, and good ones.
+- That nothing moves for nothing: where each part's lead starts, and that no line could go back to
+  today's minutes.
 - Laying the report's rows out as text, and their order. So are the destinations, the notes on
   stretched stops and protected connections, the count of unchanged ones, and the lists of faults.
-  test/large.py checks the rules from the printed text alone, for up to 200 lines.
+  test/large.py checks the rules from the printed text alone, for up to 200 lines, and
+  test/pinned.py and test/today.py do so with windows and today's minutes.
 - The C module in legacy/ and its glue, src/old_module.c. Their placement is compared with a plain
   version in Stet for up to 8 lines, and with one in test/large.py for up to 200. They run in a
   sandbox. On every run they also score the new timetable and look for conflicts, and it's only
-  printed if they agree. They know nothing of the order of trains.
+  printed if they agree. They know nothing of windows or the order of trains.
