@@ -3,8 +3,8 @@
 ## Open questions
 - Should a move from today's minute have a price? The rules only undo moves that gain nothing, one
   line or one turn at a time. So a timetable that saves a single passenger minute wins, even if most
-  departures move. After one run got a minute longer, about half of the trials still moved over a
-  third of them.
+  departures move. After one run got a minute longer, 13 of 32 trials still moved over a third
+  of them.
 
 ## Rules that always hold
 1. Opposing trains never meet on single track, including across the top of the hour. A file is
@@ -63,9 +63,9 @@
   a valid timetable with no more total wait.
 - A departure of a line that runs today is marked if it moves, even where its call has no `today`.
   A new line's never is.
-- A file is refused if a last call has `today` or `window`, or a later call has `today` and the first
-  doesn't. So is a `today` that the train can't make, with the shortest stop at each call that has
-  none.
+- A file is refused if a last call has `today` or `window`, or a later call has `today` and the
+  first doesn't. So is a `today` that the train can't make, with the shortest stop at each call that
+  has none.
 - Windows that can't all be kept aren't a mistake in the file, even on one line. The exit code is 1.
 - The same file and options always give the same timetable.
 - If no valid timetable is found, none is printed, and the closest one's faults go to standard error.

@@ -220,7 +220,8 @@ def old_timetable(network):
     """Places today's lines, then the rest, busiest first, with the fewest conflicts and waits."""
     singles = {track["stations"][::way] for track in network["single_tracks"] for way in (1, -1)}
     times, placed = {}, defaultdict(list)
-    for line in sorted(network["lines"], key=lambda line: (not runs_today(line), -line["passengers"])):
+    order = sorted(network["lines"], key=lambda line: (not runs_today(line), -line["passengers"]))
+    for line in order:
         name = line["name"]
         changes = [
             change for change in network["connections"]
