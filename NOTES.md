@@ -1,10 +1,9 @@
 # Notes
 
 ## Open questions
-- Should a move from today's minute have a price? The rules only undo moves that gain nothing, one
-  line or one turn at a time. So a timetable that saves a single passenger minute wins, even if most
-  departures move. After one run got a minute longer, 13 of 32 trials still moved over a third
-  of them.
+- What should a price do when the old timetable isn't valid? The ticket keeps the old timetable
+  unless the moves pay, but rules 1 to 3 and 8 come first. So departures move to make it valid, at
+  any price, and the search looks for the valid timetable with the lowest cost.
 
 ## Rules that always hold
 1. Opposing trains never meet on single track, including across the top of the hour. A file is
@@ -22,6 +21,8 @@
 9. If the file gives every line's minutes and they're valid, there's always a timetable, and its
    total wait is no more than today's.
 10. Every departure that moves from today's minute is marked, and no other is.
+11. No departure moves for the sake of a saving that doesn't cover its price.
+12. The count of moved departures is the number that are marked.
 
 ## Other rules
 - A train holds a single track from its departure at one end until its arrival at the other. With no
@@ -52,15 +53,18 @@
   stretched stops count as waiting. The old module places the new lines around them.
 - The old module gives a line the earliest minute with the fewest conflicts, and then the least wait.
   Equally busy lines are placed in the file's order.
-- A valid old timetable stays as it is unless the new one has less waiting. An invalid one is still
+- A timetable's cost is its total wait, plus `--move-cost` for each marked departure, however far it
+  moves. The price is 0 to 1,000,000. At 0 the cost is just the wait, and moves aren't counted.
+- A valid old timetable stays as it is unless the new one costs less. An invalid one is still
   compared with, and the report lists its faults.
 - The wait at changes alone may only rise above a valid old timetable's if that has a stretch.
 - Each part of the network that connections and single tracks tie together has a lead. That's its
   busiest line that runs today, or else its busiest line, and the first in the file on a tie. Of the
   ways to turn the whole part around the hour that keep its windows, the printed one starts the lead
-  nearest to its old start. Later beats earlier by as much.
+  nearest to its old start. Later beats earlier by as much. If moves have a price, that only decides
+  among the turns with the fewest moves.
 - A line that runs today isn't changed if putting it alone back to all of today's minutes would give
-  a valid timetable with no more total wait.
+  a valid timetable that costs no more.
 - A departure of a line that runs today is marked if it moves, even where its call has no `today`.
   A new line's never is.
 - A file is refused if a last call has `today` or `window`, or a later call has `today` and the
