@@ -1,8 +1,9 @@
-// connections [--sweeps N] [NETWORK]
+// connections [--sweeps N] [--move-cost N] [NETWORK]
 //
 // Plans an hourly timetable, and prints it beside what the old C module would have made.
 import cli
 import io
+import ./moves { MoveCost }
 import ./network { Network }
 import ./network_file
 import ./plan { Plan }
@@ -13,8 +14,9 @@ import ./timetable
 
 // Shifts the lines of an hourly timetable to shorten changes.
 data Options {
-  network: cli.File?,     // the railway, as JSON (standard input if it's left out)
-  sweeps: Sweeps = 1000,  // how long to search
+  network: cli.File?,       // the railway, as JSON (standard input if it's left out)
+  sweeps: Sweeps = 1000,    // how long to search
+  move_cost: MoveCost = 0,  // what one moved departure costs, in passenger minutes an hour
 }
 
 Options is cli.Cli { network as "NETWORK" }
@@ -36,7 +38,7 @@ claim before io.write_stdout(printed) {
 claim never uses Stdout except [io.write_stdout, cli.read, cli.report]
 
 spec fn is_plan_for_input(shown: Plan) -> Bool {
-  any Plan.new(network, _) returned made { made == shown and was_read(network) }
+  any Plan.new(network, _, _) returned made { made == shown and was_read(network) }
 }
 
 spec fn was_read(network: Network) -> Bool {
@@ -65,7 +67,7 @@ fn run(options: Options) {
     fail Failure { exit: :bad_input, message: e.message }
   }
 
-  planned = Plan(network, Effort { sweeps: options.sweeps }) catch refusal {
+  planned = Plan(network, Effort { sweeps: options.sweeps }, options.move_cost) catch refusal {
     fail match refusal {
       :none_found(closest) => Failure {
         exit: :no_timetable,

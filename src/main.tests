@@ -691,3 +691,59 @@ test "--sweeps sets how long to search" with scenarios {
     expect run_command("--sweeps 0 shuttle.json").exit_code == 2
   })
 }
+
+// A move of IR's one departure, or of S1's three, saves 120 passenger minutes.
+const late_change = `
+  {"double_tracks": [
+    {"stations": ["Westheim", "Aarfeld", "Birkegg", "Oberwil", "Hochtal"]},
+    {"stations": ["Aarfeld", "Lindach"]}],
+  "lines": [
+    {"name": "IR", "passengers": 600, "calls": [
+      {"at": "Westheim", "today": 50}, {"at": "Aarfeld", "run": 19}]},
+    {"name": "S1", "passengers": 200, "calls": [
+      {"at": "Aarfeld", "today": 22},
+      {"at": "Birkegg", "run": 9, "stop": 1},
+      {"at": "Oberwil", "run": 8, "stop": 1},
+      {"at": "Hochtal", "run": 6}]}],
+  "connections": [{"at": "Aarfeld", "from": "IR", "to": "S1", "walk": 3, "passengers": 12}]}
+  `
+
+test "moves are free by default, and at a price of 0" with scenarios {
+  stdout = """
+    Departures
+      Westheim  :50  IR  to Aarfeld
+      Aarfeld   :12  S1  to Hochtal  was :22
+      Birkegg   :22  S1  to Hochtal  was :32
+      Oberwil   :31  S1  to Hochtal  was :41
+
+    Connections improved: 1
+      At       From  To  Passengers  Old wait  New wait
+      Aarfeld  IR    S1          12        10         0
+
+    Connections worsened: 0
+
+    Connections unchanged: 0
+
+    Wait in passenger minutes an hour
+                          Old  New
+      Changing trains     120    0
+      In stretched stops    0    0
+      Total               120    0
+
+    """
+  with_tool(() => {
+    expect run_command("", input: late_change) == CommandResult { stdout }
+    expect run_command("--move-cost 0", input: late_change) == CommandResult { stdout }
+  })
+}
+
+test "--move-cost takes a whole number from 0 to a million" with scenarios {
+  with_tool(() => {
+    expect run_command("--move-cost 1000000", input: late_change).exit_code == 0
+    for value in ["1000001", "-1", "1.5", "1e3", "ten", "99999999999999999999", ""] {
+      outcome = run_command("--move-cost {value}", input: late_change)
+      expect outcome.exit_code == 2 and outcome.stdout.is_empty()
+      expect outcome.stderr.lines()[0].contains("--move-cost")
+    }
+  })
+}

@@ -35,7 +35,7 @@ const shuttle = `
 fn chosen_start(source: Str, old_start: hour.Minute, proposed_start: hour.Minute) -> Int? {
   network = network_file.parse(source)
   old_times = timetable.from_starts(network, [0, old_start])
-  plan = try choose(network, old_times, timetable.from_starts(network, [0, proposed_start]))
+  plan = try choose(network, old_times, timetable.from_starts(network, [0, proposed_start]), 0)
   plan.chosen.times[2].departure
 }
 
@@ -46,6 +46,21 @@ test "a proposal is taken only if it's valid, and beats a valid old timetable" {
   expect chosen_start(shuttle, 20, 5) == 20
   expect chosen_start(shuttle, 55, 5) is none
   expect chosen_start(shuttle.replace(`"passengers": 1}`, `"passengers": 9}`), 20, 15) == 20
+}
+
+// Back starts at this minute today. Each minute sooner saves 8 of waiting.
+fn start_at_price(today: hour.Minute, proposed_start: hour.Minute, move_cost: MoveCost) -> Int? {
+  network = network_file.parse(shuttle.replace(`{"at": "B"}`, `{"at": "B", "today": ` + "{today}}"))
+  old_times = timetable.from_zero(network)
+  proposed = timetable.from_starts(network_file.parse(shuttle), [0, proposed_start])
+  plan = try choose(network, old_times, proposed, move_cost)
+  plan.chosen.times[2].departure
+}
+
+test "a move has to save more than its price, unless the old timetable isn't valid" {
+  expect start_at_price(20, 15, 39) == 15
+  expect start_at_price(20, 15, 40) == 20
+  expect start_at_price(5, 50, 1_000_000) == 50
 }
 
 test "the emptier train's stop is stretched to make a crossing" {

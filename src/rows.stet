@@ -1,5 +1,6 @@
 // What the report's tables say, cell by cell, before they're laid out.
 import ./hour
+import ./moves
 import ./network { CallId, Connection, Network }
 import ./plan { Plan }
 import ./timetable { Timetable, platform_minutes }
@@ -90,7 +91,7 @@ fn in_order(ids: [CallId], chosen: Timetable) -> List<CallId> {
 }
 
 fn departure(plan: Plan, id: CallId) -> Row {
-  claim shows_departure(result, plan, id)
+  claim if is_left(plan.chosen.network, id) { shows_departure(result, plan, id) }
 
   chosen = plan.chosen
   call = chosen.network.calls[id]
@@ -103,9 +104,8 @@ fn departure(plan: Plan, id: CallId) -> Row {
   ]
 
   var note = ""
-  before = plan.old_times[id].departure
-  if chosen.network.runs_today(line) and hour.wait(before, chosen.times[id].departure) > 0 {
-    note = "was {hour.clock_face(before)}"
+  if moves.has_moved(chosen.network, plan.old_times, chosen.times, id) {
+    note = "was {hour.clock_face(plan.old_times[id].departure)}"
   }
 
   stretch = timetable.stretch_of(call, chosen.times[id])
