@@ -747,3 +747,31 @@ test "--move-cost takes a whole number from 0 to a million" with scenarios {
     }
   })
 }
+
+test "breaking even isn't enough, and moves are counted even if there are none" with scenarios {
+  stdout = """
+    Departures
+      Westheim  :50  IR  to Aarfeld
+      Aarfeld   :22  S1  to Hochtal
+      Birkegg   :32  S1  to Hochtal
+      Oberwil   :41  S1  to Hochtal
+
+    Departures moved: 0
+
+    Connections improved: 0
+
+    Connections worsened: 0
+
+    Connections unchanged: 1
+
+    Wait in passenger minutes an hour
+                          Old  New
+      Changing trains     120  120
+      In stretched stops    0    0
+      Total               120  120
+
+    """
+  with_tool(() => {
+    expect run_command("--move-cost 120", input: late_change) == CommandResult { stdout }
+  })
+}

@@ -1,6 +1,7 @@
 // What the planner reads.
 import unicode
 import ./hour { clock_face }
+import ./moves
 import ./network { Network }
 import ./plan { Plan }
 import ./rows { Row, Trend, lists_changes, lists_departures }
@@ -32,7 +33,7 @@ pub fn of_plan(plan: Plan) -> Text {
   improved = rows.changes(plan, :improved)
   worsened = rows.changes(plan, :worsened)
   sections: List<Text> = [
-    departure_table(rows.departures(plan)),
+    departure_table(rows.departures(plan)) + moves_line(plan),
     change_table(:improved, improved),
     change_table(:worsened, worsened),
     "Connections unchanged: {network.connections.size - improved.size - worsened.size}\n",
@@ -56,6 +57,12 @@ fn departure_table(departures: [Row]) -> Text {
   }
 
   "Departures\n" + indented(unicode.format_table(cells, []))
+}
+
+// Moves are only counted if they have a price.
+fn moves_line(plan: Plan) -> Text {
+  if plan.move_cost == 0 { return "" }
+  "\nDepartures moved: {moves.count(plan.chosen.network, plan.old_times, plan.chosen.times)}\n"
 }
 
 fn change_table(trend: Trend, changes: [Row]) -> Text {

@@ -1,4 +1,5 @@
 import ./network_file
+import ./railways
 import ./search { Effort }
 
 const aarfeld: [u8] = embed "../examples/aarfeld.json"
@@ -57,6 +58,14 @@ test "missed windows come last, in the file's order" {
     "  Up leaves B at :12, outside its window :55 to :05",
     "  Down leaves C at :00, outside its window :01 to :59",
   ]
+}
+
+test "the count of moved departures is the number that are marked" (seed: u32) {
+  drawn = railways.network_of(railways.tangle(seed, 4).file)
+  network = railways.with_today(seed, drawn, railways.any_times(seed, drawn), chance: 0.7)
+  planned = Plan(network, Effort { runs: 1, sweeps: 5 }, 1) catch :none_found(_) { return }
+  text = of_plan(planned)
+  expect text.contains("\n\nDepartures moved: {text.count("  was :")}\n\nConnections improved")
 }
 
 // Changing a digit keeps most inputs readable, so that they reach the search and the report.
