@@ -2,6 +2,7 @@
 // number of minutes. Where the group ends in the middle of a line, that stretches or shortens a
 // stop. Runs and stops always keep their limits, while the other rules may be broken at a price.
 import ./hour { Minute, Span, Window }
+import ./moves { MoveCost }
 import ./network { CallId, Connection, Line, Network, Passage }
 import ./timetable { Times }
 import ./windows
@@ -23,8 +24,8 @@ pub type Tie =
 // leg.
 pub data Link { tie: Size, other: Leg }
 
-// A stretched minute costs a little even on an empty train, so none is added for nothing.
-const stretch_cost = 1.0 / 1024.0
+// This is too little to outweigh a passenger minute, and only decides between equal costs.
+const trifle = 1.0 / 1024.0
 
 // This is far more than any wait, so no shift that breaks such a tie is ever worth making.
 pub const prohibitive = 1e30
@@ -32,16 +33,25 @@ pub const prohibitive = 1e30
 pub type Draft {
   pub readonly network: read Network,
   pub readonly times: List<Times>,
+  pub readonly move_cost: MoveCost,
+  today: List<Times>,  // only of use for the lines that run today
   pub readonly ties: List<Tie> = [],
   pub readonly links: List<List<Link>>,  // by leg
   penalties: List<F64> = [],             // by tie, for each minute by which it's broken
   is_moving: List<Bool>,                 // by leg, and only set while a group is priced
 }
 
-pub fn Draft.new(network: Network, take times: List<Times>, penalty: F64) -> Draft {
+pub fn Draft.new(
+  network: Network,
+  take times: List<Times>,
+  penalty: F64,
+  move_cost: MoveCost = 0,
+) -> Draft {
   var draft = Draft {
     network,
     times,
+    move_cost,
+    today: timetable.from_zero(network),
     links: List.filled(network.calls.size, List<Link>()),
     is_moving: List.filled(network.calls.size, false),
   }
@@ -110,7 +120,26 @@ pub fn Draft.prices(edit self, group: [Segment]) -> Prices {
   }
 
   for segment in group { @is_moving[segment.from..segment.to].fill(false) }
+  if @move_cost > 0 { @add_move_costs(edit prices, group) }
   prices
+}
+
+// A departure's price is saved by the one shift that has it leave at today's minute. With the
+// trifle, a move that only breaks even isn't made.
+fn Draft.add_move_costs(self, edit prices: Prices, group: [Segment]) {
+  for segment in group {
+    if not @network.runs_today(@network.lines[@network.calls[segment.from].line]) { continue }
+    for leg in segment.from..segment.to {
+      at = hour.wait(@times[leg].departure + prices.earliest, @today[leg].departure)
+      if at < prices.costs.size { prices.costs[at] -= F64(@move_cost) + trifle }
+    }
+  }
+}
+
+// A stretched minute costs a little even on an empty train, so none is added for nothing. But a
+// whole stop of them mustn't be worth a move that breaks even.
+fn Draft.stretch_cost(self) -> F64 {
+  if @move_cost == 0 { trifle } else { trifle / 64.0 }
 }
 
 // Finds which shifts the stops at the group's edges allow, and what they cost those on board.
@@ -121,13 +150,13 @@ fn Draft.stop_prices(self, group: [Segment]) -> Prices {
     if segment.from != line.first {
       earliest = max(earliest, -@stretch_used(segment.from))
       latest = min(latest, @stretch_left(segment.from))
-      cost_per_minute += F64(@network.calls[segment.from].aboard) + stretch_cost
+      cost_per_minute += F64(@network.calls[segment.from].aboard) + @stretch_cost()
     }
 
     if segment.to != line.last {
       earliest = max(earliest, -@stretch_left(segment.to))
       latest = min(latest, @stretch_used(segment.to))
-      cost_per_minute -= F64(@network.calls[segment.to].aboard) + stretch_cost
+      cost_per_minute -= F64(@network.calls[segment.to].aboard) + @stretch_cost()
     }
   }
 
@@ -248,15 +277,18 @@ fn Tie.broken_minutes(self, times: [Times]) -> Int {
   }
 }
 
-// Lower is better, and any valid draft beats any broken one.
-pub data Score { broken_minutes: Int, wait: Int }
+// Lower is better, and any valid draft beats any broken one. The cost includes what's paid for
+// moves, so that only breaks a tie.
+pub data Score { broken_minutes: Int, cost: Int, paid: Int }
 
 pub Score is Ordered
 
 pub fn Draft.score(self) -> Score {
+  paid = @move_cost * moves.count(@network, @today, @times)
   Score {
     broken_minutes: @ties.sum(tie => tie.broken_minutes(@times)),
-    wait: timetable.Wait.of(@network, @times).total(),
+    cost: timetable.Wait.of(@network, @times).total() + paid,
+    paid,
   }
 }
 

@@ -25,12 +25,17 @@ fn Draft.plain_cost(self) -> F64 {
   score = @score()
   var stretched = 0
   for call in 0..@times.size { stretched += @stretch_used(call) }
-  F64(score.wait + 500 * score.broken_minutes) + F64(stretched) / 1024.0
+  cost = F64(score.cost + 500 * score.broken_minutes)
+  if @move_cost == 0 { return cost + F64(stretched) / 1024.0 }
+  cost + F64(score.paid / @move_cost) / 1024.0 + F64(stretched) / 65536.0
 }
 
 test "each priced shift can be driven, and costs what it was priced at" (seed: u32, pick: u32) {
-  network = any_valley(seed, 4, longest_run: each(8, 70))
-  var draft = Draft(network, railways.any_times(pick, network), 500.0)
+  drawn = any_valley(seed, 4, longest_run: each(8, 70))
+  times = railways.any_times(pick, drawn)
+  today = if pick % 2 == 0 { copy times } else { railways.any_times(seed, drawn) }
+  network = railways.with_today(seed, drawn, today, chance: 0.7)
+  var draft = Draft(network, times, 500.0, each(0, 37))
   group = any_group(pick, network)
   prices = draft.prices(group)
   before = draft.plain_cost()

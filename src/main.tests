@@ -775,3 +775,205 @@ test "breaking even isn't enough, and moves are counted even if there are none" 
     expect run_command("--move-cost 120", input: late_change) == CommandResult { stdout }
   })
 }
+
+test "the busiest line is the one that moves, if it has fewer departures" with scenarios {
+  stdout = """
+    Departures
+      Westheim  :00  IR  to Aarfeld  was :50
+      Aarfeld   :22  S1  to Hochtal
+      Birkegg   :32  S1  to Hochtal
+      Oberwil   :41  S1  to Hochtal
+
+    Departures moved: 1
+
+    Connections improved: 1
+      At       From  To  Passengers  Old wait  New wait
+      Aarfeld  IR    S1          12        10         0
+
+    Connections worsened: 0
+
+    Connections unchanged: 0
+
+    Wait in passenger minutes an hour
+                          Old  New
+      Changing trains     120    0
+      In stretched stops    0    0
+      Total               120    0
+
+    """
+  with_tool(() => {
+    expect run_command("--move-cost 119", input: late_change) == CommandResult { stdout }
+  })
+}
+
+test "a change that pays is made, and one that doesn't is left" with scenarios {
+  input = `
+    {"double_tracks": [
+      {"stations": ["Westheim", "Aarfeld", "Birkegg", "Oberwil", "Hochtal"]},
+      {"stations": ["Aarfeld", "Lindach"]}],
+    "lines": [
+      {"name": "IR", "passengers": 600, "calls": [
+        {"at": "Westheim", "today": 0},
+        {"at": "Aarfeld", "run": 19, "stop": 1},
+        {"at": "Birkegg", "run": 7}]},
+      {"name": "S1", "passengers": 200, "calls": [
+        {"at": "Birkegg", "today": 44}, {"at": "Oberwil", "run": 8}]},
+      {"name": "S3", "passengers": 100, "calls": [
+        {"at": "Aarfeld", "today": 25}, {"at": "Lindach", "run": 11}]}],
+    "connections": [
+      {"at": "Birkegg", "from": "IR", "to": "S1", "walk": 2, "passengers": 20},
+      {"at": "Aarfeld", "from": "IR", "to": "S3", "walk": 4, "passengers": 5}]}
+    `
+  stdout = """
+    Departures
+      Westheim  :00  IR  to Birkegg
+      Aarfeld   :20  IR  to Birkegg
+                :25  S3  to Lindach
+      Birkegg   :29  S1  to Oberwil  was :44
+
+    Departures moved: 1
+
+    Connections improved: 1
+      At       From  To  Passengers  Old wait  New wait
+      Birkegg  IR    S1          20        15         0
+
+    Connections worsened: 0
+
+    Connections unchanged: 1
+
+    Wait in passenger minutes an hour
+                          Old  New
+      Changing trains     310   10
+      In stretched stops    0    0
+      Total               310   10
+
+    """
+  with_tool(() => {
+    expect run_command("--move-cost 50", input: input) == CommandResult { stdout }
+  })
+}
+
+// S1 leaves Oberwil two minutes too soon for IR's passengers.
+const near_miss = `
+  {"double_tracks": [
+    {"stations": ["Westheim", "Aarfeld", "Birkegg", "Oberwil", "Hochtal"]},
+    {"stations": ["Aarfeld", "Lindach"]}],
+  "lines": [
+    {"name": "IR", "passengers": 600, "calls": [
+      {"at": "Westheim", "today": 0, "window": [0, 0]},
+      {"at": "Aarfeld", "run": 19, "stop": 1},
+      {"at": "Birkegg", "run": 7, "stop": 1},
+      {"at": "Oberwil", "run": 6}]},
+    {"name": "S1", "passengers": 200, "calls": [
+      {"at": "Aarfeld", "today": 14},
+      {"at": "Birkegg", "run": 9, "stop": 1},
+      {"at": "Oberwil", "run": 10, "stop": 1, "stretch": 3, "aboard": 10},
+      {"at": "Hochtal", "run": 6}]}],
+  "connections": [{"at": "Oberwil", "from": "IR", "to": "S1", "walk": 3, "passengers": 15}]}
+  `
+
+test "at a high price, a stop is stretched so that fewer departures move" with scenarios {
+  stdout = """
+    Departures
+      Westheim  :00  IR  to Oberwil
+      Aarfeld   :14  S1  to Hochtal
+                :20  IR  to Oberwil
+      Birkegg   :24  S1  to Hochtal
+                :28  IR  to Oberwil
+      Oberwil   :37  S1  to Hochtal  was :35, stop stretched by 2 min
+
+    Departures moved: 1
+
+    Connections improved: 1
+      At       From  To  Passengers  Old wait  New wait
+      Oberwil  IR    S1          15        58         0
+
+    Connections worsened: 0
+
+    Connections unchanged: 0
+
+    Wait in passenger minutes an hour
+                          Old  New
+      Changing trains     870    0
+      In stretched stops    0   20
+      Total               870   20
+
+    """
+  with_tool(() => {
+    expect run_command("--move-cost 30", input: near_miss) == CommandResult { stdout }
+  })
+}
+
+test "at a low price, the whole line moves instead" with scenarios {
+  stdout = """
+    Departures
+      Westheim  :00  IR  to Oberwil
+      Aarfeld   :16  S1  to Hochtal  was :14
+                :20  IR  to Oberwil
+      Birkegg   :26  S1  to Hochtal  was :24
+                :28  IR  to Oberwil
+      Oberwil   :37  S1  to Hochtal  was :35
+
+    Departures moved: 3
+
+    Connections improved: 1
+      At       From  To  Passengers  Old wait  New wait
+      Oberwil  IR    S1          15        58         0
+
+    Connections worsened: 0
+
+    Connections unchanged: 0
+
+    Wait in passenger minutes an hour
+                          Old  New
+      Changing trains     870    0
+      In stretched stops    0    0
+      Total               870    0
+
+    """
+  with_tool(() => {
+    expect run_command("--move-cost 5", input: near_miss) == CommandResult { stdout }
+  })
+}
+
+test "a new line's departures are free, at any price" with scenarios {
+  input = `
+    {"double_tracks": [
+      {"stations": ["Westheim", "Aarfeld", "Birkegg", "Oberwil", "Hochtal"]},
+      {"stations": ["Aarfeld", "Lindach"]}],
+    "lines": [
+      {"name": "IR", "passengers": 600, "calls": [
+        {"at": "Westheim", "today": 50}, {"at": "Aarfeld", "run": 19}]},
+      {"name": "S2", "passengers": 300, "calls": [{"at": "Birkegg"}, {"at": "Oberwil", "run": 8}]},
+      {"name": "S1", "passengers": 200, "calls": [{"at": "Aarfeld"}, {"at": "Birkegg", "run": 9}]}],
+    "connections": [
+      {"at": "Aarfeld", "from": "IR", "to": "S1", "walk": 3, "passengers": 30},
+      {"at": "Birkegg", "from": "S1", "to": "S2", "walk": 2, "passengers": 10}]}
+    `
+  stdout = """
+    Departures
+      Westheim  :50  IR  to Aarfeld
+      Aarfeld   :12  S1  to Birkegg
+      Birkegg   :23  S2  to Oberwil
+
+    Departures moved: 0
+
+    Connections improved: 1
+      At       From  To  Passengers  Old wait  New wait
+      Birkegg  S1    S2          10        37         0
+
+    Connections worsened: 0
+
+    Connections unchanged: 1
+
+    Wait in passenger minutes an hour
+                          Old  New
+      Changing trains     370    0
+      In stretched stops    0    0
+      Total               370    0
+
+    """
+  with_tool(() => {
+    expect run_command("--move-cost 1000000", input: input) == CommandResult { stdout }
+  })
+}

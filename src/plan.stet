@@ -65,7 +65,7 @@ pub fn Plan.new(network: Network, effort: Effort, move_cost: MoveCost = 0) -> Pl
   }
 
   old_times = old_module.old_times(network)
-  proposed = search.improve(network, old_times, effort)
+  proposed = search.improve(network, old_times, effort, move_cost)
   plan = choose(network, old_times, proposed, move_cost) else fail Refusal.none_found(proposed)
   if not old_module_agrees(plan.chosen) { fail Refusal.old_module_disagrees }
   proof timetable.no_wait_aboard(network, old_times)

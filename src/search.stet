@@ -4,6 +4,7 @@ import parallel
 import random { Rng }
 import ./draft { Draft, Leg, Prices, Score }
 import ./groups
+import ./moves { MoveCost }
 import ./network { Network }
 import ./tidy
 import ./timetable { Times }
@@ -30,18 +31,30 @@ const negligible = 12.0
 data Found { score: Score, times: List<Times> }
 
 // The best times that any run came across. They break some rule if no run found valid ones.
-pub fn improve(network: Network, start: [Times], effort: Effort) -> List<Times> {
-  runs = parallel.filled_by(effort.runs, seed => anneal(network, start, effort.sweeps, seed))
+pub fn improve(
+  network: Network,
+  start: [Times],
+  effort: Effort,
+  move_cost: MoveCost = 0,
+) -> List<Times> {
+  runs =
+    parallel.filled_by(effort.runs, seed => anneal(network, start, effort.sweeps, move_cost, seed))
   best = runs.min_by(run => run.score) else panic("an Effort has at least one run")
-  tidy.tidied(network, best.times, start)
+  tidy.tidied(network, best.times, start, move_cost)
 }
 
-fn anneal(network: Network, start: [Times], sweeps: Sweeps, seed: Int) -> Found {
+fn anneal(
+  network: Network,
+  start: [Times],
+  sweeps: Sweeps,
+  move_cost: MoveCost,
+  seed: Int,
+) -> Found {
   scale = average_passengers(network)
   legs = all_legs(network)
   Schedule { first_temperature, first_penalty, penalty_growth, holds_windows } =
     schedule(network, seed)
-  var rng = random.new(seed), draft = Draft(network, start, first_penalty * scale)
+  var rng = random.new(seed), draft = Draft(network, start, first_penalty * scale, move_cost)
   var best = Found { score: draft.score(), times: start }
   if holds_windows { draft.hold_windows() }
   for sweep in 0..sweeps {

@@ -2,11 +2,17 @@
 import graph { UnionFind }
 import ./draft { Draft, Segment, prohibitive }
 import ./hour
+import ./moves { MoveCost }
 import ./network { Line, Network }
 import ./timetable { Times }
 
-pub fn tidied(network: Network, found: [Times], old_times: [Times]) -> List<Times> {
-  var draft = Draft(network, found, prohibitive)
+pub fn tidied(
+  network: Network,
+  found: [Times],
+  old_times: [Times],
+  move_cost: MoveCost = 0,
+) -> List<Times> {
+  var draft = Draft(network, found, prohibitive, move_cost)
   if draft.score().broken_minutes > 0 { return found }
 
   while settle(edit draft) {}
@@ -16,7 +22,8 @@ pub fn tidied(network: Network, found: [Times], old_times: [Times]) -> List<Time
   }
 
   // Putting a line back can free its part to turn, which moves the line again. That has to end,
-  // since each turn brings a lead nearer to its old start, and nothing takes one further away.
+  // since each turn lowers the cost or brings a lead nearer to its old start, and putting a line
+  // back undoes neither.
   loop {
     realign(edit draft, old_times)
     if not put_back(edit draft, old_times) { return draft.times }
@@ -59,7 +66,7 @@ fn restore_start(edit draft: Draft, line: Line, old_start: Int) {
   if prices.cost_of(minutes) <= prices.cost_of(0) { draft.shift([whole(line)], minutes) }
 }
 
-// Gives each line that runs today all of today's minutes, if that's valid and adds no wait. Returns
+// Gives each line that runs today all of today's minutes, if that's valid and adds no cost. Returns
 // whether any line went back.
 fn put_back(edit draft: Draft, old_times: [Times]) -> Bool {
   var has_moved = false, score = draft.score()
@@ -81,33 +88,26 @@ fn put_back(edit draft: Draft, old_times: [Times]) -> Bool {
   has_moved
 }
 
-// Lines that are tied to each other can go around the hour together at no cost, so their lead
-// starts as near to its old start as their windows allow.
+// Lines that are tied to each other can go around the hour together with no more wait. Of the
+// cheapest turns that keep their windows, this makes the one that starts their lead nearest to its
+// old start.
 fn realign(edit draft: Draft, old_times: [Times]) {
   for _, lines in tied_lines(draft) {
     lead = lines.min_by(line => (not draft.network.runs_today(line), -line.passengers))
       else panic("no part is empty")
     to_old_start = old_times[lead.first].departure - draft.times[lead.first].departure
-    late_by = nearest_first.first_where(late => can_turn(draft, lines, to_old_start + late))
-      else panic("a valid timetable keeps its windows as it is")
-    draft.shift(lines.map(whole), to_old_start + late_by)
+    part = lines.map(whole)
+    prices = draft.prices(part)
+    late_by = nearest_first.min_by(
+      late => prices.costs[hour.wait(prices.earliest, to_old_start + late)]
+    ) else panic("there are 60 ways")
+    draft.shift(part, to_old_start + late_by)
   }
 }
 
 // Each way to be early or late within an hour, in the order 0, 1, -1, 2, -2 and so on.
 const nearest_first: List<Int> =
   List.filled_by(60, at => at - 29).sorted_by(late => (late.abs(), -late))
-
-fn can_turn(draft: Draft, lines: [Line], minutes: Int) -> Bool {
-  for line in lines {
-    for id in line.first..line.last {
-      window = draft.network.calls[id].window else continue
-      if window.missed_by(draft.times[id].departure + minutes) > 0 { return false }
-    }
-  }
-
-  true
-}
 
 // The parts of the network that have no tie between them.
 fn tied_lines(draft: Draft) -> Map<Int, List<Line>> {

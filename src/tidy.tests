@@ -133,7 +133,29 @@ fn distance(start: Int, old_start: Int) -> Int {
   min(2 * hour.wait(old_start, start), 2 * hour.wait(start, old_start) + 1)
 }
 
-fn expect_leads_are_nearest(network: Network, times: [Times], old_times: [Times]) {
+// What's paid for the departures that have moved.
+fn paid(network: Network, times: [Times], old_times: [Times], move_cost: MoveCost) -> Int {
+  var total = 0
+  for line in network.lines {
+    if network.calls[line.first].today is none { continue }
+    for id in line.first..line.last {
+      if (times[id].departure - old_times[id].departure) % 60 != 0 { total += move_cost }
+    }
+  }
+
+  total
+}
+
+fn cost(network: Network, times: [Times], old_times: [Times], move_cost: MoveCost) -> Int {
+  Wait.of(network, times).total() + paid(network, times, old_times, move_cost)
+}
+
+fn expect_leads_are_nearest(
+  network: Network,
+  times: [Times],
+  old_times: [Times],
+  move_cost: MoveCost,
+) {
   parts = plain_parts(network)
   for part in Set.of(parts) {
     lines = network.lines.filter(line => parts[network.calls[line.first].line] == part)
@@ -143,14 +165,21 @@ fn expect_leads_are_nearest(network: Network, times: [Times], old_times: [Times]
     start = times[lead.first].departure
     old_start = old_times[lead.first].departure
     for minutes in 1..60 {
-      if distance(start + minutes, old_start) < distance(start, old_start) {
-        expect Timetable.checked(network, turned(times, lines, minutes)) is none
+      other = turned(times, lines, minutes)
+      if (paid(network, other, old_times, move_cost), distance(start + minutes, old_start))
+          < (paid(network, times, old_times, move_cost), distance(start, old_start)) {
+        expect Timetable.checked(network, other) is none
       }
     }
   }
 }
 
-fn expect_no_line_can_go_back(network: Network, times: [Times], old_times: [Times]) {
+fn expect_no_line_can_go_back(
+  network: Network,
+  times: [Times],
+  old_times: [Times],
+  move_cost: MoveCost,
+) {
   for line in network.lines {
     var back = copy times, is_changed = false
     for id in line.first..=line.last {
@@ -160,21 +189,40 @@ fn expect_no_line_can_go_back(network: Network, times: [Times], old_times: [Time
 
     if network.calls[line.first].today is none or not is_changed { continue }
     expect Timetable.checked(network, back) is none
-      or Wait.of(network, back).total() > Wait.of(network, times).total()
+      or cost(network, back, old_times, move_cost) > cost(network, times, old_times, move_cost)
   }
 }
 
-fn expect_nothing_moves_for_nothing(seed: u32) {
+fn expect_nothing_moves_for_nothing(seed: u32, move_cost: MoveCost = 0) {
   (network, found, old_times) = any_case(seed)
-  times = tidied(network, found, old_times)
+  times = tidied(network, found, old_times, move_cost)
   expect Timetable.checked(network, times) is not none
-  expect Wait.of(network, times).total() <= Wait.of(network, found).total()
-  expect_leads_are_nearest(network, times, old_times)
-  expect_no_line_can_go_back(network, times, old_times)
+  expect cost(network, times, old_times, move_cost) <= cost(network, found, old_times, move_cost)
+  expect_leads_are_nearest(network, times, old_times, move_cost)
+  expect_no_line_can_go_back(network, times, old_times, move_cost)
 }
 
 test "each lead is as near as it can be, and no line could go back to today's minutes" (seed: u32) {
   expect_nothing_moves_for_nothing(seed)
+}
+
+test "with a price, the fewest moves come first, and a line goes back by cost" (seed: u32) {
+  expect_nothing_moves_for_nothing(seed, each(1, 40, 1_000_000))
+}
+
+test "a stop isn't shortened if that only breaks even, on a line whose other move pays" {
+  network = network_file.parse(`
+    {"double_tracks": [{"stations": ["A", "B", "C", "D"]}],
+    "lines": [{"name": "S1", "passengers": 1, "calls": [
+      {"at": "A", "today": 0},
+      {"at": "B", "run": 5, "stretch": 9, "aboard": 50, "today": 9, "window": [9, 9]},
+      {"at": "C", "run": 5, "stretch": 9, "aboard": 10, "today": 17},
+      {"at": "D", "run": 5}]}]}
+    `)
+  today = timetable.from_zero(network)
+  (move_cost, leaves_c) = each((29, 14), (30, 17))
+  times = tidied(network, today, today, MoveCost(move_cost))
+  expect times[..3].map(time => time.departure) == [4, 9, leaves_c]
 }
 
 // In the second of these, it's only after a line gets all of today's minutes back.
