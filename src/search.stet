@@ -18,12 +18,18 @@ pub data Effort { runs: Size = 8, sweeps: Sweeps } where runs > 0
 // Temperatures and the first penalty are multiples of an average connection's passengers.
 data Schedule {
   first_temperature: F64 = 30.0,
+  // added to that, in move costs, so that lines can leave today's minutes
+  heat_per_move: F64 = 3.0,
   first_penalty: F64 = 2.0,
   penalty_growth: F64 = 1e9,    // how many times dearer a tie gets if it's broken in every sweep
   holds_windows: Bool = false,  // whether lines start in their windows, and are kept there
 }
 
 const last_temperature = 0.1
+
+// The first penalty also has this share of a move's cost. Otherwise a high price would keep trains
+// where they clash until it's too late to untangle them.
+const penalty_per_move = 0.25
 
 // A shift that's dearer than the cheapest by this many temperatures is too unlikely to weigh.
 const negligible = 12.0
@@ -52,17 +58,19 @@ fn anneal(
 ) -> Found {
   scale = average_passengers(network)
   legs = all_legs(network)
-  Schedule { first_temperature, first_penalty, penalty_growth, holds_windows } =
+  Schedule { first_temperature, heat_per_move, first_penalty, penalty_growth, holds_windows } =
     schedule(network, seed)
-  var rng = random.new(seed), draft = Draft(network, start, first_penalty * scale, move_cost)
+  penalty = first_penalty * scale + penalty_per_move * F64(move_cost)
+  hottest = first_temperature + heat_per_move * F64(move_cost) / scale
+  var rng = random.new(seed), draft = Draft(network, start, penalty, move_cost)
   var best = Found { score: draft.score(), times: start }
   if holds_windows { draft.hold_windows() }
   for sweep in 0..sweeps {
-    cooled = (last_temperature / first_temperature).pow(F64(sweep + 1) / F64(sweeps))
+    cooled = (last_temperature / hottest).pow(F64(sweep + 1) / F64(sweeps))
     for leg in legs {
       group = groups.around(leg, draft, edit rng)
       prices = draft.prices(group)
-      draft.shift(group, draw_shift(prices, scale * first_temperature * cooled, edit rng))
+      draft.shift(group, draw_shift(prices, scale * hottest * cooled, edit rng))
     }
 
     score = draft.score()
@@ -77,7 +85,7 @@ fn schedule(network: Network, seed: Int) -> Schedule {
   // Heat wipes out the start, so one run stays cold and looks near today's timetable. It's the
   // first, which wins a tie.
   if seed == 0 and network.lines.any(line => network.runs_today(line)) {
-    return Schedule { first_temperature: last_temperature, first_penalty: 20.0 }
+    return Schedule { first_temperature: last_temperature, heat_per_move: 0.0, first_penalty: 20.0 }
   }
 
   // Windows leave far fewer valid timetables, and a run may settle on short waits that are near

@@ -293,7 +293,7 @@ def changed_rows(network, old_times, times, sign):
     return [list(map(str, row)) for row in rows]
 
 
-def check_moves(network, old_times, times, marks):
+def check_moves(network, old_times, times, marks, move_cost):
     """Just the departures that move are marked, and no line could go back to today's minutes."""
     moves, total = [], sum(waits(network, times))
     for name in (line["name"] for line in network["lines"] if runs_today(line)):
@@ -303,20 +303,25 @@ def check_moves(network, old_times, times, marks):
             if old.departure % 60 != new.departure % 60
         ]
         back = {**times, name: old_times[name]}
-        assert not moved or sum(waits(network, back)) > total or not is_valid(network, back), name
+        pays = sum(waits(network, back)) - total > move_cost * len(moved)
+        assert not moved or pays or not is_valid(network, back), name
         moves += moved
     assert sorted(marks) == sorted(moves)
 
 
-def check(network):
-    report = subprocess.check_output([os.environ["PROGRAM"]], input=json.dumps(network), text=True)
-    departures, improved, worsened, unchanged, totals, *old_faults = report.split("\n\n")
+def check(network, move_cost=0):
+    command = [os.environ["PROGRAM"]] + (["--move-cost", str(move_cost)] if move_cost else [])
+    report = subprocess.check_output(command, input=json.dumps(network), text=True)
+    departures, *sections = report.split("\n\n")
     rows, marks = printed_departures(network, departures)
+    if move_cost:
+        assert sections.pop(0) == f"Departures moved: {len(marks)}"
+    improved, worsened, unchanged, totals, *old_faults = sections
     times = printed_times(network, rows)
     old_times = old_timetable(network)
     assert is_valid(network, times)
     assert is_valid(network, old_times) == (not old_faults)
-    check_moves(network, old_times, times, marks)
+    check_moves(network, old_times, times, marks, move_cost)
     listed = sorted(row for row in report.splitlines() if "keep their order" in row)
     assert listed == order_faults(network, old_times)
     listed = [row for row in report.splitlines() if "outside its window" in row]
@@ -334,6 +339,7 @@ def check(network):
     old, new = sum(before), sum(after)
     assert list(map(int, re.findall(r"\d+", totals))) == [*sum(zip(before, after), ()), old, new]
     assert old_faults or new <= old
+    assert old_faults or not marks or old - new > move_cost * len(marks)
     return Outcome(times, old, new, was_valid=not old_faults, moved=len(marks))
 
 
