@@ -64,7 +64,8 @@
   nearest to its old start. Later beats earlier by as much. If moves have a price, that only decides
   among the turns with the fewest moves.
 - A line that runs today isn't changed if putting it alone back to all of today's minutes would give
-  a valid timetable that costs no more.
+  a valid timetable that costs no more. If moves have a price, the same goes for each set of changed
+  lines that connections and single tracks tie together, so a saving elsewhere doesn't pay for them.
 - A departure of a line that runs today is marked if it moves, even where its call has no `today`.
   A new line's never is.
 - A file is refused if a last call has `today` or `window`, or a later call has `today` and the

@@ -261,9 +261,11 @@ pub fn Draft.shift(edit self, group: [Segment], minutes: Int) {
   }
 }
 
-// The times have to keep the line's runs and stops within their limits.
-pub fn Draft.retime(edit self, line: Line, times: [Times]) {
-  for at, time in times { @times[line.first + at] = time }
+// Takes these lines' times from another timetable, which has to keep their runs and stops.
+pub fn Draft.retime(edit self, lines: [Line], times: [Times]) {
+  for line in lines {
+    for id in line.first..=line.last { @times[id] = times[id] }
+  }
 }
 
 fn Tie.broken_minutes(self, times: [Times]) -> Int {

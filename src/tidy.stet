@@ -15,6 +15,16 @@ pub fn tidied(
   var draft = Draft(network, found, prohibitive, move_cost)
   if draft.score().broken_minutes > 0 { return found }
 
+  // Once some lines have gone back, a move that was made for their sake may no longer pay.
+  loop {
+    before = draft.score()
+    tidy_once(edit draft, old_times)
+    if move_cost == 0 or draft.score() >= before { return draft.times }
+  }
+}
+
+fn tidy_once(edit draft: Draft, old_times: [Times]) {
+  network = draft.network
   while settle(edit draft) {}
   realign(edit draft, old_times)
   for line in network.lines {
@@ -26,8 +36,26 @@ pub fn tidied(
   // back undoes neither.
   loop {
     realign(edit draft, old_times)
-    if not put_back(edit draft, old_times) { return draft.times }
+    var sets: List<List<Line>> = []
+    for line in network.lines {
+      if network.runs_today(line) { sets.push([line]) }
+    }
+
+    // Lines that changed together have to pay for themselves, whatever is saved elsewhere.
+    if draft.move_cost > 0 {
+      sets.extend(tied_lines(draft, line => has_changed(line, draft.times, old_times)))
+    }
+
+    if not put_back(edit draft, sets, old_times) { return }
   }
+}
+
+fn has_changed(line: Line, times: [Times], old_times: [Times]) -> Bool {
+  for id in line.first..line.last {
+    if hour.wait(old_times[id].departure, times[id].departure) > 0 { return true }
+  }
+
+  false
 }
 
 // Gives each line, and its parts before and after each stop, their cheapest shifts. Returns whether
@@ -66,22 +94,20 @@ fn restore_start(edit draft: Draft, line: Line, old_start: Int) {
   if prices.cost_of(minutes) <= prices.cost_of(0) { draft.shift([whole(line)], minutes) }
 }
 
-// Gives each line that runs today all of today's minutes, if that's valid and adds no cost. Returns
-// whether any line went back.
-fn put_back(edit draft: Draft, old_times: [Times]) -> Bool {
+// Gives each set of lines all of their old minutes, if that's valid and adds no cost. Returns
+// whether any went back.
+fn put_back(edit draft: Draft, sets: [List<Line>], old_times: [Times]) -> Bool {
   var has_moved = false, score = draft.score()
-  for line in draft.network.lines {
-    if not draft.network.runs_today(line) { continue }
-    today = old_times[line.first..=line.last]
-    current = copy draft.times[line.first..=line.last]
-    if current == today { continue }
+  for lines in sets {
+    current = copy draft.times
+    draft.retime(lines, old_times)
+    if draft.times == current { continue }
 
-    draft.retime(line, today)
     if draft.score() <= score {
       score = draft.score()
       has_moved = true
     } else {
-      draft.retime(line, current)
+      draft.retime(lines, current)
     }
   }
 
@@ -92,7 +118,7 @@ fn put_back(edit draft: Draft, old_times: [Times]) -> Bool {
 // cheapest turns that keep their windows, this makes the one that starts their lead nearest to its
 // old start.
 fn realign(edit draft: Draft, old_times: [Times]) {
-  for _, lines in tied_lines(draft) {
+  for lines in tied_lines(draft, _ => true) {
     lead = lines.min_by(line => (not draft.network.runs_today(line), -line.passengers))
       else panic("no part is empty")
     to_old_start = old_times[lead.first].departure - draft.times[lead.first].departure
@@ -109,14 +135,21 @@ fn realign(edit draft: Draft, old_times: [Times]) {
 const nearest_first: List<Int> =
   List.filled_by(60, at => at - 29).sorted_by(late => (late.abs(), -late))
 
-// The parts of the network that have no tie between them.
-fn tied_lines(draft: Draft) -> Map<Int, List<Line>> {
+// Splits the wanted lines into sets that have no tie between them.
+fn tied_lines(draft: Draft, is_wanted: fn(Line) -> Bool) -> List<List<Line>> {
   calls = draft.network.calls
+  wanted = draft.network.lines.map(is_wanted)
   var sets = UnionFind(), parts = Map<Int, List<Line>>()
   for leg, links in draft.links {
-    for link in links { _ = sets.union(calls[leg].line, calls[link.other].line) }
+    for link in links {
+      (a, b) = (calls[leg].line, calls[link.other].line)
+      if wanted[a] and wanted[b] { _ = sets.union(a, b) }
+    }
   }
 
-  for id, line in draft.network.lines { parts.get_or_insert(sets.find(id), []).push(line) }
-  parts
+  for id, line in draft.network.lines {
+    if wanted[id] { parts.get_or_insert(sets.find(id), []).push(line) }
+  }
+
+  parts.values()
 }

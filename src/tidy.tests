@@ -225,6 +225,44 @@ test "a stop isn't shortened if that only breaks even, on a line whose other mov
   expect times[..3].map(time => time.departure) == [4, 9, leaves_c]
 }
 
+// Neither of In and On can go back alone. Together they save 3, while Late saves 2,000.
+test "a saving elsewhere doesn't pay for lines that moved together" {
+  network = network_file.parse(`
+    {"double_tracks": [{"stations": ["A", "B", "C", "D"]}],
+    "lines": [
+      {"name": "Main", "passengers": 9, "calls": [
+        {"at": "D", "today": 0, "window": [0, 0]}, {"at": "A", "run": 5}]},
+      {"name": "In", "passengers": 1, "calls": [{"at": "A", "today": 8}, {"at": "B", "run": 5}]},
+      {"name": "On", "passengers": 1, "calls": [{"at": "B", "today": 13}, {"at": "C", "run": 5}]},
+      {"name": "Late", "passengers": 1, "calls": [{"at": "A", "today": 25}, {"at": "D", "run": 5}]}],
+    "connections": [
+      {"at": "A", "from": "Main", "to": "In", "walk": 0, "passengers": 1},
+      {"at": "B", "from": "In", "to": "On", "walk": 0, "passengers": 100},
+      {"at": "A", "from": "Main", "to": "Late", "walk": 0, "passengers": 100}]}
+    `)
+  today = timetable.from_zero(network)
+  found = turned(turned(today, network.lines[1..3], -3), network.lines[3..], -20)
+  expect railways.starts(network, tidied(network, found, today, 1)) == [0, 5, 10, 5]
+  expect railways.starts(network, tidied(network, found, today, 2)) == [0, 8, 13, 5]
+}
+
+test "no line's first or last few moved departures could go back at no cost" (seed: u32) {
+  (network, found, old_times) = any_case(seed)
+  move_cost = MoveCost(each(1, 40))
+  times = tidied(network, found, old_times, move_cost)
+  for segment in network.lines.flat_map(heads_and_tails) {
+    for minutes in -29..=30 {
+      var draft = Draft(network, times, 1.0)
+      draft.shift([segment], minutes)
+      if paid(network, draft.times, old_times, 1) < paid(network, times, old_times, 1) {
+        expect Timetable.checked(network, draft.times) is none
+          or cost(network, draft.times, old_times, move_cost)
+            > cost(network, times, old_times, move_cost)
+      }
+    }
+  }
+}
+
 // In the second of these, it's only after a line gets all of today's minutes back.
 test "a part turns again, once a line that has moved back no longer holds it" {
   expect_nothing_moves_for_nothing(each(146, 2239))
