@@ -52,6 +52,9 @@ data Failure { exit: Exit, message: Text }
 fn run(options: Options) {
   claim succeeds == (io.write_stdout returned _)
 
+  // The price is the one that was asked for.
+  claim before report.of_plan(shown) { shown.move_cost == options.move_cost }
+
   // It only says that it found no timetable if the old one isn't valid.
   claim if fails Failure { exit: :no_timetable, .. } {
     any old_module.old_times(network) returned times {

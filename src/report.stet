@@ -1,10 +1,10 @@
 // What the planner reads.
 import unicode
 import ./hour { clock_face }
-import ./moves
+import ./moves { moved_count }
 import ./network { Network }
 import ./plan { Plan }
-import ./rows { Row, Trend, lists_changes, lists_departures }
+import ./rows { Row, Trend, is_marked, lists_changes, lists_departures }
 import ./timetable { Times, Wait, wait_aboard, wait_changing }
 
 pub fn of_plan(plan: Plan) -> Text {
@@ -12,6 +12,13 @@ pub fn of_plan(plan: Plan) -> Text {
   // tested.
   claim any departure_table(shown) returned text {
     lists_departures(shown, plan) and result.starts_with(text)
+  }
+
+  // The number of marked rows comes straight after them, if moves have a price.
+  claim any departure_table(shown) returned table_text {
+    any moves_line(_) returned line {
+      is_moves_line(line, plan, shown.count(is_marked)) and result.starts_with(table_text + line)
+    }
   }
 
   claim every wanted: Trend {
@@ -59,8 +66,19 @@ fn departure_table(departures: [Row]) -> Text {
   "Departures\n" + indented(unicode.format_table(cells, []))
 }
 
+spec fn is_moves_line(line: [u8], plan: Plan, count: Int) -> Bool {
+  if plan.move_cost == 0 { return line.is_empty() }
+  line == "\nDepartures moved: ".bytes + signed_decimal(count) + "\n".bytes
+}
+
 // Moves are only counted if they have a price.
 fn moves_line(plan: Plan) -> Text {
+  claim is_moves_line(
+    result,
+    plan,
+    moved_count(plan.chosen.network, plan.old_times, plan.chosen.times),
+  )
+
   if plan.move_cost == 0 { return "" }
   "\nDepartures moved: {moves.count(plan.chosen.network, plan.old_times, plan.chosen.times)}\n"
 }

@@ -49,6 +49,8 @@ spec fn is_mark(note: [u8], time: Int) -> Bool {
   note.size >= 7 and note.starts_with("was ") and is_minute(note[4..7], time)
 }
 
+pub spec fn is_marked(row: Row) -> Bool { row.size == 5 and row[4].starts_with("was ") }
+
 // When a train leaves today, if its line runs today and it's to leave at another minute.
 spec fn moved_from(plan: Plan, id: Int) -> Int? {
   network = plan.chosen.network
@@ -62,11 +64,26 @@ spec fn moved_from(plan: Plan, id: Int) -> Int? {
 pub fn departures(plan: Plan) -> List<Row> {
   claim lists_departures(result, plan)
 
-  in_order(leaving_calls(plan.chosen.network), plan.chosen).map(id => departure(plan, id))
+  // The departures that are counted and paid for are as many as are marked.
+  claim result.count(is_marked)
+    == moves.moved_count(plan.chosen.network, plan.old_times, plan.chosen.times)
+
+  network = plan.chosen.network
+  leaving = leaving_calls(network)
+  ids = in_order(leaving, plan.chosen)
+  rows = ids.map(id => departure(plan, id))
+  prove rows.count(is_marked)
+    == ids.count(id => moves.is_moved(network, plan.old_times, plan.chosen.times, id))
+  prove ids.count(id => moves.is_moved(network, plan.old_times, plan.chosen.times, id))
+    == leaving.count(id => moves.is_moved(network, plan.old_times, plan.chosen.times, id))
+  prove leaving.count(id => moves.is_moved(network, plan.old_times, plan.chosen.times, id))
+    == moves.moved_count(network, plan.old_times, plan.chosen.times)
+  rows
 }
 
 fn leaving_calls(network: Network) -> List<CallId> {
   claim result.size == range_list(0, network.calls.size).count(id => is_left(network, id))
+  claim result == range_list(0, network.calls.size).filter(id => is_left(network, id))
   claim every id in result { is_left(network, id) }
   claim every id in 0..network.calls.size {
     if is_left(network, id) { result.has(id) }
@@ -92,6 +109,8 @@ fn in_order(ids: [CallId], chosen: Timetable) -> List<CallId> {
 
 fn departure(plan: Plan, id: CallId) -> Row {
   claim if is_left(plan.chosen.network, id) { shows_departure(result, plan, id) }
+  claim is_marked(result)
+    == moves.is_moved(plan.chosen.network, plan.old_times, plan.chosen.times, id)
 
   chosen = plan.chosen
   call = chosen.network.calls[id]
