@@ -18,18 +18,12 @@ pub data Effort { runs: Size = 8, sweeps: Sweeps } where runs > 0
 // Temperatures and the first penalty are multiples of an average connection's passengers.
 data Schedule {
   first_temperature: F64 = 30.0,
-  // added to that, in move costs, so that lines can leave today's minutes
-  heat_per_move: F64 = 3.0,
   first_penalty: F64 = 2.0,
   penalty_growth: F64 = 1e9,    // how many times dearer a tie gets if it's broken in every sweep
   holds_windows: Bool = false,  // whether lines start in their windows, and are kept there
 }
 
 const last_temperature = 0.1
-
-// The first penalty also has this share of a move's cost. Otherwise a high price would keep trains
-// where they clash until it's too late to untangle them.
-const penalty_per_move = 0.25
 
 // A shift that's dearer than the cheapest by this many temperatures is too unlikely to weigh.
 const negligible = 12.0
@@ -58,19 +52,17 @@ fn anneal(
 ) -> Found {
   scale = average_passengers(network)
   legs = all_legs(network)
-  Schedule { first_temperature, heat_per_move, first_penalty, penalty_growth, holds_windows } =
-    schedule(network, seed)
-  penalty = first_penalty * scale + penalty_per_move * F64(move_cost)
-  hottest = first_temperature + heat_per_move * F64(move_cost) / scale
-  var rng = random.new(seed), draft = Draft(network, start, penalty, move_cost)
+  Schedule { first_temperature, first_penalty, penalty_growth, holds_windows } =
+    schedule(network, F64(move_cost) / scale, seed)
+  var rng = random.new(seed), draft = Draft(network, start, first_penalty * scale, move_cost)
   var best = Found { score: draft.score(), times: start }
   if holds_windows { draft.hold_windows() }
   for sweep in 0..sweeps {
-    cooled = (last_temperature / hottest).pow(F64(sweep + 1) / F64(sweeps))
+    cooled = (last_temperature / first_temperature).pow(F64(sweep + 1) / F64(sweeps))
     for leg in legs {
       group = groups.around(leg, draft, edit rng)
       prices = draft.prices(group)
-      draft.shift(group, draw_shift(prices, scale * hottest * cooled, edit rng))
+      draft.shift(group, draw_shift(prices, scale * first_temperature * cooled, edit rng))
     }
 
     score = draft.score()
@@ -81,21 +73,31 @@ fn anneal(
   best
 }
 
-fn schedule(network: Network, seed: Int) -> Schedule {
+// The price of a move is in the schedule's units.
+fn schedule(network: Network, price: F64, seed: Int) -> Schedule {
   // Heat wipes out the start, so one run stays cold and looks near today's timetable. It's the
   // first, which wins a tie.
-  if seed == 0 and network.lines.any(line => network.runs_today(line)) {
-    return Schedule { first_temperature: last_temperature, heat_per_move: 0.0, first_penalty: 20.0 }
+  has_today = network.lines.any(line => network.runs_today(line))
+  if seed == 0 and has_today {
+    return Schedule { first_temperature: last_temperature, first_penalty: 20.0 + price / 4.0 }
+  }
+
+  // A high price keeps trains at today's minutes, even where they clash, until it's too late to
+  // untangle them. So half the runs start hotter and stricter. The others place new lines better.
+  var hot = Schedule {}
+  if seed % 4 >= 2 and has_today {
+    hot.first_temperature += 3.0 * price
+    hot.first_penalty += price / 4.0
   }
 
   // Windows leave far fewer valid timetables, and a run may settle on short waits that are near
   // none of them. One that holds the windows and raises penalties steeply seldom does, but tends to
   // end with longer waits.
   if seed % 2 == 1 and network.calls.any(call => call.window is not none) {
-    return Schedule { penalty_growth: 1e60, holds_windows: true }
+    return Schedule { ..hot, penalty_growth: 1e60, holds_windows: true }
   }
 
-  Schedule {}
+  hot
 }
 
 // This is at least 1, so that conflicts have a price where nobody changes trains.

@@ -19,6 +19,11 @@ if __name__ == "__main__":
     network, hidden = railway(12, 20, 7, 1, protected_share=0.3)
     assert check(with_today(network, hidden, network["lines"][::2]), 1_000_000).moved == 0
 
+    # If nearly every line is new, the price has next to no bearing on how well they're placed.
+    network, hidden = railway(0, 30, 8, 1, protected_share=0.3)
+    with_today(network, hidden, network["lines"][:1])
+    assert check(network, 3000).new < 1.05 * check(network).new
+
     # Today's trains clash all over a crowded track. The highest price mustn't keep them there.
     for seed in (1, 2):
         network, _ = corridor(seed, 30)
