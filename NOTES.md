@@ -21,7 +21,7 @@
 9. If the file gives every line's minutes and they're valid, there's always a timetable, and its
    total wait is no more than today's.
 10. Every departure that moves from today's minute is marked, and no other is.
-11. No departure moves for the sake of a saving that doesn't cover its price.
+11. No departure moves for the sake of a saving that doesn't cover the price.
 12. The count of moved departures is the number that are marked.
 
 ## Other rules

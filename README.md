@@ -87,8 +87,32 @@ The report marks each departure that moves from today's minute, and lists the ol
 
 A line goes back to today's minutes if it can do so alone, with no more total wait. Each connected
 part of the network starts its busiest line that runs today as near to today's minute as the part's
-windows allow. But any saving counts, however small, and may move most of the departures. To hold a
-train in place, pin it.
+windows allow. But any saving counts, however small, and may move most of the departures. To stop
+that, give moves a price. To hold a train in place, pin it.
+
+### A price for each move
+    tmp/main --move-cost 50 network.json
+
+`--move-cost` is what one moved departure costs, in passenger minutes an hour. It's a whole number
+from 0, the default, to 1,000,000. A timetable's cost is its total wait, plus that price for each
+departure marked `was`, however far it moves. A new line's departures are free. Above 0:
+- The search looks for the lowest cost, and takes about as long.
+- A valid old timetable is printed as it is, unless one is found that saves more wait than its moves
+  cost. Breaking even isn't enough. An invalid one is replaced at any price.
+- A line goes back to today's minutes if that's valid and adds no cost, and so do lines that changed
+  together. Each part of the network is turned around the hour so that the fewest departures move,
+  and its busiest line only decides a tie. So that line may be the one that moves.
+- The departures are followed by a count of the marked ones. The table of waits leaves the price out.
+
+This is at a price of 119, where the move saves 120:
+
+    Departures
+      Westheim  :00  IR  to Aarfeld  was :50
+      Aarfeld   :22  S1  to Hochtal
+      Birkegg   :32  S1  to Hochtal
+      Oberwil   :41  S1  to Hochtal
+
+    Departures moved: 1
 
 ### What a misspelling can still hide
 Two spellings are two stations, and the command doesn't guess otherwise. Where a double track is
@@ -131,7 +155,8 @@ exactly the timetables in which:
 elsewhere. Its new lines start at the minutes that the C module gave for this network. If it's valid:
 - The new total wait is no more than the old. Nor is the wait at changes alone, unless the old
   timetable has a stretched stop.
-- It stays as it is, unless the new one has less waiting.
+- It stays as it is, unless the new one saves more wait in total than all its moved departures cost,
+  at the price that was asked for.
 - The command never exits with 1. It would still exit with 4 if the C module disagreed.
 
 If every line runs today and those times are valid, they are the old timetable, so all three hold of
@@ -142,6 +167,7 @@ timetable for the input that was read. Once the options are accepted, the exit c
 of it was written. Its tables are made from:
 - A row for each departure and no other, with the right station, minute and line. It has `was` and
   the old minute if its line runs today and it leaves at another minute, and not otherwise.
+- The number of rows that have `was`, straight after the departures, if moves have a price.
 - A row for each improved or worsened connection and no other, with the right station, lines,
   passengers and waits.
 - The right totals for both timetables.
@@ -153,14 +179,15 @@ None of this proves that the command finishes, or that it never panics.
 - That a file is refused if a double track parts two neighbors on a single track with another of
   its stations, or if two stations' names read the same.
 - That a `today` which the train can't make is refused, and so is either field on the wrong call.
-- That the input comes from the file that the command line names.
+- That the input comes from the file that the command line names, and that a bad price is refused.
 - That the search finds valid timetables, and good ones.
 - That nothing moves for nothing: where each part's lead starts, and that no line could go back to
-  today's minutes.
+  today's minutes. With a price, that includes each line, and each set that changed together, paying
+  for its own moves. Only the whole timetable is proved to pay, and only if the old one is valid.
 - Laying the report's rows out as text, and their order. So are the destinations, the notes on
   stretched stops and protected connections, the count of unchanged ones, and the lists of faults.
   test/large.py checks the rules from the printed text alone, for up to 200 lines, and
-  test/pinned.py and test/today.py do so with windows and today's minutes.
+  test/pinned.py, test/today.py and test/priced.py do so with windows, today's minutes and prices.
 - The C module in legacy/ and its glue, src/old_module.c. Their placement is compared with a plain
   version in Stet for up to 8 lines, and with one in test/large.py for up to 200. They run in a
   sandbox. On every run they also score the new timetable and look for conflicts, and it's only
