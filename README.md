@@ -102,7 +102,7 @@ departure marked `was`, however far it moves. A new line's departures are free. 
 - A line goes back to today's minutes if that's valid and adds no cost, and so do lines that changed
   together. Each part of the network is turned around the hour so that the fewest departures move,
   and its busiest line only decides a tie. So that line may be the one that moves.
-- The departures are followed by a count of the marked ones. The table of waits leaves the price out.
+- A count of the marked departures follows their table. The table of waits leaves the price out.
 
 This is at a price of 119, where the move saves 120:
 

@@ -234,7 +234,8 @@ test "a saving elsewhere doesn't pay for lines that moved together" {
         {"at": "D", "today": 0, "window": [0, 0]}, {"at": "A", "run": 5}]},
       {"name": "In", "passengers": 1, "calls": [{"at": "A", "today": 8}, {"at": "B", "run": 5}]},
       {"name": "On", "passengers": 1, "calls": [{"at": "B", "today": 13}, {"at": "C", "run": 5}]},
-      {"name": "Late", "passengers": 1, "calls": [{"at": "A", "today": 25}, {"at": "D", "run": 5}]}],
+      {"name": "Late", "passengers": 1, "calls": [
+        {"at": "A", "today": 25}, {"at": "D", "run": 5}]}],
     "connections": [
       {"at": "A", "from": "Main", "to": "In", "walk": 0, "passengers": 1},
       {"at": "B", "from": "In", "to": "On", "walk": 0, "passengers": 100},
