@@ -128,24 +128,28 @@ Likewise, two single tracks that spell a station differently are taken for two r
 a train.
 
 ## What's proved
+The proofs know only what the file lists, and take two spellings for two stations. So they don't
+cover a train that a misspelling hides, as described above.
+
 **The file.** If it's accepted:
 - The lines, runs, stops, walks, margins, protected connections and their limits, windows and
   today's minutes that are used are the file's, with none added or left out.
 - Every run between two stations of a single track is checked against the trains that oppose it,
   even if its line skips a halt, turns back or uses the track twice.
 - No other run passes two stations of a single track, by what the file's tracks list between its
-  ends. The proof knows no more of the railway than those lists say.
+  ends.
 - Some train runs over each single track.
 - No double track leaves a single track for stations that aren't on it, and then comes back to it
   at a different station.
 
 **The timetable.** The search's answer is checked on every run. That check is proved to accept
 exactly the timetables in which:
-- Opposing trains are never on a single track together, whichever hours they run in. A second proof,
-  src/head_on.stet, shows from the file's own stations that no accepted timetable has such a moment.
+- Opposing trains are never on a single track together, and keep its margin, whichever hours they
+  run in. A second proof, src/head_on.stet, shows that from the file's own stations.
 - Of two trains that run the same way over a single track, the same one is at least a minute ahead
   at both ends, whichever hours they run in, and even if they're two trips of one line.
-  src/overtaking.stet shows that from the file's own stations too.
+  src/overtaking.stet shows that from the file's own stations too. Their order at the halts in
+  between isn't checked.
 - A protected connection's onward train never leaves during the walk, and leaves within its limit.
 - Every run takes its planned time, and every stop is within its limits.
 - No train leaves outside its window, including across the top of the hour. src/off_window.stet shows
@@ -155,12 +159,14 @@ exactly the timetables in which:
 elsewhere. Its new lines start at the minutes that the C module gave for this network. If it's valid:
 - The new total wait is no more than the old. Nor is the wait at changes alone, unless the old
   timetable has a stretched stop.
-- It stays as it is, unless the new one saves more wait in total than all its moved departures cost,
-  at the price that was asked for.
+- It stays as it is, unless the new one saves more wait than all its moves cost together, at the
+  price that was asked for. That doesn't mean that each move pays. A large saving can carry a move
+  that saves nothing, and sometimes does: see [REVIEWS.md](REVIEWS.md).
 - The command never exits with 1. It would still exit with 4 if the C module disagreed.
 
-If every line runs today and those times are valid, they are the old timetable, so all three hold of
-them.
+If every line runs today and those times are valid, they are the old timetable, so all three hold.
+None of them is promised if the old timetable isn't valid. One new line can make it invalid, since
+the C module places it with no regard for windows, protected connections or the order of trains.
 
 **The report.** Apart from the help, all that goes to standard output is one report, of the checked
 timetable for the input that was read. Once the options are accepted, the exit code is 0 only if all
@@ -181,9 +187,10 @@ None of this proves that the command finishes, or that it never panics.
 - That a `today` which the train can't make is refused, and so is either field on the wrong call.
 - That the input comes from the file that the command line names, and that a bad price is refused.
 - That the search finds valid timetables, and good ones.
-- That nothing moves for nothing: where each part's lead starts, and that no line could go back to
-  today's minutes. With a price, that includes each line, and each set that changed together, paying
-  for its own moves. Only the whole timetable is proved to pay, and only if the old one is valid.
+- That a line goes back to today's minutes if that's valid and adds no cost. With a price, so do
+  lines that changed together, and a line's first or last few moved departures. Those in the middle
+  of a line may not.
+- How each part of the network is turned around the hour.
 - Laying the report's rows out as text, and their order. So are the destinations, the notes on
   stretched stops and protected connections, the count of unchanged ones, and the lists of faults.
   test/large.py checks the rules from the printed text alone, for up to 200 lines, and
