@@ -332,6 +332,90 @@ test "equally fast trains enter a minute apart, whatever the margin" with scenar
   })
 }
 
+test "a train doesn't pass another that stands at a halt on single track" with scenarios {
+  input = `
+    {"single_tracks": [{"stations": ["Aarfeld", "Ruti", "Birkegg"]}],
+    "lines": [
+      {"name": "S1", "passengers": 200, "calls": [
+        {"at": "Aarfeld", "today": 0},
+        {"at": "Ruti", "run": 2, "stop": 8},
+        {"at": "Birkegg", "run": 2}]},
+      {"name": "S2", "passengers": 100, "calls": [
+        {"at": "Aarfeld", "today": 1}, {"at": "Ruti", "run": 2}, {"at": "Birkegg", "run": 10}]}]}
+    `
+  with_tool(() => {
+    outcome = run_command("", input: input)
+    expect outcome.exit_code == 0 and outcome.stdout.contains("was :01")
+    expect outcome.stdout.ends_with(
+      "no limit:\n  S1 and S2 don't keep their order on single track Aarfeld - Ruti - Birkegg\n"
+    )
+  })
+}
+
+test "nor does it leave the halt in the same minute" with scenarios {
+  input = `
+    {"single_tracks": [{"stations": ["Aarfeld", "Ruti", "Birkegg"]}],
+    "lines": [
+      {"name": "S1", "passengers": 200, "calls": [
+        {"at": "Aarfeld", "window": [55, 55]},
+        {"at": "Ruti", "run": 4, "stop": 3},
+        {"at": "Birkegg", "run": 4}]},
+      {"name": "S2", "passengers": 100, "calls": [
+        {"at": "Aarfeld", "window": [57, 57]},
+        {"at": "Ruti", "run": 4, "stop": 1},
+        {"at": "Birkegg", "run": 6}]}]}
+    `
+  with_tool(() => {
+    expect run_command("", input: input) == CommandResult {
+      exit_code: 1,
+      stderr: "connections: found no valid timetable. In the closest one:\n"
+        + "  S1 and S2 don't keep their order on single track Aarfeld - Ruti - Birkegg\n",
+    }
+  })
+}
+
+test "two trains may stand at a halt together, and one that skips it isn't checked there"
+    with scenarios {
+  input = `
+    {"single_tracks": [{"stations": ["Aarfeld", "Ruti", "Birkegg"]}],
+    "lines": [
+      {"name": "S1", "passengers": 200, "calls": [
+        {"at": "Aarfeld", "today": 55},
+        {"at": "Ruti", "run": 4, "stop": 3},
+        {"at": "Birkegg", "run": 4}]},
+      {"name": "S2", "passengers": 100, "calls": [
+        {"at": "Aarfeld", "today": 56},
+        {"at": "Ruti", "run": 4, "stop": 3},
+        {"at": "Birkegg", "run": 4}]},
+      {"name": "RE", "passengers": 300, "calls": [
+        {"at": "Aarfeld", "today": 57}, {"at": "Birkegg", "run": 11}]}]}
+    `
+  stdout = """
+    Departures
+      Aarfeld  :55  S1  to Birkegg
+               :56  S2  to Birkegg
+               :57  RE  to Birkegg
+      Ruti     :02  S1  to Birkegg
+               :03  S2  to Birkegg
+
+    Connections improved: 0
+
+    Connections worsened: 0
+
+    Connections unchanged: 0
+
+    Wait in passenger minutes an hour
+                          Old  New
+      Changing trains       0    0
+      In stretched stops    0    0
+      Total                 0    0
+
+    """
+  with_tool(() => {
+    expect run_command("", input: input) == CommandResult { stdout }
+  })
+}
+
 test "if one train takes 59 minutes longer than another, there's no timetable" with scenarios {
   with_tool(() => {
     expect run_command("", input: junction.replace(`"run": 20`, `"run": 64`)) == CommandResult {
