@@ -7,7 +7,8 @@ import ./timetable { Timetable, one_is_ahead }
 import ./tracks { Name }
 
 // Take any two trips the same way over a single track, with b moved by any number of hours. If b
-// doesn't enter before a, it enters after a and reaches the far end after it.
+// doesn't enter before a, it enters after a and reaches the far end after it. It also arrives after
+// a, and leaves after it, at each halt where both call.
 pub proof fn never_happens(
   file: NetworkEntry,
   timetable: Timetable,
@@ -24,6 +25,14 @@ pub proof fn never_happens(
   require timetable.times[a.enters].departure <= timetable.times[b.enters].departure + 60 * hours
   claim timetable.times[a.enters].departure < timetable.times[b.enters].departure + 60 * hours
   claim timetable.times[a.leaves].arrival < timetable.times[b.leaves].arrival + 60 * hours
+  claim every one in a.enters + 1..a.leaves {
+    every other in b.enters + 1..b.leaves {
+      if timetable.network.calls[one].station == timetable.network.calls[other].station {
+        timetable.times[one].arrival < timetable.times[other].arrival + 60 * hours
+          and timetable.times[one].departure < timetable.times[other].departure + 60 * hours
+      }
+    }
+  }
 
   stations = file.single_tracks[at].stations
   calls = timetable.network.calls
