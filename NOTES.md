@@ -8,8 +8,8 @@
 ## Rules that always hold
 1. Opposing trains never meet on single track, including across the top of the hour. A file is
    refused if it would hide them behind an unused single track, or a double track around part of one.
-2. Trains that run the same way over a single track reach its far end in the order in which they
-   entered, including across the top of the hour.
+2. Trains that run the same way over a single track keep their order at both ends, and at every halt
+   where both call, including across the top of the hour.
 3. A protected connection always leaves the time to walk to the other train, which leaves within the
    limit that the file gives.
 4. Passengers never wait longer in total than under a valid old timetable.
@@ -28,8 +28,9 @@
 - A train holds a single track from its departure at one end until its arrival at the other. With no
   margin, an opposing train may leave in the minute that it arrives. A train that turns at the end
   has to wait out the margin too.
-- Two trips the same way that don't keep their order get a line in a list of faults, after the
-  conflicts and before the broken connections. The line that's earlier in the file is named first.
+- Two trips the same way that don't keep their order get one line in a list of faults, wherever they
+  lose it, after the conflicts and before the broken connections. The line that's earlier in the
+  file is named first.
 - Departures outside their windows come last in a list of faults, in the file's order.
 - Platforms aren't counted.
 - A line can't start, end, turn or branch off at a halt inside a single track. Such a file is refused.
@@ -74,7 +75,8 @@
 - Windows that can't all be kept aren't a mistake in the file, even on one line. The exit code is 1.
 - The same file and options always give the same timetable.
 - If no valid timetable is found, none is printed, and the closest one's faults go to standard error.
-  That's the one found that's out by the fewest minutes, from a window or from any other rule.
+  That's the one found that's out by the fewest minutes, from a window or from any other rule. Of
+  two that are as close, it's the one that keeps nearer to its windows.
 - Every call but a line's last is printed as a departure, even if its stop is 0 minutes.
 - Names are compared exactly. A file is refused if two stations differ only in case, in spacing, in
   invisible characters or in how an accent is encoded.

@@ -64,8 +64,10 @@ minutes, and passengers are counted per hour.
 | | `within` | The longest time from arrival to departure, which every protected one needs. 59 allows any wait. |
 
 Trains may follow each other over a single track, but one of them enters at least a minute before
-the other, and reaches the far end at least a minute before it. Only the track's two ends count, so
-their order at the halts in between isn't checked. The margin plays no part in this.
+the other, and reaches the far end at least a minute before it. At each halt where both call, it
+also arrives at least a minute before the other, and leaves at least a minute before it. A halt that
+either of them skips isn't checked, so a train that skips one may be planned to pass another there.
+The margin plays no part in this.
 
 ### Today's timetable, and windows
 Any call but a line's last may have either field. This train leaves at :12 and :23 today, and has to
@@ -147,9 +149,9 @@ exactly the timetables in which:
 - Opposing trains are never on a single track together, and keep its margin, whichever hours they
   run in. A second proof, src/head_on.stet, shows that from the file's own stations.
 - Of two trains that run the same way over a single track, the same one is at least a minute ahead
-  at both ends, whichever hours they run in, and even if they're two trips of one line.
-  src/overtaking.stet shows that from the file's own stations too. Their order at the halts in
-  between isn't checked.
+  at both ends, and into and out of each halt where both call. That's so whichever hours they run
+  in, and even if they're two trips of one line. src/overtaking.stet shows it from the file's own
+  stations too. Their order at a halt that either skips isn't checked.
 - A protected connection's onward train never leaves during the walk, and leaves within its limit.
 - Every run takes its planned time, and every stop is within its limits.
 - No train leaves outside its window, including across the top of the hour. src/off_window.stet shows

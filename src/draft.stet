@@ -4,7 +4,7 @@
 import ./hour { Minute, Span, Window }
 import ./moves { MoveCost }
 import ./network { CallId, Connection, Line, Network, Passage }
-import ./timetable { Times }
+import ./timetable { Halt, Times }
 import ./windows
 
 // The run from one call to the next, numbered by the call that it leaves.
@@ -17,7 +17,7 @@ pub data Segment { from: CallId, to: CallId }
 pub type Tie =
   | connection(Connection)
   | opposing(a: Passage, b: Passage, margin: Minute)
-  | following(a: Passage, b: Passage)
+  | following(a: Passage, b: Passage, halts: List<Halt>)
   | window(call: CallId, Window)
 
 // A tie as one of its legs sees it, with a leg of the other train. For a window, that's the same
@@ -39,6 +39,8 @@ pub type Draft {
   pub readonly links: List<List<Link>>,  // by leg
   penalties: List<F64> = [],             // by tie, for each minute by which it's broken
   is_moving: List<Bool>,                 // by leg, and only set while a group is priced
+  groups_priced: Int = 0,
+  last_priced: List<Int> = [],  // by tie, so that it's counted once for each group
 }
 
 pub fn Draft.new(
@@ -75,7 +77,9 @@ pub fn Draft.new(
 
 fn Draft.add_following_ties(edit self, passages: [Passage], penalty: F64) {
   for at, a in passages {
-    for b in passages[at + 1..] { @add_tie(:following(a, b), penalty) }
+    for b in passages[at + 1..] {
+      @add_tie(:following(a, b, timetable.shared_halts(a, b, @network.calls)), penalty)
+    }
   }
 }
 
@@ -87,15 +91,27 @@ fn Draft.add_tie(edit self, tie: Tie, penalty: F64) {
     }
   }
 
+  // The order at a halt also depends on the legs into it and out of it.
+  if tie is :following(a, b, halts) and not halts.is_empty() {
+    for leg in a.enters + 1..a.leaves - 1 {
+      @links[leg].push(Link { tie: @ties.size, other: b.enters })
+    }
+
+    for leg in b.enters + 1..b.leaves - 1 {
+      @links[leg].push(Link { tie: @ties.size, other: a.enters })
+    }
+  }
+
   @ties.push(tie)
   @penalties.push(penalty)
+  @last_priced.push(0)
 }
 
 // The first and last legs that matter of one train, and then those of the other.
 fn Tie.legs(self) -> [Leg; 4] {
   match self {
     :connection(change) => [change.feeder - 1, change.feeder - 1, change.onward, change.onward]
-    :opposing(a, b, _) | :following(a, b) => [a.enters, a.leaves - 1, b.enters, b.leaves - 1]
+    :opposing(a, b, _) | :following(a, b, _) => [a.enters, a.leaves - 1, b.enters, b.leaves - 1]
     :window(call, _) => [call; 4]
   }
 }
@@ -112,10 +128,15 @@ pub fn Prices.cheapest(self) -> Int {
 // The group may have one segment of each line.
 pub fn Draft.prices(edit self, group: [Segment]) -> Prices {
   var prices = @stop_prices(group)
+  @groups_priced += 1
   for segment in group { @is_moving[segment.from..segment.to].fill(true) }
   for segment in group {
     for leg in segment.from..segment.to {
-      for link in @links[leg] { @add_tie_costs(edit prices, link.tie, leg) }
+      for link in @links[leg] {
+        if @last_priced[link.tie] == @groups_priced { continue }
+        @last_priced[link.tie] = @groups_priced
+        @add_tie_costs(edit prices, link.tie)
+      }
     }
   }
 
@@ -172,14 +193,13 @@ pub fn Draft.stretch_left(self, call: CallId) -> Int {
   @network.calls[call].stretch - @stretch_used(call)
 }
 
-fn Draft.add_tie_costs(self, edit prices: Prices, tie: Size, seen_from: Leg) {
+fn Draft.add_tie_costs(self, edit prices: Prices, tie: Size) {
   legs = @ties[tie].legs()
   var moves = [0; 4]  // 1 for each of those legs that's in the group
   for at, leg in legs { moves[at] = Int(@is_moving[leg]) }
 
-  // A tie between trains in the group doesn't change. Any other is counted at its first moving leg.
+  // A tie between trains in the group doesn't change.
   if moves.sum() == 4 and @ties[tie] is not :window(..) { return }
-  if legs.first_where(leg => @is_moving[leg]) != seen_from { return }
 
   penalty = @penalties[tie]
   match @ties[tie] {
@@ -203,13 +223,16 @@ fn Draft.add_tie_costs(self, edit prices: Prices, tie: Size, seen_from: Leg) {
         hour.overlap(moved_a, moved_b)
       })
     }
-    :following(a, b) => {
-      lags = timetable.lags(a, b, @times)
-      entering = Gap { minutes: lags.0, drift: moves[2] - moves[0] }
-      leaving = Gap { minutes: lags.1, drift: moves[3] - moves[1] }
-      prices.add_penalties(penalty, entering, leaving, shift => {
-        -hour.leeway(entering.after(shift), leaving.after(shift))
-      })
+    :following(a, b, halts) => {
+      var lags = Lags {}
+      lags.add(@departure_gap(a.enters, b.enters))
+      lags.add(@arrival_gap(a.leaves, b.leaves))
+      for halt in halts {
+        lags.add(@arrival_gap(halt.a, halt.b))
+        lags.add(@departure_gap(halt.a, halt.b))
+      }
+
+      prices.add_penalties(penalty, lags.falling(), lags.rising(), shift => -lags.leeway(shift))
     }
     :window(call, window) => for at, edit cost in prices.costs {
       cost += penalty * F64(window.missed_by(@times[call].departure + prices.earliest + at))
@@ -224,6 +247,40 @@ fn Gap.after(self, shift: Int) -> Int { @minutes + shift * @drift }
 
 // How many more minutes of shift it can take before it's a whole number of hours, up to 60.
 fn Gap.until_whole_hours(self, shift: Int) -> Int { 60 - hour.minute_of(@drift * @after(shift)) }
+
+fn Draft.departure_gap(self, a: CallId, b: CallId) -> Gap {
+  drift = Int(@is_moving[b]) - Int(@is_moving[a])
+  Gap { minutes: @times[b].departure - @times[a].departure, drift }
+}
+
+fn Draft.arrival_gap(self, a: CallId, b: CallId) -> Gap {
+  drift = Int(@is_moving[b - 1]) - Int(@is_moving[a - 1])
+  Gap { minutes: @times[b].arrival - @times[a].arrival, drift }
+}
+
+// Of the gaps between two trains that follow each other, only the least and the greatest with each
+// drift matter. These are in the order -1, 0, 1.
+data Lags { least: [Int; 3] = [far; 3], greatest: [Int; 3] = [-far; 3] }
+
+// This is beyond any gap, and stands for a drift that none has.
+const far = Int.max_value() / 2
+
+fn Lags.add(edit self, gap: Gap) {
+  at = gap.drift + 1
+  @least[at] = min(@least[at], gap.minutes)
+  @greatest[at] = max(@greatest[at], gap.minutes)
+}
+
+// One of these two is the first to reach a whole number of hours.
+fn Lags.falling(self) -> Gap { Gap { minutes: @least[0], drift: -1 } }
+fn Lags.rising(self) -> Gap { Gap { minutes: @greatest[2], drift: 1 } }
+
+fn Lags.leeway(self, shift: Int) -> Int {
+  hour.leeway(
+    min(min(@least[0] - shift, @least[1]), @least[2] + shift),
+    max(max(@greatest[0] - shift, @greatest[1]), @greatest[2] + shift),
+  )
+}
 
 // A tie on single track that holds goes on holding until one of its two gaps is a whole number of
 // hours. Most shifts can be passed over that way.
@@ -274,14 +331,14 @@ fn Tie.broken_minutes(self, times: [Times]) -> Int {
     :opposing(a, b, margin) => {
       hour.overlap(timetable.held(a, margin, times), timetable.held(b, margin, times))
     }
-    :following(a, b) => max(-timetable.order_leeway(a, b, times), 0)
+    :following(a, b, halts) => max(-timetable.order_leeway(a, b, halts, times), 0)
     :window(call, window) => window.missed_by(times[call].departure)
   }
 }
 
-// Lower is better, and any valid draft beats any broken one. The cost includes what's paid for
-// moves, so that only breaks a tie.
-pub data Score { broken_minutes: Int, cost: Int, paid: Int }
+// Lower is better, and any valid draft beats any broken one. The broken minutes include those
+// outside windows, and the cost includes what's paid for moves, so each of those only breaks a tie.
+pub data Score { broken_minutes: Int, outside_windows: Int, cost: Int, paid: Int }
 
 pub Score is Ordered
 
@@ -289,6 +346,11 @@ pub fn Draft.score(self) -> Score {
   paid = @move_cost * moves.count(@network, @today, @times)
   Score {
     broken_minutes: @ties.sum(tie => tie.broken_minutes(@times)),
+    outside_windows: @ties.sum(tie => if tie is :window(..) {
+      tie.broken_minutes(@times)
+    } else {
+      0
+    }),
     cost: timetable.Wait.of(@network, @times).total() + paid,
     paid,
   }

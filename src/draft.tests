@@ -1,4 +1,5 @@
 import random
+import ./network_file
 import ./railways
 
 // Any one segment of each of some lines.
@@ -13,9 +14,14 @@ fn any_group(seed: u32, network: Network) -> List<Segment> {
   group
 }
 
-// The valley as it is, and with windows.
-fn any_valley(seed: u32, line_count: Size, longest_run: Int = 8) -> Network {
-  network = railways.valley(seed, line_count, longest_run)
+// A valley or a tangle, as it is and with windows. A tangle has tracks with two halts.
+fn any_railway(seed: u32, line_count: Size, longest_run: Int = 8) -> Network {
+  network = if each(true, false) {
+    railways.valley(seed, line_count, longest_run)
+  } else {
+    railways.network_of(railways.tangle(seed, 2 * line_count).file)
+  }
+
   if each(true, false) { return network }
   railways.with_windows(seed, network, railways.any_times(seed, network))
 }
@@ -31,7 +37,7 @@ fn Draft.plain_cost(self) -> F64 {
 }
 
 test "each priced shift can be driven, and costs what it was priced at" (seed: u32, pick: u32) {
-  drawn = any_valley(seed, 4, longest_run: each(8, 70))
+  drawn = any_railway(seed, 4, longest_run: each(8, 70))
   times = railways.any_times(pick, drawn)
   today = if pick % 2 == 0 { copy times } else { railways.any_times(seed, drawn) }
   network = railways.with_today(seed, drawn, today, chance: 0.7)
@@ -48,7 +54,7 @@ test "each priced shift can be driven, and costs what it was priced at" (seed: u
 }
 
 test "a draft has no broken minutes exactly when it's valid" (seed: u32, pick: u32) {
-  network = any_valley(seed, each(2, 3))
+  network = any_railway(seed, each(2, 3))
   draft = Draft(network, railways.any_times(pick, network), 1.0)
   expect (draft.score().broken_minutes == 0)
     == (timetable.Timetable.checked(network, draft.times) is not none)
@@ -61,5 +67,32 @@ test "a whole line can go to any minute, and its tail as far as the stop stretch
   for from in 1..6 {
     prices = draft.prices([Segment { from, to: 6 }])
     expect prices.earliest == 0 and prices.costs.size == network.calls[from].stretch + 1
+  }
+}
+
+test "a run between two halts is priced for the order at them" (pick: u32) {
+  network = network_file.parse(`
+    {"single_tracks": [{"stations": ["A", "H1", "H2", "B"]}],
+    "lines": [
+      {"name": "S1", "passengers": 1, "calls": [
+        {"at": "A"},
+        {"at": "H1", "run": 2, "stretch": 40, "aboard": 1},
+        {"at": "H2", "run": 2, "stretch": 40, "aboard": 2},
+        {"at": "B", "run": 2}]},
+      {"name": "S2", "passengers": 1, "calls": [
+        {"at": "A"},
+        {"at": "H1", "run": 9, "stretch": 40, "aboard": 3},
+        {"at": "H2", "run": 9, "stretch": 40, "aboard": 4},
+        {"at": "B", "run": 9}]}]}
+    `)
+  var draft = Draft(network, railways.any_times(pick, network), 500.0)
+  from = each(1, 5)
+  run = Segment { from, to: from + 1 }
+  prices = draft.prices([run])
+  before = draft.plain_cost()
+  for at, cost in prices.costs {
+    draft.shift([run], prices.earliest + at)
+    expect draft.plain_cost() - before == cost - prices.cost_of(0)
+    draft.shift([run], -(prices.earliest + at))
   }
 }

@@ -80,7 +80,7 @@ fn is_tight(tie: Tie, draft: Draft) -> Bool {
       wider = margin + tight_minutes + 1
       hour.overlap(timetable.held(a, wider, draft.times), timetable.held(b, wider, draft.times)) > 0
     }
-    :following(a, b) => timetable.order_leeway(a, b, draft.times) <= tight_minutes
+    :following(a, b, halts) => timetable.order_leeway(a, b, halts, draft.times) <= tight_minutes
     :window(..) => false  // It has no other line to pull in.
   }
 }

@@ -558,12 +558,12 @@ test "no other rule gives way to a window" with scenarios {
     "connections": []}
     `
   with_tool(() => {
-    outcome = run_command("", input: input)
-    expect outcome.exit_code == 1 and outcome.stdout.is_empty()
-
-    // The closest may have the conflict or miss a window, since either is out by one minute.
-    expect outcome.stderr.starts_with("connections: found no valid timetable.")
-    expect outcome.stderr.lines().size == 2
+    // One that missed a window would be out by a minute too.
+    expect run_command("", input: input) == CommandResult {
+      exit_code: 1,
+      stderr: "connections: found no valid timetable. In the closest one:\n"
+        + "  Up and Down conflict on single track Aarfeld - Birkegg\n",
+    }
   })
 }
 

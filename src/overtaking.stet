@@ -41,9 +41,9 @@ pub proof fn never_happens(
   is_listed(a, listed, way, stations, calls)
   is_listed(b, listed, way, stations, calls)
   if a.enters < b.enters {
-    prove one_is_ahead(a, b, timetable.times, hours)
+    prove one_is_ahead(a, b, calls, timetable.times, hours)
   } else if b.enters < a.enters {
-    prove one_is_ahead(b, a, timetable.times, -hours)
+    prove one_is_ahead(b, a, calls, timetable.times, -hours)
   } else {
     are_one_trip(a, b, way, stations, calls)
   }

@@ -115,30 +115,53 @@ pub fn held(passage: Passage, margin: Int, times: [Times]) -> Span {
 
 pub spec fn trains_keep_order(network: Network, times: [Times]) -> Bool {
   every track in network.single_tracks {
-    all_keep_order(track.outbound, times) and all_keep_order(track.inbound, times)
+    all_keep_order(track.outbound, network.calls, times)
+      and all_keep_order(track.inbound, network.calls, times)
   }
 }
 
 // This takes each pair of trips once, even if they're made by the same line.
-spec fn all_keep_order(passages: [Passage], times: [Times]) -> Bool {
-  every a in passages { keeps_its_place(a, passages, times) }
+spec fn all_keep_order(passages: [Passage], calls: [Call], times: [Times]) -> Bool {
+  every a in passages { keeps_its_place(a, passages, calls, times) }
 }
 
-spec fn keeps_its_place(a: Passage, passages: [Passage], times: [Times]) -> Bool {
+spec fn keeps_its_place(a: Passage, passages: [Passage], calls: [Call], times: [Times]) -> Bool {
   every b in passages {
-    if a.enters < b.enters { keep_order(a, b, times) }
+    if a.enters < b.enters { keep_order(a, b, calls, times) }
   }
 }
 
-// In whichever hours two trains run, the same one is ahead at both ends of the track.
-spec fn keep_order(a: Passage, b: Passage, times: [Times]) -> Bool {
-  every hours: Int { one_is_ahead(a, b, times, hours) }
+// In whichever hours two trains run, the same one is ahead all along the track.
+spec fn keep_order(a: Passage, b: Passage, calls: [Call], times: [Times]) -> Bool {
+  every hours: Int { one_is_ahead(a, b, calls, times, hours) }
 }
 
-pub spec fn one_is_ahead(a: Passage, b: Passage, times: [Times], hours: Int) -> Bool {
-  entering = departure(times, b.enters) + 60 * hours - departure(times, a.enters)
-  leaving = arrival(times, b.leaves) + 60 * hours - arrival(times, a.leaves)
-  (entering >= 1 and leaving >= 1) or (entering <= -1 and leaving <= -1)
+pub spec fn one_is_ahead(
+  a: Passage,
+  b: Passage,
+  calls: [Call],
+  times: [Times],
+  hours: Int,
+) -> Bool {
+  lag_exceeds(a, b, calls, times, -60 * hours) or lag_exceeds(b, a, calls, times, 60 * hours)
+}
+
+// b is more than this many minutes behind a at both ends, and into and out of each shared halt.
+spec fn lag_exceeds(a: Passage, b: Passage, calls: [Call], times: [Times], minutes: Int) -> Bool {
+  departure(times, b.enters) - departure(times, a.enters) > minutes
+    and arrival(times, b.leaves) - arrival(times, a.leaves) > minutes
+    and every one in a.enters + 1..a.leaves {
+      every other in b.enters + 1..b.leaves {
+        if is_one_station(calls, one, other) {
+          arrival(times, other) - arrival(times, one) > minutes
+            and departure(times, other) - departure(times, one) > minutes
+        }
+      }
+    }
+}
+
+spec fn is_one_station(calls: [Call], one: Int, other: Int) -> Bool {
+  calls.get(one)?.station == calls.get(other)?.station
 }
 
 // Two trips that don't keep their order, even if they only draw level. `a` is earlier in the file.
@@ -149,40 +172,119 @@ pub fn overtakings(network: Network, times: [Times]) -> List<Overtaking> {
 
   var found = List<Overtaking>()
   for track in network.single_tracks {
-    found.extend(overtakings_among(track.outbound, track.name, times))
-    found.extend(overtakings_among(track.inbound, track.name, times))
+    found.extend(overtakings_among(track.outbound, track.name, network.calls, times))
+    found.extend(overtakings_among(track.inbound, track.name, network.calls, times))
   }
 
   found
 }
 
-fn overtakings_among(passages: [Passage], track: Str, times: [Times]) -> List<Overtaking> {
-  claim result.is_empty() == all_keep_order(passages, times)
+fn overtakings_among(
+  passages: [Passage],
+  track: Str,
+  calls: [Call],
+  times: [Times],
+) -> List<Overtaking> {
+  claim result.is_empty() == all_keep_order(passages, calls, times)
 
   var found = List<Overtaking>()
   for at, a in passages {
     invariant found.is_empty()
-      == every done in 0..at { keeps_its_place(passages[done], passages, times) }
+      == every done in 0..at { keeps_its_place(passages[done], passages, calls, times) }
 
-    others = passages.filter(b => a.enters < b.enters and order_leeway(a, b, times) < 0)
+    others = passages.filter(b => a.enters < b.enters and lose_order(a, b, calls, times))
     found.extend(others.map(b => Overtaking { track, a, b }))
   }
 
   found
 }
 
-// How much closer two trains may get before they lose their order. It's negative if they have.
-pub fn order_leeway(a: Passage, b: Passage, times: [Times]) -> Int {
-  claim (result >= 0) == keep_order(a, b, times)
+fn lose_order(a: Passage, b: Passage, calls: [Call], times: [Times]) -> Bool {
+  claim result == not keep_order(a, b, calls, times)
 
-  (entering, leaving) = lags(a, b, times)
-  hour.leeway(entering, leaving)
+  (least, greatest) = lags(a, b, shared_halts(a, b, calls), times)
+  prove every minutes: Int {
+    lag_exceeds(a, b, calls, times, minutes) == (least > minutes)
+  }
+
+  prove every minutes: Int {
+    lag_exceeds(b, a, calls, times, minutes) == (-greatest > minutes)
+  }
+
+  hour.leeway(least, greatest) < 0
 }
 
-// How long after a that b enters a single track, and how long after a it reaches the far end.
-pub fn lags(a: Passage, b: Passage, times: [Times]) -> (Int, Int) {
+// The calls that two trips make at the same halt inside a single track.
+pub data Halt { a: CallId, b: CallId }
+
+pub fn shared_halts(a: Passage, b: Passage, calls: [Call]) -> List<Halt> {
+  claim every halt in result {
+    a.enters < halt.a < a.leaves
+      and b.enters < halt.b < b.leaves
+      and is_one_station(calls, halt.a, halt.b)
+  }
+
+  claim every one in a.enters + 1..a.leaves {
+    every other in b.enters + 1..b.leaves {
+      if is_one_station(calls, one, other) {
+        any halt in result { halt.a == one and halt.b == other }
+      }
+    }
+  }
+
+  var halts = List<Halt>()
+  for one in a.enters + 1..a.leaves {
+    for other in b.enters + 1..b.leaves {
+      if calls[one].station == calls[other].station { halts.push(Halt { a: one, b: other }) }
+    }
+  }
+
+  halts
+}
+
+// How much closer two trains may get before they lose their order. It's negative if they have.
+pub fn order_leeway(a: Passage, b: Passage, halts: [Halt], times: [Times]) -> Int {
+  (least, greatest) = lags(a, b, halts, times)
+  hour.leeway(least, greatest)
+}
+
+// The least and the greatest time that b is behind a, at the track's ends and at these halts.
+fn lags(a: Passage, b: Passage, halts: [Halt], times: [Times]) -> (Int, Int) {
+  claim are_lags_within(a, b, halts, times, result.0, result.1)
+  claim not are_lags_within(a, b, halts, times, result.0 + 1, result.1)
+  claim not are_lags_within(a, b, halts, times, result.0, result.1 - 1)
+
   entering = times[b.enters].departure - times[a.enters].departure
-  (entering, times[b.leaves].arrival - times[a.leaves].arrival)
+  leaving = times[b.leaves].arrival - times[a.leaves].arrival
+  var least = min(entering, leaving), greatest = max(entering, leaving)
+  for at, halt in halts {
+    invariant are_lags_within(a, b, halts[..at], times, least, greatest)
+    invariant not are_lags_within(a, b, halts[..at], times, least + 1, greatest)
+    invariant not are_lags_within(a, b, halts[..at], times, least, greatest - 1)
+
+    arriving = times[halt.b].arrival - times[halt.a].arrival
+    departing = times[halt.b].departure - times[halt.a].departure
+    least = min(least, min(arriving, departing))
+    greatest = max(greatest, max(arriving, departing))
+  }
+
+  (least, greatest)
+}
+
+spec fn are_lags_within(
+  a: Passage,
+  b: Passage,
+  halts: [Halt],
+  times: [Times],
+  low: Int,
+  high: Int,
+) -> Bool {
+  low <= departure(times, b.enters) - departure(times, a.enters) <= high
+    and low <= arrival(times, b.leaves) - arrival(times, a.leaves) <= high
+    and every halt in halts {
+      low <= arrival(times, halt.b) - arrival(times, halt.a) <= high
+        and low <= departure(times, halt.b) - departure(times, halt.a) <= high
+    }
 }
 
 pub spec fn protects_connections(network: Network, times: [Times]) -> Bool {

@@ -53,6 +53,27 @@ test "a train is a minute ahead at both ends, either way and across the top of t
   }
 }
 
+// Local stands at the halt from 2 to 10, and at 12 is through. Slow calls there at 2, and takes 12.
+test "a train is a minute ahead into and out of a halt, unless the other skips it" {
+  is_skipped = each(true, false)
+  halt = `{"at": "Halt", "run": 2}, {"at": "B", "run": 10}`
+  network = network_file.parse(
+    `
+      {"single_tracks": [{"stations": STATIONS}],
+      "lines": [
+        {"name": "Local", "passengers": 1, "calls": [
+          {"at": "A"}, {"at": "Halt", "run": 2, "stop": 8}, {"at": "B", "run": 2}]},
+        {"name": "Slow", "passengers": 1, "calls": [{"at": "A"}, CALLS]}]}
+      `
+      .replace("STATIONS", each(`["A", "Halt", "B"]`, `["B", "Halt", "A"]`))
+      .replace("CALLS", if is_skipped { `{"at": "B", "run": 12}` } else { halt })
+  )
+  for slow in 0..60 {
+    expect overtakings(network, from_starts(network, [55, slow])).is_empty()
+      == if is_skipped { slow != 55 } else { 4 <= slow <= 54 }
+  }
+}
+
 test "a train that's on the track for hours may be followed, by one that's nearly as slow" {
   fast_run = each(5, 80, 81, 139, 197, 198)
   source = chase.replace(`"run": 9}`, `"run": 128}`).replace(`"run": 5`, `"run": ` + "{fast_run}")

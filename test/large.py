@@ -84,14 +84,20 @@ def out_of_order(times):
     """Each track, and the two lines, where trains going the same way don't keep their order."""
     entered = defaultdict(list)
     for name, train in times.items():
-        loops = [visit for visit in train if not is_halt(visit.station)]
-        for start, end in zip(loops, loops[1:]):
-            entry = start.departure % 60
+        loops = [at for at, visit in enumerate(train) if not is_halt(visit.station)]
+        for first, last in zip(loops, loops[1:]):
+            start, *halts, end = train[first:last + 1]
+            events = {"enters": start.departure, "leaves": end.arrival}
+            for halt in halts:
+                events[halt.station, "in"] = halt.arrival
+                events[halt.station, "out"] = halt.departure
+            top = start.departure - start.departure % 60
             track = track_between(start.station, end.station)
-            entered[track].append((name, entry, entry + end.arrival - start.departure))
+            entered[track].append((name, {event: time - top for event, time in events.items()}))
     for track, passages in entered.items():
-        for (a, a_in, a_out), (b, b_in, b_out) in combinations(passages, 2):
-            if any((b_in + hour - a_in) * (b_out + hour - a_out) <= 0 for hour in (-60, 0, 60)):
+        for (a, a_times), (b, b_times) in combinations(passages, 2):
+            lags = [b_times[event] - a_times[event] for event in a_times if event in b_times]
+            if any(min(lags) <= hour <= max(lags) for hour in (-60, 0, 60)):
                 yield track, a, b
 
 
