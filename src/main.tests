@@ -1061,3 +1061,54 @@ test "a new line's departures are free, at any price" with scenarios {
     expect run_command("--move-cost 1000000", input: input) == CommandResult { stdout }
   })
 }
+
+test "a saving in one part of the network doesn't move another" with scenarios {
+  input = `
+    {"lines": [
+      {"name": "S1", "passengers": 99, "calls": [{"at": "C", "today": 0}, {"at": "D", "run": 2}]},
+      {"name": "S2", "passengers": 98, "calls": [
+        {"at": "D", "today": 46},
+        {"at": "C", "run": 3, "stop": 1, "stretch": 2, "aboard": 26, "today": 50},
+        {"at": "B", "run": 5}]},
+      {"name": "S3", "passengers": 97, "calls": [{"at": "C", "today": 39}, {"at": "D", "run": 4}]},
+      {"name": "S4", "passengers": 95, "calls": [{"at": "B", "today": 56}, {"at": "C", "run": 3}]},
+      {"name": "IC", "passengers": 5000, "calls": [
+        {"at": "X", "today": 0}, {"at": "Y", "run": 10}]},
+      {"name": "IR", "passengers": 4000, "calls": [
+        {"at": "Y", "today": 30}, {"at": "Z", "run": 10}]}],
+    "double_tracks": [{"stations": ["B", "C", "D"]}, {"stations": ["X", "Y", "Z"]}],
+    "connections": [
+      {"at": "B", "from": "S2", "to": "S4", "walk": 1, "passengers": 2},
+      {"at": "D", "from": "S3", "to": "S2", "walk": 3, "passengers": 10},
+      {"at": "C", "from": "S4", "to": "S1", "walk": 1, "passengers": 5},
+      {"at": "Y", "from": "IC", "to": "IR", "walk": 2, "passengers": 3000}]}
+    `
+  stdout = """
+    Departures
+      C  :00  S1  to D
+         :39  S3  to D
+         :50  S2  to B
+      D  :46  S2  to B
+      B  :56  S4  to C
+      X  :00  IC  to Y
+      Y  :12  IR  to Z  was :30
+
+    Connections improved: 1
+      At  From  To  Passengers  Old wait  New wait
+      Y   IC    IR        3000        18         0
+
+    Connections worsened: 0
+
+    Connections unchanged: 3
+
+    Wait in passenger minutes an hour
+                            Old  New
+      Changing trains     54000    0
+      In stretched stops      0    0
+      Total               54000    0
+
+    """
+  with_tool(() => {
+    expect run_command("", input: input) == CommandResult { stdout }
+  })
+}
