@@ -1,6 +1,7 @@
 import ./hour
 import ./network { Passage, SingleTrack }
 import ./network_file
+import ./plain
 import ./railways
 
 const brief = Effort { runs: 2, sweeps: 60 }
@@ -90,6 +91,46 @@ test "a valid timetable of today's is never lost, or made worse" (seed: u32, pic
   plan = Plan(network, Effort { runs: 2, sweeps: each(1, 10) })
   claim timetable.is_todays(network, plan.old_times)
   expect Wait.of(network, plan.chosen.times).total() <= Wait.of(network, today).total()
+}
+
+// Most of its lines run today, at times that are valid and well planned.
+fn well_planned(seed: u32) -> Network {
+  drawn = railways.valley(seed, 3, longest_run: 2)
+  network = railways.fitted_to(drawn, railways.any_times(seed, drawn))
+  today = search.improve(network, railways.any_times(seed, drawn), Effort { runs: 1, sweeps: 20 })
+  railways.with_today(seed, network, today, chance: 0.9)
+}
+
+test "a part with no old fault only changes if its own cost falls" (seed: u32, pick: u32) {
+  // The other part is planned at random, and may have faults or no valid timetable at all.
+  drawn = railways.valley(pick, 3, longest_run: each(2, 12))
+  poor = railways.with_today(pick, drawn, railways.any_times(pick, drawn), chance: 0.9)
+  sound = well_planned(seed)
+  sound_times = old_module.old_times(sound)
+  if Timetable.checked(sound, sound_times) is none { return }
+
+  move_cost = MoveCost(each(0, 5))
+  plan = Plan(
+    railways.beside(sound, poor),
+    Effort { runs: 2, sweeps: 4 },
+    move_cost,
+  ) catch :none_found(closest) {
+    expect Timetable.checked(sound, closest[..sound_times.size]) is not none
+    return
+  }
+
+  (network, times) = (plan.chosen.network, plan.chosen.times)
+  for lines in plain.parts(network) {
+    var back = copy times
+    for line in lines {
+      for id in line.first..=line.last { back[id] = plan.old_times[id] }
+    }
+
+    expect back == times
+      or Timetable.checked(network, back) is none
+      or plain.cost(network, back, plan.old_times, move_cost)
+        > plain.cost(network, times, plan.old_times, move_cost)
+  }
 }
 
 test "a timetable is refused if the C module finds a conflict, or another wait" {

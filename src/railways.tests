@@ -239,3 +239,33 @@ pub fn with_windows(seed: u32, take network: Network, times: [Times]) -> Network
 
   network
 }
+
+// Two railways in one network, with nothing to tie them together.
+pub fn beside(take network: Network, take other: Network) -> Network {
+  (lines, calls) = (network.lines.size, network.calls.size)
+  for edit call in other.calls { call.line += lines }
+  for edit line in other.lines {
+    line.first += calls
+    line.last += calls
+  }
+
+  for edit change in other.connections {
+    change.feeder += calls
+    change.onward += calls
+  }
+
+  for edit track in other.single_tracks {
+    track.outbound = track.outbound.map(passage => renumbered(passage, calls))
+    track.inbound = track.inbound.map(passage => renumbered(passage, calls))
+  }
+
+  network.lines.extend(other.lines)
+  network.calls.extend(other.calls)
+  network.single_tracks.extend(other.single_tracks)
+  network.connections.extend(other.connections)
+  network
+}
+
+fn renumbered(passage: Passage, by: Size) -> Passage {
+  Passage { enters: passage.enters + by, leaves: passage.leaves + by }
+}

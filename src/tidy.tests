@@ -1,5 +1,6 @@
 import random
 import ./network_file
+import ./plain { cost, paid }
 import ./railways
 import ./timetable { Timetable, Wait }
 
@@ -111,43 +112,9 @@ fn turned(take times: List<Times>, lines: [Line], minutes: Int) -> List<Times> {
   times
 }
 
-// Each line's part, as the lowest id in it.
-fn plain_parts(network: Network) -> List<Int> {
-  var tied: List<List<Size>> = network.connections.map(change => [change.feeder, change.onward])
-  for track in network.single_tracks {
-    tied.push((track.outbound + track.inbound).map(passage => passage.enters))
-  }
-
-  var parts = List<Int>.filled_by(network.lines.size, id => id)
-  for calls in tied {
-    joined = calls.map(call => parts[network.calls[call].line])
-    lowest = joined.min() else continue
-    parts = parts.map(part => if joined.has(part) { lowest } else { part })
-  }
-
-  parts
-}
-
 // Lower is nearer, and of two that are as near, the later one is lower.
 fn distance(start: Int, old_start: Int) -> Int {
   min(2 * hour.wait(old_start, start), 2 * hour.wait(start, old_start) + 1)
-}
-
-// What's paid for the departures that have moved.
-fn paid(network: Network, times: [Times], old_times: [Times], move_cost: MoveCost) -> Int {
-  var total = 0
-  for line in network.lines {
-    if network.calls[line.first].today is none { continue }
-    for id in line.first..line.last {
-      if (times[id].departure - old_times[id].departure) % 60 != 0 { total += move_cost }
-    }
-  }
-
-  total
-}
-
-fn cost(network: Network, times: [Times], old_times: [Times], move_cost: MoveCost) -> Int {
-  Wait.of(network, times).total() + paid(network, times, old_times, move_cost)
 }
 
 fn expect_leads_are_nearest(
@@ -156,9 +123,7 @@ fn expect_leads_are_nearest(
   old_times: [Times],
   move_cost: MoveCost,
 ) {
-  parts = plain_parts(network)
-  for part in Set.of(parts) {
-    lines = network.lines.filter(line => parts[network.calls[line.first].line] == part)
+  for lines in plain.parts(network) {
     running = lines.filter(line => network.calls[line.first].today is not none)
     candidates = if running.is_empty() { lines } else { running }
     lead = candidates.sorted_by(line => -line.passengers)[0]
