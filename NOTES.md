@@ -23,6 +23,8 @@
 10. Every departure that moves from today's minute is marked, and no other is.
 11. No departure moves for the sake of a saving that doesn't cover the price.
 12. The count of moved departures is the number that are marked.
+13. A part of the network that has no fault in the old timetable stays as it is there, unless its own
+    cost falls.
 
 ## Other rules
 - A train holds a single track from its departure at one end until its arrival at the other. With no

@@ -87,6 +87,9 @@ The report marks each departure that moves from today's minute, and lists the ol
     The old timetable isn't valid, so its wait sets no limit:
       S1 leaves Aarfeld at :12, outside its window :55 to :05
 
+Each part of the network that connections and single tracks tie together is judged alone. If it has
+no fault in the old timetable, it stays as it is there unless its own cost falls.
+
 A line goes back to today's minutes if it can do so alone, with no more total wait. Each connected
 part of the network starts its busiest line that runs today as near to today's minute as the part's
 windows allow. But any saving counts, however small, and may move most of the departures. To stop
@@ -189,6 +192,7 @@ None of this proves that the command finishes, or that it never panics.
 - That a `today` which the train can't make is refused, and so is either field on the wrong call.
 - That the input comes from the file that the command line names, and that a bad price is refused.
 - That the search finds valid timetables, and good ones.
+- That a part with no old fault only changes if its own cost falls.
 - That a line goes back to today's minutes if that's valid and adds no cost. With a price, so do
   lines that changed together, and a line's first or last few moved departures. Those in the middle
   of a line may not.

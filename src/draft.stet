@@ -338,21 +338,45 @@ fn Tie.broken_minutes(self, times: [Times]) -> Int {
 
 // Lower is better, and any valid draft beats any broken one. The broken minutes include those
 // outside windows, and the cost includes what's paid for moves, so each of those only breaks a tie.
-pub data Score { broken_minutes: Int, outside_windows: Int, cost: Int, paid: Int }
+pub data Score { broken_minutes: Int = 0, outside_windows: Int = 0, cost: Int = 0, paid: Int = 0 }
 
 pub Score is Ordered
 
 pub fn Draft.score(self) -> Score {
-  paid = @move_cost * moves.count(@network, @today, @times)
-  Score {
-    broken_minutes: @ties.sum(tie => tie.broken_minutes(@times)),
-    outside_windows: @ties.sum(tie => if tie is :window(..) {
-      tie.broken_minutes(@times)
-    } else {
-      0
-    }),
-    cost: timetable.Wait.of(@network, @times).total() + paid,
-    paid,
+  var score = Score {}
+  for tie in @ties { @add_tie_score(edit score, tie) }
+  for line in @network.lines { @add_line_score(edit score, line) }
+  score
+}
+
+// The share of the score that depends on these lines' times.
+pub fn Draft.score_of(self, lines: [Line]) -> Score {
+  var score = Score {}, ties = Set<Size>()
+  for line in lines {
+    @add_line_score(edit score, line)
+    for links in @links[line.first..line.last] {
+      for link in links { ties.add(link.tie) }
+    }
+  }
+
+  for tie in ties { @add_tie_score(edit score, @ties[tie]) }
+  score
+}
+
+fn Draft.add_tie_score(self, edit score: Score, tie: Tie) {
+  minutes = tie.broken_minutes(@times)
+  score.broken_minutes += minutes
+  if tie is :window(..) { score.outside_windows += minutes }
+  if tie is :connection(change) {
+    score.cost += change.passengers * timetable.wait_at(change, @times)
+  }
+}
+
+fn Draft.add_line_score(self, edit score: Score, line: Line) {
+  for call in line.first..line.last {
+    paid = if moves.has_moved(@network, @today, @times, call) { @move_cost } else { 0 }
+    score.cost += @network.calls[call].aboard * @stretch_used(call) + paid
+    score.paid += paid
   }
 }
 

@@ -60,6 +60,21 @@ test "a draft has no broken minutes exactly when it's valid" (seed: u32, pick: u
     == (timetable.Timetable.checked(network, draft.times) is not none)
 }
 
+test "a line's share of the score has all that its times change" (seed: u32, pick: u32) {
+  drawn = any_railway(seed, 3)
+  network = railways.with_today(seed, drawn, railways.any_times(seed, drawn), chance: 0.7)
+  var draft = Draft(network, railways.any_times(pick, network), 1.0, 37)
+  expect draft.score().cost == moves.cost(network, draft.today, draft.times, 37)
+  expect draft.score_of(network.lines) == draft.score()
+
+  line = network.lines[1]
+  (whole, share) = (draft.score(), draft.score_of([line]))
+  draft.retime([line], draft.today)
+  expect draft.score().cost - whole.cost == draft.score_of([line]).cost - share.cost
+  expect draft.score().broken_minutes - whole.broken_minutes
+    == draft.score_of([line]).broken_minutes - share.broken_minutes
+}
+
 test "a whole line can go to any minute, and its tail as far as the stop stretches" {
   network = railways.valley(1, 2)
   var draft = Draft(network, timetable.from_starts(network, [0, 0]), 1.0)

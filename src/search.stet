@@ -6,6 +6,7 @@ import ./draft { Draft, Leg, Prices, Score }
 import ./groups
 import ./moves { MoveCost }
 import ./network { Network }
+import ./parts
 import ./tidy
 import ./timetable { Times }
 
@@ -30,7 +31,8 @@ const negligible = 12.0
 
 data Found { score: Score, times: List<Times> }
 
-// The best times that any run came across. They break some rule if no run found valid ones.
+// The best times that any run came across. They break some rule if no run found valid ones. Each
+// part of the network stays as it is at the start, unless it does better itself.
 pub fn improve(
   network: Network,
   start: [Times],
@@ -40,7 +42,7 @@ pub fn improve(
   runs =
     parallel.filled_by(effort.runs, seed => anneal(network, start, effort.sweeps, move_cost, seed))
   best = runs.min_by(run => run.score) else panic("an Effort has at least one run")
-  tidy.tidied(network, best.times, start, move_cost)
+  parts.best_of(network, [start, tidy.tidied(network, best.times, start, move_cost)], move_cost)
 }
 
 fn anneal(

@@ -1,11 +1,12 @@
 // Takes out the changes that a random search leaves behind, and that gain nothing.
-import graph { UnionFind }
 import ./draft { Draft, Segment, prohibitive }
 import ./hour
 import ./moves { MoveCost }
 import ./network { Line, Network }
+import ./parts
 import ./timetable { Times }
 
+// A part of the network that has a fault is left as it was found.
 pub fn tidied(
   network: Network,
   found: [Times],
@@ -13,21 +14,24 @@ pub fn tidied(
   move_cost: MoveCost = 0,
 ) -> List<Times> {
   var draft = Draft(network, found, prohibitive, move_cost)
-  if draft.score().broken_minutes > 0 { return found }
+  for part in parts.among(draft, network.lines) {
+    if draft.score_of(part).broken_minutes > 0 { continue }
 
-  // Once some lines have gone back, a move that was made for their sake may no longer pay.
-  loop {
-    before = draft.score()
-    tidy_once(edit draft, old_times)
-    if move_cost == 0 or draft.score() >= before { return draft.times }
+    // Once some lines have gone back, a move that was made for their sake may no longer pay.
+    loop {
+      before = draft.score_of(part)
+      tidy_once(edit draft, part, old_times)
+      if move_cost == 0 or draft.score_of(part) >= before { break }
+    }
   }
+
+  draft.times
 }
 
-fn tidy_once(edit draft: Draft, old_times: [Times]) {
-  network = draft.network
-  while settle(edit draft) {}
-  realign(edit draft, old_times)
-  for line in network.lines {
+fn tidy_once(edit draft: Draft, part: [Line], old_times: [Times]) {
+  while settle(edit draft, part) {}
+  realign(edit draft, part, old_times)
+  for line in part {
     restore_start(edit draft, line, old_times[line.first].departure)
   }
 
@@ -35,15 +39,17 @@ fn tidy_once(edit draft: Draft, old_times: [Times]) {
   // since each turn lowers the cost or brings a lead nearer to its old start, and putting a line
   // back undoes neither.
   loop {
-    realign(edit draft, old_times)
+    realign(edit draft, part, old_times)
     var sets: List<List<Line>> = []
-    for line in network.lines {
-      if network.runs_today(line) { sets.push([line]) }
+    for line in part {
+      if draft.network.runs_today(line) { sets.push([line]) }
     }
 
     // Lines that changed together have to pay for themselves, whatever is saved elsewhere.
     if draft.move_cost > 0 {
-      sets.extend(tied_lines(draft, line => has_changed(line, draft.times, old_times)))
+      sets.extend(
+        parts.among(draft, part.filter(line => has_changed(line, draft.times, old_times)))
+      )
     }
 
     if not put_back(edit draft, sets, old_times) { return }
@@ -60,9 +66,9 @@ fn has_changed(line: Line, times: [Times], old_times: [Times]) -> Bool {
 
 // Gives each line, and its parts before and after each stop, their cheapest shifts. Returns whether
 // anything moved.
-fn settle(edit draft: Draft) -> Bool {
+fn settle(edit draft: Draft, part: [Line]) -> Bool {
   var has_moved = false
-  for segment in draft.network.lines.flat_map(heads_and_tails) {
+  for segment in part.flat_map(heads_and_tails) {
     prices = draft.prices([segment])
     best = prices.cheapest()
     if prices.cost_of(best) < prices.cost_of(0) {
@@ -97,18 +103,14 @@ fn restore_start(edit draft: Draft, line: Line, old_start: Int) {
 // Gives each set of lines all of their old minutes, if that's valid and adds no cost. Returns
 // whether any went back.
 fn put_back(edit draft: Draft, sets: [List<Line>], old_times: [Times]) -> Bool {
-  var has_moved = false, score = draft.score()
+  var has_moved = false
   for lines in sets {
     current = copy draft.times
+    score = draft.score_of(lines)
     draft.retime(lines, old_times)
     if draft.times == current { continue }
 
-    if draft.score() <= score {
-      score = draft.score()
-      has_moved = true
-    } else {
-      draft.retime(lines, current)
-    }
+    if draft.score_of(lines) <= score { has_moved = true } else { draft.retime(lines, current) }
   }
 
   has_moved
@@ -117,39 +119,18 @@ fn put_back(edit draft: Draft, sets: [List<Line>], old_times: [Times]) -> Bool {
 // Lines that are tied to each other can go around the hour together with no more wait. Of the
 // cheapest turns that keep their windows, this makes the one that starts their lead nearest to its
 // old start.
-fn realign(edit draft: Draft, old_times: [Times]) {
-  for lines in tied_lines(draft, _ => true) {
-    lead = lines.min_by(line => (not draft.network.runs_today(line), -line.passengers))
-      else panic("no part is empty")
-    to_old_start = old_times[lead.first].departure - draft.times[lead.first].departure
-    part = lines.map(whole)
-    prices = draft.prices(part)
-    late_by = nearest_first.min_by(
-      late => prices.costs[hour.wait(prices.earliest, to_old_start + late)]
-    ) else panic("there are 60 ways")
-    draft.shift(part, to_old_start + late_by)
-  }
+fn realign(edit draft: Draft, part: [Line], old_times: [Times]) {
+  lead = part.min_by(line => (not draft.network.runs_today(line), -line.passengers))
+    else panic("no part is empty")
+  to_old_start = old_times[lead.first].departure - draft.times[lead.first].departure
+  group = part.map(whole)
+  prices = draft.prices(group)
+  late_by = nearest_first.min_by(
+    late => prices.costs[hour.wait(prices.earliest, to_old_start + late)]
+  ) else panic("there are 60 ways")
+  draft.shift(group, to_old_start + late_by)
 }
 
 // Each way to be early or late within an hour, in the order 0, 1, -1, 2, -2 and so on.
 const nearest_first: List<Int> =
   List.filled_by(60, at => at - 29).sorted_by(late => (late.abs(), -late))
-
-// Splits the wanted lines into sets that have no tie between them.
-fn tied_lines(draft: Draft, is_wanted: fn(Line) -> Bool) -> List<List<Line>> {
-  calls = draft.network.calls
-  wanted = draft.network.lines.map(is_wanted)
-  var sets = UnionFind(), parts = Map<Int, List<Line>>()
-  for leg, links in draft.links {
-    for link in links {
-      (a, b) = (calls[leg].line, calls[link.other].line)
-      if wanted[a] and wanted[b] { _ = sets.union(a, b) }
-    }
-  }
-
-  for id, line in draft.network.lines {
-    if wanted[id] { parts.get_or_insert(sets.find(id), []).push(line) }
-  }
-
-  parts.values()
-}
