@@ -133,6 +133,42 @@ test "a part with no old fault only changes if its own cost falls" (seed: u32, p
   }
 }
 
+// As a planner would write it, with a window of one minute on each departure that runs today.
+fn with_pins(take network: Network) -> Network {
+  today = timetable.from_zero(network)
+  for line in copy network.lines {
+    if network.calls[line.first].today is none { continue }
+    for id in line.first..line.last {
+      minute = hour.minute_of(today[id].departure)
+      network.calls[id].window = hour.Window { first: minute, last: minute }
+    }
+  }
+
+  network
+}
+
+test "pinning today's trains never gets a cheaper timetable, or the only one" (seed: u32) {
+  drawn = if each(true, false) {
+    railways.valley(seed, 6, longest_run: 3)
+  } else {
+    railways.network_of(railways.tangle(seed, 8).file)
+  }
+
+  known = railways.any_times(seed, drawn)
+  fitted = railways.with_windows(seed, railways.fitted_to(drawn, known), known)
+  network = railways.with_today(seed, fitted, known, chance: 0.7)
+  effort = Effort { runs: 2, sweeps: 3 }
+  move_cost = MoveCost(each(0, 10, 1_000_000))
+  pinned = Plan(with_pins(network), effort, move_cost) catch :none_found(_) { return }
+  free = Plan(network, effort, move_cost)
+
+  // Today's trains only move if that costs less.
+  limit = Wait.of(network, pinned.chosen.times).total()
+  cost = plain.cost(network, free.chosen.times, free.old_times, move_cost)
+  expect cost < limit
+    or (cost == limit and plain.paid(network, free.chosen.times, free.old_times, 1) == 0)
+}
+
 test "a timetable is refused if the C module finds a conflict, or another wait" {
   if each(true, false) {
     OldModule.conflicts.answer_next(1)
