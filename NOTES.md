@@ -1,9 +1,7 @@
 # Notes
 
 ## Open questions
-- What should a price do when the old timetable isn't valid? The ticket keeps the old timetable
-  unless the moves pay, but rules 1 to 3 and 8 come first. So departures move to make it valid, at
-  any price, and the search looks for the valid timetable with the lowest cost.
+None.
 
 ## Rules that always hold
 1. Opposing trains never meet on single track, including across the top of the hour. A file is
@@ -25,6 +23,8 @@
 12. The count of moved departures is the number that are marked.
 13. A part of the network that has no fault in the old timetable stays as it is there, unless its own
     cost falls.
+14. When lines are added, pinning all of today's trains never gets a cheaper timetable, or the only
+    one, provided that they run within their windows. They only move if that costs less.
 
 ## Other rules
 - A train holds a single track from its departure at one end until its arrival at the other. With no
@@ -58,8 +58,9 @@
   Equally busy lines are placed in the file's order.
 - A timetable's cost is its total wait, plus `--move-cost` for each marked departure, however far it
   moves. The price is 0 to 1,000,000. At 0 the cost is just the wait, and moves aren't counted.
-- A valid old timetable stays as it is unless the new one costs less. An invalid one is still
-  compared with, and the report lists its faults.
+- A valid old timetable stays as it is unless the new one costs less. An invalid one is replaced at
+  any price, by the cheapest valid one that's found. It's still compared with, and the report lists
+  its faults.
 - The wait at changes alone may only rise above a valid old timetable's if that has a stretch.
 - Each part of the network that connections and single tracks tie together has a lead. That's its
   busiest line that runs today, or else its busiest line, and the first in the file on a tie. Of the

@@ -95,6 +95,12 @@ part of the network starts its busiest line that runs today as near to today's m
 windows allow. But any saving counts, however small, and may move most of the departures. To stop
 that, give moves a price. To hold a train in place, pin it.
 
+### Adding lines
+If some lines are new, and the others run today within their windows, the new ones are first planned
+with all of today's departures pinned. Today's trains then move only if that costs less, even if the
+old timetable isn't valid. So pinning them all yourself never gets a cheaper timetable, or the only
+one. Such a file takes up to twice as long, if most of its lines are new.
+
 ### A price for each move
     tmp/main --move-cost 50 network.json
 
@@ -193,6 +199,8 @@ None of this proves that the command finishes, or that it never panics.
 - That the input comes from the file that the command line names, and that a bad price is refused.
 - That the search finds valid timetables, and good ones.
 - That a part with no old fault only changes if its own cost falls.
+- That pinning today's trains never does better, when lines are added. test/new_lines.py tries that
+  on crowded railways.
 - That a line goes back to today's minutes if that's valid and adds no cost. With a price, so do
   lines that changed together, and a line's first or last few moved departures. Those in the middle
   of a line may not.

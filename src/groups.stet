@@ -18,8 +18,9 @@ data Shape {
   is_later: Bool,      // which way those stops have to let the group move
 }
 
-// A random connected group that has the given leg in it, and at most one segment of each line.
-pub fn around(seed: Leg, draft: Draft, edit rng: Rng) -> List<Segment> {
+// A random connected group that has the given leg in it, and at most one segment of each line. It
+// only takes in the lines that can move.
+pub fn around(seed: Leg, draft: Draft, can_move: [Bool], edit rng: Rng) -> List<Segment> {
   shape = Shape {
     max_lines: 1 + rng.below(1 + rng.below(max_group_lines)),
     follow_chance: rng.float(),
@@ -35,6 +36,7 @@ pub fn around(seed: Leg, draft: Draft, edit rng: Rng) -> List<Segment> {
       for link in draft.links[leg] {
         if group.size == shape.max_lines { return group }
         if not rng.chance(shape.follow_chance) { continue }
+        if not can_move[calls[link.other].line] { continue }
         if group.any(segment => calls[segment.from].line == calls[link.other].line) { continue }
         if is_tight(draft.ties[link.tie], draft) {
           group.push(segment_around(link.other, draft, shape, edit rng))

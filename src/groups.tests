@@ -5,7 +5,7 @@ test "a group has its seed, and one segment of each of its lines" (seed: u32, pi
   network = railways.valley(seed, 6)
   draft = Draft(network, railways.any_times(pick, network), 1.0)
   var rng = random.new(pick)
-  group = around(9, draft, edit rng)
+  group = around(9, draft, [true; 6], edit rng)
   expect group[0].from <= 9 < group[0].to
   expect Set.of(group.map(segment => network.calls[segment.from].line)).size == group.size
   for segment in group {
@@ -14,7 +14,7 @@ test "a group has its seed, and one segment of each of its lines" (seed: u32, pi
   }
 }
 
-test "a group follows a short change, and not a long one" {
+test "a group follows a short change to a line that can move, and not a long one" {
   network = network_file.parse(`
     {"double_tracks": [{"stations": ["A", "B"]}],
     "lines": [
@@ -26,10 +26,13 @@ test "a group follows a short change, and not a long one" {
       {"at": "B", "from": "In", "to": "Late", "walk": 3, "passengers": 7}]}
     `)
   draft = Draft(network, timetable.from_starts(network, [0, 13, 40]), 1.0)
+  can_soon_move = each(true, false)
   var rng = random.new(1), seen = Set<Int>()
   for _ in 0..100 {
-    seen.extend(around(0, draft, edit rng).map(segment => Int(segment.from)))
+    seen.extend(
+      around(0, draft, [true, can_soon_move, true], edit rng).map(segment => Int(segment.from))
+    )
   }
 
-  expect seen == Set.of([0, 2])
+  expect seen == if can_soon_move { Set.of([0, 2]) } else { Set.of([0]) }
 }

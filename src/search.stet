@@ -7,6 +7,7 @@ import ./groups
 import ./moves { MoveCost }
 import ./network { Network }
 import ./parts
+import ./pins
 import ./tidy
 import ./timetable { Times }
 
@@ -29,40 +30,58 @@ const last_temperature = 0.1
 // A shift that's dearer than the cheapest by this many temperatures is too unlikely to weigh.
 const negligible = 12.0
 
+// What a search may do with the lines that run today.
+type Today = held | priced(MoveCost)
+
+fn Today.move_cost(self) -> MoveCost {
+  if self is :priced(move_cost) { move_cost } else { 0 }
+}
+
 data Found { score: Score, times: List<Times> }
 
 // The best times that any run came across. They break some rule if no run found valid ones. Each
-// part of the network stays as it is at the start, unless it does better itself.
+// part of the network stays as it is at the start, unless it does better itself. If lines are new,
+// today's only move in a part that does better than with them held.
 pub fn improve(
   network: Network,
   start: [Times],
   effort: Effort,
   move_cost: MoveCost = 0,
 ) -> List<Times> {
-  runs =
-    parallel.filled_by(effort.runs, seed => anneal(network, start, effort.sweeps, move_cost, seed))
-  best = runs.min_by(run => run.score) else panic("an Effort has at least one run")
-  parts.best_of(network, [start, tidy.tidied(network, best.times, start, move_cost)], move_cost)
+  pinned = pins.pinned(network) else {
+    found = search(network, start, effort, :priced(move_cost))
+    return parts.best_of(network, [start, found], move_cost)
+  }
+
+  // A file that pins today's trains gets just this, so it can't do better than one that doesn't.
+  held = parts.best_of(pinned, [start, search(pinned, start, effort, :held)], 0)
+  if pins.has_every_pin(network) { return held }
+
+  found = search(network, start, effort, :priced(move_cost))
+  parts.best_of(network, [held, found, tidy.tidied(network, held, start, move_cost)], move_cost)
 }
 
-fn anneal(
-  network: Network,
-  start: [Times],
-  sweeps: Sweeps,
-  move_cost: MoveCost,
-  seed: Int,
-) -> Found {
+fn search(network: Network, start: [Times], effort: Effort, today: Today) -> List<Times> {
+  runs = parallel.filled_by(effort.runs, seed => anneal(network, start, effort.sweeps, today, seed))
+  best = runs.min_by(run => run.score) else panic("an Effort has at least one run")
+  tidy.tidied(network, best.times, start, today.move_cost())
+}
+
+fn anneal(network: Network, start: [Times], sweeps: Sweeps, today: Today, seed: Int) -> Found {
   scale = average_passengers(network)
-  legs = all_legs(network)
+  move_cost = today.move_cost()
+  can_move = network.lines.map(line => today is not :held or not network.runs_today(line))
+  legs = all_legs(network).filter(leg => can_move[network.calls[leg].line])
+  moves_today = today is not :held and network.lines.any(line => network.runs_today(line))
   Schedule { first_temperature, first_penalty, penalty_growth, holds_windows } =
-    schedule(network, F64(move_cost) / scale, seed)
+    schedule(network, moves_today, F64(move_cost) / scale, seed)
   var rng = random.new(seed), draft = Draft(network, start, first_penalty * scale, move_cost)
   var best = Found { score: draft.score(), times: start }
   if holds_windows { draft.hold_windows() }
   for sweep in 0..sweeps {
     cooled = (last_temperature / first_temperature).pow(F64(sweep + 1) / F64(sweeps))
     for leg in legs {
-      group = groups.around(leg, draft, edit rng)
+      group = groups.around(leg, draft, can_move, edit rng)
       prices = draft.prices(group)
       draft.shift(group, draw_shift(prices, scale * first_temperature * cooled, edit rng))
     }
@@ -76,18 +95,17 @@ fn anneal(
 }
 
 // The price of a move is in the schedule's units.
-fn schedule(network: Network, price: F64, seed: Int) -> Schedule {
+fn schedule(network: Network, moves_today: Bool, price: F64, seed: Int) -> Schedule {
   // Heat wipes out the start, so one run stays cold and looks near today's timetable. It's the
   // first, which wins a tie.
-  has_today = network.lines.any(line => network.runs_today(line))
-  if seed == 0 and has_today {
+  if seed == 0 and moves_today {
     return Schedule { first_temperature: last_temperature, first_penalty: 20.0 + price / 4.0 }
   }
 
   // A high price keeps trains at today's minutes, even where they clash, until it's too late to
   // untangle them. So half the runs start hotter and stricter. The others place new lines better.
   var hot = Schedule {}
-  if seed % 4 >= 2 and has_today {
+  if seed % 4 >= 2 and moves_today {
     hot.first_temperature += 3.0 * price
     hot.first_penalty += price / 4.0
   }
