@@ -1112,3 +1112,49 @@ test "a saving in one part of the network doesn't move another" with scenarios {
     expect run_command("", input: input) == CommandResult { stdout }
   })
 }
+
+test "a departure in the middle of a line doesn't move for no saving" with scenarios {
+  input = `
+    {"lines": [
+      {"name": "S1", "passengers": 100, "calls": [
+        {"at": "A", "today": 0},
+        {"at": "B", "run": 5, "stretch": 4, "aboard": 20, "today": 5},
+        {"at": "C", "run": 5, "stretch": 4, "aboard": 20, "today": 11},
+        {"at": "D", "run": 5, "stretch": 4, "aboard": 20, "today": 16},
+        {"at": "E", "run": 5, "stretch": 2, "aboard": 30, "today": 23},
+        {"at": "F", "run": 5}]},
+      {"name": "IR", "passengers": 500, "calls": [
+        {"at": "F", "today": 35}, {"at": "Z", "run": 9}]}],
+    "double_tracks": [{"stations": ["A", "B", "C", "D", "E", "F", "Z"]}],
+    "connections": [{"at": "F", "from": "S1", "to": "IR", "walk": 2, "passengers": 800}]}
+    `
+  stdout = """
+    Departures
+      A  :00  S1  to F
+      B  :05  S1  to F
+      C  :11  S1  to F  stop stretched by 1 min
+      D  :16  S1  to F
+      E  :21  S1  to F  was :23
+      F  :28  IR  to Z  was :35
+
+    Departures moved: 2
+
+    Connections improved: 1
+      At  From  To  Passengers  Old wait  New wait
+      F   S1    IR         800         5         0
+
+    Connections worsened: 0
+
+    Connections unchanged: 0
+
+    Wait in passenger minutes an hour
+                           Old  New
+      Changing trains     4000    0
+      In stretched stops    80   20
+      Total               4080   20
+
+    """
+  with_tool(() => {
+    expect run_command("--move-cost 20", input: input) == CommandResult { stdout }
+  })
+}
