@@ -88,14 +88,18 @@ test "a line that runs today gets its stretched stop back, if nobody sits throug
 }
 
 // A drawn railway, a valid timetable for it, and an old one that's mostly a few minutes off that.
-fn any_case(seed: u32) -> (Network, List<Times>, List<Times>) {
+// That has the same stops, or else stretches them in its own way.
+fn any_case(seed: u32, has_same_stops: Bool = true) -> (Network, List<Times>, List<Times>) {
   var rng = random.new(seed), drawn = railways.network_of(railways.tangle(seed, 6).file)
   drawn.connections.retain(_ => rng.chance(0.2))
   for edit line in drawn.lines { line.passengers %= 3 }
   for edit call in drawn.calls { call.aboard *= rng.below(2) }
   found = railways.any_times(seed, drawn)
-  var today = copy found
-  for line in drawn.lines { today = turned(today, [line], rng.below(13) - 6) }
+  var today = if has_same_stops { copy found } else { railways.any_times(seed +% 1, drawn) }
+  for line in drawn.lines {
+    to_found = found[line.first].departure - today[line.first].departure
+    today = turned(today, [line], to_found + rng.below(13) - 6)
+  }
 
   fitted = railways.with_windows(seed, railways.fitted_to(drawn, found), found)
   network = railways.with_today(seed, fitted, today, chance: 0.7)
@@ -139,39 +143,59 @@ fn expect_leads_are_nearest(
   }
 }
 
-fn expect_no_line_can_go_back(
+// The departures in this row leave at their old minutes, and the line's others at the same as now.
+fn with_row_back(
+  network: Network,
+  take times: List<Times>,
+  row: Segment,
+  old_times: [Times],
+) -> List<Times> {
+  line = network.lines[network.calls[row.from].line]
+  for id in row.from..=line.last {
+    call = network.calls[id]
+    wanted = if id < row.to { old_times[id].departure } else { times[id].departure }
+    arrival = if call.run is some(run) { times[id - 1].departure + run } else { wanted }
+    var departure = arrival + call.stop
+    while id != line.last and (departure - wanted) % 60 != 0 { departure += 1 }
+    times[id] = Times { arrival, departure }
+  }
+
+  times
+}
+
+// A row may be one departure, or all of a line's.
+fn expect_no_row_can_go_back(
   network: Network,
   times: [Times],
   old_times: [Times],
   move_cost: MoveCost,
 ) {
   for line in network.lines {
-    var back = copy times, is_changed = false
-    for id in line.first..=line.last {
-      back[id] = old_times[id]
-      is_changed = is_changed or (times[id].departure - old_times[id].departure) % 60 != 0
+    for from in line.first..line.last {
+      for to in from + 1..=line.last {
+        back = with_row_back(network, times, Segment { from, to }, old_times)
+        if paid(network, back, old_times, 1) == paid(network, times, old_times, 1) { continue }
+        expect Timetable.checked(network, back) is none
+          or cost(network, back, old_times, move_cost) > cost(network, times, old_times, move_cost)
+      }
     }
-
-    if network.calls[line.first].today is none or not is_changed { continue }
-    expect Timetable.checked(network, back) is none
-      or cost(network, back, old_times, move_cost) > cost(network, times, old_times, move_cost)
   }
 }
 
 fn expect_nothing_moves_for_nothing(seed: u32, move_cost: MoveCost = 0) {
-  (network, found, old_times) = any_case(seed)
+  (network, found, old_times) = any_case(seed, has_same_stops: each(true, false))
   times = tidied(network, found, old_times, move_cost)
   expect Timetable.checked(network, times) is not none
   expect cost(network, times, old_times, move_cost) <= cost(network, found, old_times, move_cost)
   expect_leads_are_nearest(network, times, old_times, move_cost)
-  expect_no_line_can_go_back(network, times, old_times, move_cost)
+  expect_no_row_can_go_back(network, times, old_times, move_cost)
 }
 
-test "each lead is as near as it can be, and no line could go back to today's minutes" (seed: u32) {
+test "each lead is as near as it can be, and no row could go back to today's minutes" (seed: u32) {
   expect_nothing_moves_for_nothing(seed)
 }
 
-test "with a price, the fewest moves come first, and a line goes back by cost" (seed: u32) {
+test "with a price, the fewest moves come first, and a row goes back by cost" (seed: u32) {
   expect_nothing_moves_for_nothing(seed, each(1, 40, 1_000_000))
 }
 
@@ -191,25 +215,34 @@ test "a stop isn't shortened if that only breaks even, on a line whose other mov
 }
 
 // Neither of In and On can go back alone. Together they save 3, while Late saves 2,000.
+const moved_together = `
+  {"double_tracks": [{"stations": ["A", "B", "C", "D"]}],
+  "lines": [
+    {"name": "Main", "passengers": 9, "calls": [
+      {"at": "D", "today": 0, "window": [0, 0]}, {"at": "A", "run": 5}]},
+    {"name": "In", "passengers": 1, "calls": [{"at": "A", "today": 8}, {"at": "B", "run": 5}]},
+    {"name": "On", "passengers": 1, "calls": [{"at": "B", "today": 13}, {"at": "C", "run": 5}]},
+    {"name": "Late", "passengers": 1, "calls": [
+      {"at": "A", "today": 25}, {"at": "D", "run": 5}]}],
+  "connections": [
+    {"at": "A", "from": "Main", "to": "In", "walk": 0, "passengers": 1},
+    {"at": "B", "from": "In", "to": "On", "walk": 0, "passengers": 100},
+    {"at": "A", "from": "Main", "to": "Late", "walk": 0, "passengers": 100}]}
+  `
+
 test "a saving elsewhere doesn't pay for lines that moved together" {
-  network = network_file.parse(`
-    {"double_tracks": [{"stations": ["A", "B", "C", "D"]}],
-    "lines": [
-      {"name": "Main", "passengers": 9, "calls": [
-        {"at": "D", "today": 0, "window": [0, 0]}, {"at": "A", "run": 5}]},
-      {"name": "In", "passengers": 1, "calls": [{"at": "A", "today": 8}, {"at": "B", "run": 5}]},
-      {"name": "On", "passengers": 1, "calls": [{"at": "B", "today": 13}, {"at": "C", "run": 5}]},
-      {"name": "Late", "passengers": 1, "calls": [
-        {"at": "A", "today": 25}, {"at": "D", "run": 5}]}],
-    "connections": [
-      {"at": "A", "from": "Main", "to": "In", "walk": 0, "passengers": 1},
-      {"at": "B", "from": "In", "to": "On", "walk": 0, "passengers": 100},
-      {"at": "A", "from": "Main", "to": "Late", "walk": 0, "passengers": 100}]}
-    `)
+  network = network_file.parse(moved_together)
   today = timetable.from_zero(network)
   found = turned(turned(today, network.lines[1..3], -3), network.lines[3..], -20)
   expect railways.starts(network, tidied(network, found, today, 1)) == [0, 5, 10, 5]
   expect railways.starts(network, tidied(network, found, today, 2)) == [0, 8, 13, 5]
+}
+
+test "nor do they stay moved at a price of 0, if they save nothing" {
+  network = network_file.parse(moved_together.replace(`"passengers": 1}`, `"passengers": 0}`))
+  today = timetable.from_zero(network)
+  found = turned(turned(today, network.lines[1..3], -3), network.lines[3..], -20)
+  expect railways.starts(network, tidied(network, found, today)) == [0, 8, 13, 5]
 }
 
 test "no line's first or last few moved departures could go back at no cost" (seed: u32) {

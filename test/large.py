@@ -299,19 +299,48 @@ def changed_rows(network, old_times, times, sign):
     return [list(map(str, row)) for row in rows]
 
 
+def leaving_at(line, minutes):
+    """The train that leaves each call at these minutes, if its stops allow that."""
+    calls = [{**call, "today": minute % 60} for call, minute in zip(line["calls"], minutes)]
+    train = driven({"calls": calls + line["calls"][-1:]}, minutes[0] % 60)
+    for call, visit in zip(line["calls"], train):
+        if visit.departure - visit.arrival > call.get("stop", 0) + call.get("stretch", 0):
+            return None
+    return train
+
+
+def check_line_cannot_go_back(network, line, old_train, times, move_cost):
+    """No row of its departures could have today's minutes, and be valid at no more cost."""
+    name = line["name"]
+    today = [visit.departure % 60 for visit in old_train[:-1]]
+    now = [visit.departure % 60 for visit in times[name][:-1]]
+    changes = [each for each in network["connections"] if name in (each["from"], each["to"])]
+    own = {"lines": [line], "connections": changes}
+
+    def moved(minutes):
+        return sum(old != new for old, new in zip(today, minutes))
+
+    def cost(minutes, train):
+        return sum(waits(own, {**times, name: train})) + move_cost * moved(minutes)
+
+    rows = combinations(range(len(now) + 1), 2)
+    for minutes in (now[:first] + today[first:end] + now[end:] for first, end in rows):
+        train = leaving_at(line, minutes)
+        if minutes != now and train and cost(minutes, train) <= cost(now, times[name]):
+            assert not is_valid(network, {**times, name: train}), (name, minutes)
+
+
 def check_moves(network, old_times, times, marks, move_cost):
-    """Just the departures that move are marked, and no line could go back to today's minutes."""
-    moves, total = [], sum(waits(network, times))
-    for name in (line["name"] for line in network["lines"] if runs_today(line)):
-        moved = [
+    """Just the departures that move are marked, and none moves for nothing."""
+    moves = []
+    for line in filter(runs_today, network["lines"]):
+        name = line["name"]
+        moves += [
             (name, new.station, new.departure % 60, old.departure % 60)
             for old, new in zip(old_times[name][:-1], times[name])
             if old.departure % 60 != new.departure % 60
         ]
-        back = {**times, name: old_times[name]}
-        pays = sum(waits(network, back)) - total > move_cost * len(moved)
-        assert not moved or pays or not is_valid(network, back), name
-        moves += moved
+        check_line_cannot_go_back(network, line, old_times[name], times, move_cost)
     assert sorted(marks) == sorted(moves)
 
 
