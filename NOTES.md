@@ -19,7 +19,7 @@ None.
 9. If the file gives every line's minutes and they're valid, there's always a timetable, and its
    total wait is no more than today's.
 10. Every departure that moves from today's minute is marked, and no other is.
-11. No departure moves for the sake of a saving that doesn't cover the price.
+11. No departure moves for the sake of a saving that doesn't cover the price, even a price of 0.
 12. The count of moved departures is the number that are marked.
 13. A part of the network that has no fault in the old timetable stays as it is there, unless its own
     cost falls.
@@ -67,8 +67,8 @@ None.
   ways to turn the whole part around the hour that keep its windows, the printed one starts the lead
   nearest to its old start. Later beats earlier by as much. If moves have a price, that only decides
   among the turns with the fewest moves.
-- A line that runs today isn't changed if putting it alone back to all of today's minutes would give
-  a valid timetable that costs no more. If moves have a price, the same goes for each set of changed
+- No moved departure, and no row of consecutive departures of one line, could go back to today's
+  minutes alone and leave a valid timetable that costs no more. The same goes for each set of changed
   lines that connections and single tracks tie together, so a saving elsewhere doesn't pay for them.
 - A departure of a line that runs today is marked if it moves, even where its call has no `today`.
   A new line's never is.

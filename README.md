@@ -90,10 +90,11 @@ The report marks each departure that moves from today's minute, and lists the ol
 Each part of the network that connections and single tracks tie together is judged alone. If it has
 no fault in the old timetable, it stays as it is there unless its own cost falls.
 
-A line goes back to today's minutes if it can do so alone, with no more total wait. Each connected
-part of the network starts its busiest line that runs today as near to today's minute as the part's
-windows allow. But any saving counts, however small, and may move most of the departures. To stop
-that, give moves a price. To hold a train in place, pin it.
+A departure goes back to today's minute if it can do so alone, at no more cost. So does a row of one
+line's departures, and so do lines that changed together. Each part starts its busiest line that
+runs today as near to today's minute as the part's windows allow. But any saving counts, however
+small, and may move most of the departures. To stop that, give moves a price. To hold a train in
+place, pin it.
 
 ### Adding lines
 If some lines are new, and the others run today within their windows, the new ones are first planned
@@ -110,9 +111,8 @@ departure marked `was`, however far it moves. A new line's departures are free. 
 - The search looks for the lowest cost, and takes about as long.
 - A valid old timetable is printed as it is, unless one is found that saves more wait than its moves
   cost. Breaking even isn't enough. An invalid one is replaced at any price.
-- A line goes back to today's minutes if that's valid and adds no cost, and so do lines that changed
-  together. Each part of the network is turned around the hour so that the fewest departures move,
-  and its busiest line only decides a tie. So that line may be the one that moves.
+- Each part of the network is turned around the hour so that the fewest departures move, and its
+  busiest line only decides a tie. So that line may be the one that moves.
 - A count of the marked departures follows their table. The table of waits leaves the price out.
 
 This is at a price of 119, where the move saves 120:
@@ -171,8 +171,7 @@ elsewhere. Its new lines start at the minutes that the C module gave for this ne
 - The new total wait is no more than the old. Nor is the wait at changes alone, unless the old
   timetable has a stretched stop.
 - It stays as it is, unless the new one saves more wait than all its moves cost together, at the
-  price that was asked for. That doesn't mean that each move pays. A large saving can carry a move
-  that saves nothing, and sometimes does: see [REVIEWS.md](REVIEWS.md).
+  price that was asked for. That each move pays for itself is only tested.
 - The command never exits with 1. It would still exit with 4 if the C module disagreed.
 
 If every line runs today and those times are valid, they are the old timetable, so all three hold.
@@ -201,9 +200,8 @@ None of this proves that the command finishes, or that it never panics.
 - That a part with no old fault only changes if its own cost falls.
 - That pinning today's trains never does better, when lines are added. test/new_lines.py tries that
   on crowded railways.
-- That a line goes back to today's minutes if that's valid and adds no cost. With a price, so do
-  lines that changed together, and a line's first or last few moved departures. Those in the middle
-  of a line may not.
+- That a departure, a row of them or a set of changed lines goes back to today's minutes, if that's
+  valid and adds no cost. Other mixes of departures aren't tried.
 - How each part of the network is turned around the hour.
 - Laying the report's rows out as text, and their order. So are the destinations, the notes on
   stretched stops and protected connections, the count of unchanged ones, and the lists of faults.

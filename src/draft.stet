@@ -320,9 +320,11 @@ pub fn Draft.shift(edit self, group: [Segment], minutes: Int) {
 
 // Takes these lines' times from another timetable, which has to keep their runs and stops.
 pub fn Draft.retime(edit self, lines: [Line], times: [Times]) {
-  for line in lines {
-    for id in line.first..=line.last { @times[id] = times[id] }
-  }
+  for line in lines { @set_train(line, times[line.first..=line.last]) }
+}
+
+pub fn Draft.set_train(edit self, line: Line, train: [Times]) {
+  for at, time in train { @times[line.first + at] = time }
 }
 
 fn Tie.broken_minutes(self, times: [Times]) -> Int {

@@ -2,7 +2,7 @@
 import ./draft { Draft, Segment, prohibitive }
 import ./hour
 import ./moves { MoveCost }
-import ./network { Line, Network }
+import ./network { CallId, Line, Network }
 import ./parts
 import ./timetable { Times }
 
@@ -35,24 +35,19 @@ fn tidy_once(edit draft: Draft, part: [Line], old_times: [Times]) {
     restore_start(edit draft, line, old_times[line.first].departure)
   }
 
-  // Putting a line back can free its part to turn, which moves the line again. That has to end,
-  // since each turn lowers the cost or brings a lead nearer to its old start, and putting a line
-  // back undoes neither.
+  // Putting departures back can free their part to turn, which moves them again. That has to end,
+  // since each turn lowers the cost or brings the lead nearer to its old start, and putting
+  // departures back undoes neither.
+  running = part.filter(line => draft.network.runs_today(line))
   loop {
     realign(edit draft, part, old_times)
-    var sets: List<List<Line>> = []
-    for line in part {
-      if draft.network.runs_today(line) { sets.push([line]) }
-    }
+    before = copy draft.times
+    for line in running { put_rows_back(edit draft, line, old_times) }
 
     // Lines that changed together have to pay for themselves, whatever is saved elsewhere.
-    if draft.move_cost > 0 {
-      sets.extend(
-        parts.among(draft, part.filter(line => has_changed(line, draft.times, old_times)))
-      )
-    }
-
-    if not put_back(edit draft, sets, old_times) { return }
+    changed = part.filter(line => has_changed(line, draft.times, old_times))
+    for lines in parts.among(draft, changed) { put_lines_back(edit draft, lines, old_times) }
+    if draft.times == before { return }
   }
 }
 
@@ -100,20 +95,56 @@ fn restore_start(edit draft: Draft, line: Line, old_start: Int) {
   if prices.cost_of(minutes) <= prices.cost_of(0) { draft.shift([whole(line)], minutes) }
 }
 
-// Gives each set of lines all of their old minutes, if that's valid and adds no cost. Returns
-// whether any went back.
-fn put_back(edit draft: Draft, sets: [List<Line>], old_times: [Times]) -> Bool {
-  var has_moved = false
-  for lines in sets {
-    current = copy draft.times
-    score = draft.score_of(lines)
-    draft.retime(lines, old_times)
-    if draft.times == current { continue }
+// Gives these lines all of their old minutes, if that's valid and adds no cost.
+fn put_lines_back(edit draft: Draft, lines: [Line], old_times: [Times]) {
+  current = copy draft.times
+  score = draft.score_of(lines)
+  draft.retime(lines, old_times)
+  if draft.score_of(lines) > score { draft.retime(lines, current) }
+}
 
-    if draft.score_of(lines) <= score { has_moved = true } else { draft.retime(lines, current) }
+// Gives each row of a line's departures today's minutes, if that's valid and adds no cost.
+fn put_rows_back(edit draft: Draft, line: Line, old_times: [Times]) {
+  for first in line.first..line.last {
+    for last in reverse first..line.last {
+      // Any other row comes to the same as a shorter one.
+      if not [first, last].all(id => moves.has_moved(draft.network, old_times, draft.times, id)) {
+        continue
+      }
+
+      train = drive(draft.network, line, id => {
+        if first <= id <= last { old_times[id].departure } else { draft.times[id].departure }
+      }) else continue
+
+      _ = try_train(edit draft, line, train)
+    }
+  }
+}
+
+// The train that leaves each call at the given minute, unless that takes too long a stop.
+fn drive(network: Network, line: Line, leaves_at: fn(CallId) -> Int) -> List<Times>? {
+  var now = leaves_at(line.first), train = List<Times>()
+  for id in line.first..=line.last {
+    call = network.calls[id]
+    arrival = now + (call.run else 0)
+    stretch = if id == line.last { 0 } else { hour.wait(arrival + call.stop, leaves_at(id)) }
+    if stretch > call.stretch { return none }
+    now = arrival + call.stop + stretch
+    train.push(Times { arrival, departure: now })
   }
 
-  has_moved
+  train
+}
+
+// Gives a line these times, if that's valid and adds no cost. Returns whether it did.
+fn try_train(edit draft: Draft, line: Line, train: [Times]) -> Bool {
+  current = copy draft.times[line.first..=line.last]
+  before = draft.score_of([line])
+  draft.set_train(line, train)
+  if draft.score_of([line]) <= before { return true }
+
+  draft.set_train(line, current)
+  false
 }
 
 // Lines that are tied to each other can go around the hour together with no more wait. Of the
