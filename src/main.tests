@@ -343,12 +343,31 @@ test "a train doesn't pass another that stands at a halt on single track" with s
       {"name": "S2", "passengers": 100, "calls": [
         {"at": "Aarfeld", "today": 1}, {"at": "Ruti", "run": 2}, {"at": "Birkegg", "run": 10}]}]}
     `
+  stdout = """
+    Departures
+      Aarfeld  :00  S1  to Birkegg
+               :59  S2  to Birkegg  was :01
+      Ruti     :01  S2  to Birkegg  was :03
+               :10  S1  to Birkegg
+
+    Connections improved: 0
+
+    Connections worsened: 0
+
+    Connections unchanged: 0
+
+    Wait in passenger minutes an hour
+                          Old  New
+      Changing trains       0    0
+      In stretched stops    0    0
+      Total                 0    0
+
+    The old timetable isn't valid, so its wait sets no limit:
+      S1 and S2 don't keep their order on single track Aarfeld - Ruti - Birkegg
+
+    """
   with_tool(() => {
-    outcome = run_command("", input: input)
-    expect outcome.exit_code == 0 and outcome.stdout.contains("was :01")
-    expect outcome.stdout.ends_with(
-      "no limit:\n  S1 and S2 don't keep their order on single track Aarfeld - Ruti - Birkegg\n"
-    )
+    expect run_command("", input: input) == CommandResult { stdout }
   })
 }
 
@@ -1156,5 +1175,70 @@ test "a departure in the middle of a line doesn't move for no saving" with scena
     """
   with_tool(() => {
     expect run_command("--move-cost 20", input: input) == CommandResult { stdout }
+  })
+}
+
+// Y leaves a minute before X has cleared the track.
+const clash = `
+  {"single_tracks": [{"stations": ["A", "B"]}],
+  "lines": [
+    {"name": "X", "passengers": 200, "calls": [{"at": "A", "today": 0}, {"at": "B", "run": 10}]},
+    {"name": "Y", "passengers": 100, "calls": [{"at": "B", "today": 9}, {"at": "A", "run": 10}]}]}
+  `
+
+test "a train that has to move goes no further than it must, at any price" with scenarios {
+  stdout = """
+    Departures
+      A  :00  X  to B
+      B  :10  Y  to A  was :09
+
+    Departures moved: 1
+
+    Connections improved: 0
+
+    Connections worsened: 0
+
+    Connections unchanged: 0
+
+    Wait in passenger minutes an hour
+                          Old  New
+      Changing trains       0    0
+      In stretched stops    0    0
+      Total                 0    0
+
+    The old timetable isn't valid, so its wait sets no limit:
+      X and Y conflict on single track A - B
+
+    """
+  with_tool(() => {
+    expect run_command("--move-cost 1000000", input: clash) == CommandResult { stdout }
+  })
+}
+
+test "it goes later, if earlier is just as far" with scenarios {
+  input = clash.replace(`"run": 10`, `"run": 12`).replace(`"today": 9`, `"today": 0`)
+  stdout = """
+    Departures
+      A  :00  X  to B
+      B  :12  Y  to A  was :00
+
+    Connections improved: 0
+
+    Connections worsened: 0
+
+    Connections unchanged: 0
+
+    Wait in passenger minutes an hour
+                          Old  New
+      Changing trains       0    0
+      In stretched stops    0    0
+      Total                 0    0
+
+    The old timetable isn't valid, so its wait sets no limit:
+      X and Y conflict on single track A - B
+
+    """
+  with_tool(() => {
+    expect run_command("", input: input) == CommandResult { stdout }
   })
 }
