@@ -182,6 +182,25 @@ fn expect_no_row_can_go_back(
   }
 }
 
+fn expect_no_line_can_start_nearer(
+  network: Network,
+  times: [Times],
+  old_times: [Times],
+  move_cost: MoveCost,
+) {
+  for line in network.lines {
+    today = network.calls[line.first].today else continue
+    start = times[line.first].departure
+    for minutes in 1..60 {
+      if distance(start + minutes, today) > distance(start, today) { continue }
+      nearer = turned(times, [line], minutes)
+      expect Timetable.checked(network, nearer) is none
+        or cost(network, nearer, old_times, move_cost) > cost(network, times, old_times, move_cost)
+        or paid(network, nearer, old_times, 1) > paid(network, times, old_times, 1)
+    }
+  }
+}
+
 fn expect_nothing_moves_for_nothing(seed: u32, move_cost: MoveCost = 0) {
   (network, found, old_times) = any_case(seed, has_same_stops: each(true, false))
   times = tidied(network, found, old_times, move_cost)
@@ -189,9 +208,10 @@ fn expect_nothing_moves_for_nothing(seed: u32, move_cost: MoveCost = 0) {
   expect cost(network, times, old_times, move_cost) <= cost(network, found, old_times, move_cost)
   expect_leads_are_nearest(network, times, old_times, move_cost)
   expect_no_row_can_go_back(network, times, old_times, move_cost)
+  expect_no_line_can_start_nearer(network, times, old_times, move_cost)
 }
 
-test "each lead is as near as it can be, and no row could go back to today's minutes" (seed: u32) {
+test "each line is as near as it can be, and no row could go back to today's minutes" (seed: u32) {
   expect_nothing_moves_for_nothing(seed)
 }
 

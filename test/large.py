@@ -310,7 +310,7 @@ def leaving_at(line, minutes):
 
 
 def check_line_cannot_go_back(network, line, old_train, times, move_cost):
-    """No row of its departures could have today's minutes, and be valid at no more cost."""
+    """Neither today's minutes for a row of departures, nor a nearer start, would do as well."""
     name = line["name"]
     today = [visit.departure % 60 for visit in old_train[:-1]]
     now = [visit.departure % 60 for visit in times[name][:-1]]
@@ -324,7 +324,15 @@ def check_line_cannot_go_back(network, line, old_train, times, move_cost):
         return sum(waits(own, {**times, name: train})) + move_cost * moved(minutes)
 
     rows = combinations(range(len(now) + 1), 2)
-    for minutes in (now[:first] + today[first:end] + now[end:] for first, end in rows):
+    others = [now[:first] + today[first:end] + now[end:] for first, end in rows]
+    for late in sorted(range(-29, 31), key=lambda late: (abs(late), -late)):
+        shifted = [(minute - now[0] + today[0] + late) % 60 for minute in now]
+        if shifted == now:
+            break
+        if moved(shifted) <= moved(now):
+            others.append(shifted)
+
+    for minutes in others:
         train = leaving_at(line, minutes)
         if minutes != now and train and cost(minutes, train) <= cost(now, times[name]):
             assert not is_valid(network, {**times, name: train}), (name, minutes)
