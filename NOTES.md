@@ -70,6 +70,8 @@ None.
 - No moved departure, and no row of consecutive departures of one line, could go back to today's
   minutes alone and leave a valid timetable that costs no more. The same goes for each set of changed
   lines that connections and single tracks tie together, so a saving elsewhere doesn't pay for them.
+- No line that runs today could shift as a whole to start nearer to today's minute, and leave a valid
+  timetable with no more cost and no more moved departures. Later beats earlier by as much.
 - A departure of a line that runs today is marked if it moves, even where its call has no `today`.
   A new line's never is.
 - A file is refused if a last call has `today` or `window`, or a later call has `today` and the

@@ -91,10 +91,11 @@ Each part of the network that connections and single tracks tie together is judg
 no fault in the old timetable, it stays as it is there unless its own cost falls.
 
 A departure goes back to today's minute if it can do so alone, at no more cost. So does a row of one
-line's departures, and so do lines that changed together. Each part starts its busiest line that
-runs today as near to today's minute as the part's windows allow. But any saving counts, however
-small, and may move most of the departures. To stop that, give moves a price. To hold a train in
-place, pin it.
+line's departures, and so do lines that changed together. A line that has to move starts as near to
+today's minute as it can by shifting alone, with no more cost or moves. Later beats earlier by as
+much. Each part starts its busiest line that runs today as near to today's minute as the part's
+windows allow. But any saving counts, however small, and may move most of the departures. To stop
+that, give moves a price. To hold a train in place, pin it.
 
 ### Adding lines
 If some lines are new, and the others run today within their windows, the new ones are first planned
@@ -202,6 +203,7 @@ None of this proves that the command finishes, or that it never panics.
   on crowded railways.
 - That a departure, a row of them or a set of changed lines goes back to today's minutes, if that's
   valid and adds no cost. Other mixes of departures aren't tried.
+- That no line could start nearer to today's minute, with no more cost or moves.
 - How each part of the network is turned around the hour.
 - Laying the report's rows out as text, and their order. So are the destinations, the notes on
   stretched stops and protected connections, the count of unchanged ones, and the lists of faults.

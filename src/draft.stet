@@ -339,8 +339,8 @@ fn Tie.broken_minutes(self, times: [Times]) -> Int {
 }
 
 // Lower is better, and any valid draft beats any broken one. The broken minutes include those
-// outside windows, and the cost includes what's paid for moves, so each of those only breaks a tie.
-pub data Score { broken_minutes: Int = 0, outside_windows: Int = 0, cost: Int = 0, paid: Int = 0 }
+// outside windows, and the cost includes the moves' price, so each of those only breaks a tie.
+pub data Score { broken_minutes: Int = 0, outside_windows: Int = 0, cost: Int = 0, moved: Int = 0 }
 
 pub Score is Ordered
 
@@ -376,9 +376,9 @@ fn Draft.add_tie_score(self, edit score: Score, tie: Tie) {
 
 fn Draft.add_line_score(self, edit score: Score, line: Line) {
   for call in line.first..line.last {
-    paid = if moves.has_moved(@network, @today, @times, call) { @move_cost } else { 0 }
-    score.cost += @network.calls[call].aboard * @stretch_used(call) + paid
-    score.paid += paid
+    moved = Int(moves.has_moved(@network, @today, @times, call))
+    score.cost += @network.calls[call].aboard * @stretch_used(call) + @move_cost * moved
+    score.moved += moved
   }
 }
 

@@ -33,7 +33,7 @@ fn Draft.plain_cost(self) -> F64 {
   for call in 0..@times.size { stretched += @stretch_used(call) }
   cost = F64(score.cost + 500 * score.broken_minutes)
   if @move_cost == 0 { return cost + F64(stretched) / 1024.0 }
-  cost + F64(score.paid / @move_cost) / 1024.0 + F64(stretched) / 65536.0
+  cost + F64(score.moved) / 1024.0 + F64(stretched) / 65536.0
 }
 
 test "each priced shift can be driven, and costs what it was priced at" (seed: u32, pick: u32) {

@@ -31,18 +31,21 @@ pub fn tidied(
 fn tidy_once(edit draft: Draft, part: [Line], old_times: [Times]) {
   while settle(edit draft, part) {}
   realign(edit draft, part, old_times)
-  for line in part {
+  for line in part.filter(line => not draft.network.runs_today(line)) {
     restore_start(edit draft, line, old_times[line.first].departure)
   }
 
-  // Putting departures back can free their part to turn, which moves them again. That has to end,
-  // since each turn lowers the cost or brings the lead nearer to its old start, and putting
-  // departures back undoes neither.
+  // Bringing departures back can free their part to turn, which moves them again. That has to end,
+  // since each turn lowers the cost or brings the lead nearer to its old start, and the other steps
+  // undo neither. Each of those leaves fewer moves, or as many and a line nearer to its old times.
   running = part.filter(line => draft.network.runs_today(line))
   loop {
     realign(edit draft, part, old_times)
     before = copy draft.times
-    for line in running { put_rows_back(edit draft, line, old_times) }
+    for line in running {
+      put_rows_back(edit draft, line, old_times)
+      start_nearer(edit draft, line, old_times[line.first].departure)
+    }
 
     // Lines that changed together have to pay for themselves, whatever is saved elsewhere.
     changed = part.filter(line => has_changed(line, draft.times, old_times))
@@ -87,7 +90,7 @@ fn heads_and_tails(line: Line) -> List<Segment> {
 
 fn whole(line: Line) -> Segment { Segment { from: line.first, to: line.last } }
 
-// Moves a line back to its old start, if that costs nothing.
+// Moves a new line back to its old start, if that costs nothing.
 fn restore_start(edit draft: Draft, line: Line, old_start: Int) {
   prices = draft.prices([whole(line)])
   earliest_start = draft.times[line.first].departure + prices.earliest
@@ -121,6 +124,20 @@ fn put_rows_back(edit draft: Draft, line: Line, old_times: [Times]) {
   }
 }
 
+// Shifts a whole line to start as near to today's minute as it can, with no more cost or moves.
+fn start_nearer(edit draft: Draft, line: Line, old_start: Int) {
+  for late in nearest_first {
+    minutes = hour.wait(draft.times[line.first].departure, old_start + late)
+    if minutes == 0 { return }
+
+    train = draft.times[line.first..=line.last].map(time => {
+      Times { arrival: time.arrival + minutes, departure: time.departure + minutes }
+    })
+
+    if try_train(edit draft, line, train) { return }
+  }
+}
+
 // The train that leaves each call at the given minute, unless that takes too long a stop.
 fn drive(network: Network, line: Line, leaves_at: fn(CallId) -> Int) -> List<Times>? {
   var now = leaves_at(line.first), train = List<Times>()
@@ -136,12 +153,13 @@ fn drive(network: Network, line: Line, leaves_at: fn(CallId) -> Int) -> List<Tim
   train
 }
 
-// Gives a line these times, if that's valid and adds no cost. Returns whether it did.
+// Gives a line these times, if that's valid and adds no cost and no moves. Returns whether it did.
 fn try_train(edit draft: Draft, line: Line, train: [Times]) -> Bool {
   current = copy draft.times[line.first..=line.last]
   before = draft.score_of([line])
   draft.set_train(line, train)
-  if draft.score_of([line]) <= before { return true }
+  after = draft.score_of([line])
+  if after <= before and after.moved <= before.moved { return true }
 
   draft.set_train(line, current)
   false
