@@ -1,7 +1,9 @@
 # Notes
 
 ## Open questions
-None.
+- Should the other trains be held if one of today's is outside its window? Rule 14 is taken to be
+  about files in which all of them are inside. Any other gets just the usual search, so its new
+  lines may move trains that could have stayed.
 
 ## Rules that always hold
 1. Opposing trains never meet on single track, including across the top of the hour. A file is
@@ -23,8 +25,8 @@ None.
 12. The count of moved departures is the number that are marked.
 13. A part of the network that has no fault in the old timetable stays as it is there, unless its own
     cost falls.
-14. When lines are added, pinning all of today's trains never gets a cheaper timetable, or the only
-    one, provided that they run within their windows. They only move if that costs less.
+14. When lines are added, pinning all of today's trains never gets a cheaper timetable, or the
+    only one, provided that they run within their windows. They only move if that costs less.
 
 ## Other rules
 - A train holds a single track from its departure at one end until its arrival at the other. With no
@@ -57,7 +59,7 @@ None.
 - The old module gives a line the earliest minute with the fewest conflicts, and then the least wait.
   Equally busy lines are placed in the file's order.
 - A timetable's cost is its total wait, plus `--move-cost` for each marked departure, however far it
-  moves. The price is 0 to 1,000,000. At 0 the cost is just the wait, and moves aren't counted.
+  moves. The price is 0 to 1,000,000. At 0 the cost is just the wait, and no count is printed.
 - A valid old timetable stays as it is unless the new one costs less. An invalid one is replaced at
   any price, by the cheapest valid one that's found. It's still compared with, and the report lists
   its faults.
@@ -68,10 +70,10 @@ None.
   nearest to its old start. Later beats earlier by as much. If moves have a price, that only decides
   among the turns with the fewest moves.
 - No moved departure, and no row of consecutive departures of one line, could go back to today's
-  minutes alone and leave a valid timetable that costs no more. The same goes for each set of changed
-  lines that connections and single tracks tie together, so a saving elsewhere doesn't pay for them.
-- No line that runs today could shift as a whole to start nearer to today's minute, and leave a valid
-  timetable with no more cost and no more moved departures. Later beats earlier by as much.
+  minutes alone and leave a valid timetable that costs no more. Nor could a set of changed lines
+  that connections and single tracks tie together, so a saving elsewhere doesn't pay for them.
+- No line that runs today could shift as a whole to start nearer to today's minute, and leave a
+  valid timetable with no more cost and no more moved departures. Later beats earlier by as much.
 - A departure of a line that runs today is marked if it moves, even where its call has no `today`.
   A new line's never is.
 - A file is refused if a last call has `today` or `window`, or a later call has `today` and the

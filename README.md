@@ -172,7 +172,8 @@ elsewhere. Its new lines start at the minutes that the C module gave for this ne
 - The new total wait is no more than the old. Nor is the wait at changes alone, unless the old
   timetable has a stretched stop.
 - It stays as it is, unless the new one saves more wait than all its moves cost together, at the
-  price that was asked for. That each move pays for itself is only tested.
+  price that was asked for. That doesn't mean that each move pays, which is only tested, and only
+  for the mixes of moves that are listed below.
 - The command never exits with 1. It would still exit with 4 if the C module disagreed.
 
 If every line runs today and those times are valid, they are the old timetable, so all three hold.

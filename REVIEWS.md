@@ -1,4 +1,6 @@
 # Reviews
+The bugs in both reviews have since been mended. So have the second's points 1 and 2 for the owner,
+and the first's points 2 to 4.
 
 ## 2027-01-09, a second look
 One new bug, and three things for the owner to decide. No code has changed since the review below,
