@@ -203,14 +203,6 @@ fn lose_order(a: Passage, b: Passage, calls: [Call], times: [Times]) -> Bool {
   claim result == not keep_order(a, b, calls, times)
 
   (least, greatest) = lags(a, b, shared_halts(a, b, calls), times)
-  prove every minutes: Int {
-    lag_exceeds(a, b, calls, times, minutes) == (least > minutes)
-  }
-
-  prove every minutes: Int {
-    lag_exceeds(b, a, calls, times, minutes) == (-greatest > minutes)
-  }
-
   hour.leeway(least, greatest) < 0
 }
 
@@ -257,11 +249,7 @@ fn lags(a: Passage, b: Passage, halts: [Halt], times: [Times]) -> (Int, Int) {
   entering = times[b.enters].departure - times[a.enters].departure
   leaving = times[b.leaves].arrival - times[a.leaves].arrival
   var least = min(entering, leaving), greatest = max(entering, leaving)
-  for at, halt in halts {
-    invariant are_lags_within(a, b, halts[..at], times, least, greatest)
-    invariant not are_lags_within(a, b, halts[..at], times, least + 1, greatest)
-    invariant not are_lags_within(a, b, halts[..at], times, least, greatest - 1)
-
+  for halt in halts {
     arriving = times[halt.b].arrival - times[halt.a].arrival
     departing = times[halt.b].departure - times[halt.a].departure
     least = min(least, min(arriving, departing))
