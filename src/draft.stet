@@ -1,28 +1,15 @@
 // A timetable that the search is working on. Its main move shifts a group of legs by the same
 // number of minutes. Where the group ends in the middle of a line, that stretches or shortens a
 // stop. Runs and stops always keep their limits, while the other rules may be broken at a price.
-import ./hour { Minute, Span, Window }
+import ./hour { Minute, Span }
 import ./moves { MoveCost }
 import ./network { CallId, Connection, Line, Network, Passage }
+import ./ties { Link, Tie, leg_into }
 import ./timetable { Halt, Times }
 import ./windows
 
-// The run from one call to the next, numbered by the call that it leaves.
-pub type Leg = Size
-
 // The legs of one line, from its departure at `from` to its arrival at `to`.
 pub data Segment { from: CallId, to: CallId }
-
-// Something that ties the times of two trains together, or one train to the clock.
-pub type Tie =
-  | connection(Connection)
-  | opposing(a: Passage, b: Passage, margin: Minute)
-  | following(a: Passage, b: Passage, halts: List<Halt>)
-  | window(call: CallId, Window)
-
-// A tie as one of its legs sees it, with a leg of the other train. For a window, that's the same
-// leg.
-pub data Link { tie: Size, other: Leg }
 
 // This is too little to outweigh a passenger minute, and only decides between equal costs.
 const trifle = 1.0 / 1024.0
@@ -35,12 +22,12 @@ pub type Draft {
   pub readonly times: List<Times>,
   pub readonly move_cost: MoveCost,
   today: List<Times>,  // only of use for the lines that run today
-  pub readonly ties: List<Tie> = [],
+  pub readonly ties: List<Tie>,
   pub readonly links: List<List<Link>>,  // by leg
-  penalties: List<F64> = [],             // by tie, for each minute by which it's broken
+  penalties: List<F64>,                  // by tie, for each minute by which it's broken
   is_moving: List<Bool>,                 // by leg, and only set while a group is priced
   groups_priced: Int = 0,
-  last_priced: List<Int> = [],  // by tie, so that it's counted once for each group
+  last_priced: List<Int>,  // by tie, so that it's counted once for each group
 }
 
 pub fn Draft.new(
@@ -49,70 +36,17 @@ pub fn Draft.new(
   penalty: F64,
   move_cost: MoveCost = 0,
 ) -> Draft {
-  var draft = Draft {
+  all_ties = ties.all_of(network)
+  Draft {
     network,
     times,
     move_cost,
     today: timetable.from_zero(network),
-    links: List.filled(network.calls.size, List<Link>()),
+    links: ties.links_by_leg(all_ties, network),
+    penalties: List.filled(all_ties.size, penalty),
     is_moving: List.filled(network.calls.size, false),
-  }
-
-  for connection in network.connections { draft.add_tie(:connection(connection), penalty) }
-  for track in network.single_tracks {
-    for a in track.outbound {
-      for b in track.inbound { draft.add_tie(:opposing(a, b, track.margin), penalty) }
-    }
-
-    draft.add_following_ties(track.outbound, penalty)
-    draft.add_following_ties(track.inbound, penalty)
-  }
-
-  for id, call in network.calls {
-    if call.window is some(window) { draft.add_tie(:window(id, window), penalty) }
-  }
-
-  draft
-}
-
-fn Draft.add_following_ties(edit self, passages: [Passage], penalty: F64) {
-  for at, a in passages {
-    for b in passages[at + 1..] {
-      @add_tie(:following(a, b, timetable.shared_halts(a, b, @network.calls)), penalty)
-    }
-  }
-}
-
-fn Draft.add_tie(edit self, tie: Tie, penalty: F64) {
-  legs = tie.legs()
-  for at, leg in legs {
-    if not legs[..at].has(leg) {
-      @links[leg].push(Link { tie: @ties.size, other: legs[3 - at] })
-    }
-  }
-
-  // The order at a halt also depends on the legs into it and out of it.
-  if tie is :following(a, b, halts) and not halts.is_empty() {
-    for leg in a.enters + 1..a.leaves - 1 {
-      @links[leg].push(Link { tie: @ties.size, other: b.enters })
-    }
-
-    for leg in b.enters + 1..b.leaves - 1 {
-      @links[leg].push(Link { tie: @ties.size, other: a.enters })
-    }
-  }
-
-  @ties.push(tie)
-  @penalties.push(penalty)
-  @last_priced.push(0)
-}
-
-// The first and last legs that matter of one train, and then those of the other.
-fn Tie.legs(self) -> [Leg; 4] {
-  match self {
-    :connection(change) => [change.feeder - 1, change.feeder - 1, change.onward, change.onward]
-    :opposing(a, b, _) | :following(a, b, _) => [a.enters, a.leaves - 1, b.enters, b.leaves - 1]
-    :window(call, _) => [call; 4]
+    last_priced: List.filled(all_ties.size, 0),
+    ties: all_ties,
   }
 }
 
@@ -193,51 +127,103 @@ pub fn Draft.stretch_left(self, call: CallId) -> Int {
   @network.calls[call].stretch - @stretch_used(call)
 }
 
+// A tie whose trains are both in the group costs the same at every shift, so it's passed over.
 fn Draft.add_tie_costs(self, edit prices: Prices, tie: Size) {
-  legs = @ties[tie].legs()
-  var moves = [0; 4]  // 1 for each of those legs that's in the group
-  for at, leg in legs { moves[at] = Int(@is_moving[leg]) }
-
-  // A tie between trains in the group doesn't change.
-  if moves.sum() == 4 and @ties[tie] is not :window(..) { return }
-
   penalty = @penalties[tie]
   match @ties[tie] {
-    :connection(connection) => {
-      current = timetable.wait_at(connection, @times)
-      for at, edit cost in prices.costs {
-        wait = hour.minute_of(current + (prices.earliest + at) * (moves[2] - moves[0]))
-        cost += F64(connection.passengers * wait) + penalty * F64(breach(connection, wait))
-      }
+    :connection(connection) => @add_connection_costs(edit prices, connection, penalty)
+    :opposing(a, b, margin) => if not @moves_both(a, b) {
+      @add_meeting_costs(edit prices, a, b, margin, penalty)
     }
-    :opposing(a, b, margin) => {
-      held_a = timetable.held(a, margin, @times)
-      held_b = timetable.held(b, margin, @times)
-
-      // From a's last minute on the track to b's first, and from a's first to b's last.
-      nearest = Gap { minutes: held_b.start - (held_a.end - 1), drift: moves[2] - moves[1] }
-      furthest = Gap { minutes: held_b.end - 1 - held_a.start, drift: moves[3] - moves[0] }
-      prices.add_penalties(penalty, nearest, furthest, shift => {
-        moved_a = moved(held_a, shift * moves[0], shift * moves[1])
-        moved_b = moved(held_b, shift * moves[2], shift * moves[3])
-        hour.overlap(moved_a, moved_b)
-      })
-    }
-    :following(a, b, halts) => {
-      var lags = Lags {}
-      lags.add(@departure_gap(a.enters, b.enters))
-      lags.add(@arrival_gap(a.leaves, b.leaves))
-      for halt in halts {
-        lags.add(@arrival_gap(halt.a, halt.b))
-        lags.add(@departure_gap(halt.a, halt.b))
-      }
-
-      prices.add_penalties(penalty, lags.falling(), lags.rising(), shift => -lags.leeway(shift))
+    :following(a, b, halts) => if not @moves_both(a, b) {
+      @add_order_costs(edit prices, a, b, halts, penalty)
     }
     :window(call, window) => for at, edit cost in prices.costs {
       cost += penalty * F64(window.missed_by(@times[call].departure + prices.earliest + at))
     }
   }
+}
+
+fn Draft.moves_both(self, a: Passage, b: Passage) -> Bool {
+  @is_moving[a.enters]
+    and @is_moving[leg_into(a.leaves)]
+    and @is_moving[b.enters]
+    and @is_moving[leg_into(b.leaves)]
+}
+
+// How much later each minute of a shift makes this departure, which is 0 or 1.
+fn Draft.departure_drift(self, call: CallId) -> Int { Int(@is_moving[call]) }
+
+fn Draft.arrival_drift(self, call: CallId) -> Int { Int(@is_moving[leg_into(call)]) }
+
+fn Draft.add_connection_costs(self, edit prices: Prices, connection: Connection, penalty: F64) {
+  drift = @departure_drift(connection.onward) - @arrival_drift(connection.feeder)
+  if drift == 0 { return }
+
+  current = timetable.wait_at(connection, @times)
+  for at, edit cost in prices.costs {
+    wait = hour.minute_of(current + (prices.earliest + at) * drift)
+    cost += F64(connection.passengers * wait) + penalty * F64(ties.breach(connection, wait))
+  }
+}
+
+fn Draft.add_meeting_costs(
+  self,
+  edit prices: Prices,
+  a: Passage,
+  b: Passage,
+  margin: Minute,
+  penalty: F64,
+) {
+  (held_a, held_b) = (@held(a, margin), @held(b, margin))
+  prices.add_penalties(penalty, held_a.nearest_gap(held_b), held_a.furthest_gap(held_b), shift => {
+    hour.overlap(held_a.after(shift), held_b.after(shift))
+  })
+}
+
+fn Draft.held(self, passage: Passage, margin: Minute) -> DriftingSpan {
+  DriftingSpan {
+    span: timetable.held(passage, margin, @times),
+    start_drift: @departure_drift(passage.enters),
+    end_drift: @arrival_drift(passage.leaves),
+  }
+}
+
+fn Draft.add_order_costs(
+  self,
+  edit prices: Prices,
+  a: Passage,
+  b: Passage,
+  halts: [Halt],
+  penalty: F64,
+) {
+  var lags = Lags {}
+  lags.add(@departure_gap(a.enters, b.enters))
+  lags.add(@arrival_gap(a.leaves, b.leaves))
+  for halt in halts {
+    lags.add(@arrival_gap(halt.a, halt.b))
+    lags.add(@departure_gap(halt.a, halt.b))
+  }
+
+  prices.add_penalties(penalty, lags.falling(), lags.rising(), shift => -lags.leeway(shift))
+}
+
+// The time for which a train holds a single track. Each minute of a shift moves each end by its
+// drift, which is 0 or 1.
+data DriftingSpan { span: Span, start_drift: Int, end_drift: Int }
+
+fn DriftingSpan.after(self, shift: Int) -> Span {
+  Span { start: @span.start + shift * @start_drift, end: @span.end + shift * @end_drift }
+}
+
+// From this span's last minute to the other's first.
+fn DriftingSpan.nearest_gap(self, other: DriftingSpan) -> Gap {
+  Gap { minutes: other.span.start - (@span.end - 1), drift: other.start_drift - @end_drift }
+}
+
+// From this span's first minute to the other's last.
+fn DriftingSpan.furthest_gap(self, other: DriftingSpan) -> Gap {
+  Gap { minutes: other.span.end - 1 - @span.start, drift: other.end_drift - @start_drift }
 }
 
 // The time from one train to another. Each minute of a shift adds `drift`, which is -1, 0 or 1.
@@ -249,12 +235,12 @@ fn Gap.after(self, shift: Int) -> Int { @minutes + shift * @drift }
 fn Gap.until_whole_hours(self, shift: Int) -> Int { 60 - hour.minute_of(@drift * @after(shift)) }
 
 fn Draft.departure_gap(self, a: CallId, b: CallId) -> Gap {
-  drift = Int(@is_moving[b]) - Int(@is_moving[a])
+  drift = @departure_drift(b) - @departure_drift(a)
   Gap { minutes: @times[b].departure - @times[a].departure, drift }
 }
 
 fn Draft.arrival_gap(self, a: CallId, b: CallId) -> Gap {
-  drift = Int(@is_moving[b - 1]) - Int(@is_moving[a - 1])
+  drift = @arrival_drift(b) - @arrival_drift(a)
   Gap { minutes: @times[b].arrival - @times[a].arrival, drift }
 }
 
@@ -298,16 +284,6 @@ fn Prices.add_penalties(edit self, penalty: F64, one: Gap, other: Gap, broken_by
   }
 }
 
-fn moved(span: Span, start_by: Int, end_by: Int) -> Span {
-  Span { start: span.start + start_by, end: span.end + end_by }
-}
-
-// How far the onward train has to move, either way, for a protected connection to hold.
-fn breach(connection: Connection, wait: Minute) -> Int {
-  within = connection.protected_within else return 0
-  min(max(connection.walk + wait - within, 0), 60 - wait)
-}
-
 pub fn Draft.shift(edit self, group: [Segment], minutes: Int) {
   for segment in group {
     line = @network.lines[@network.calls[segment.from].line]
@@ -327,17 +303,6 @@ pub fn Draft.set_train(edit self, line: Line, train: [Times]) {
   for at, time in train { @times[line.first + at] = time }
 }
 
-fn Tie.broken_minutes(self, times: [Times]) -> Int {
-  match self {
-    :connection(connection) => breach(connection, timetable.wait_at(connection, times))
-    :opposing(a, b, margin) => {
-      hour.overlap(timetable.held(a, margin, times), timetable.held(b, margin, times))
-    }
-    :following(a, b, halts) => max(-timetable.order_leeway(a, b, halts, times), 0)
-    :window(call, window) => window.missed_by(times[call].departure)
-  }
-}
-
 // Lower is better, and any valid draft beats any broken one. The broken minutes include those
 // outside windows, and the cost includes the moves' price, so each of those only breaks a tie.
 pub data Score { broken_minutes: Int = 0, outside_windows: Int = 0, cost: Int = 0, moved: Int = 0 }
@@ -353,15 +318,15 @@ pub fn Draft.score(self) -> Score {
 
 // The share of the score that depends on these lines' times.
 pub fn Draft.score_of(self, lines: [Line]) -> Score {
-  var score = Score {}, ties = Set<Size>()
+  var score = Score {}, linked = Set<Size>()
   for line in lines {
     @add_line_score(edit score, line)
     for links in @links[line.first..line.last] {
-      for link in links { ties.add(link.tie) }
+      for link in links { linked.add(link.tie) }
     }
   }
 
-  for tie in ties { @add_tie_score(edit score, @ties[tie]) }
+  for tie in linked { @add_tie_score(edit score, @ties[tie]) }
   score
 }
 

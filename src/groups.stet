@@ -1,8 +1,9 @@
 // Chooses which legs to shift together. Moving one line alone would spoil the good connections and
 // close crossings that it has, so a group takes in the lines at the other end of those.
 import random { Rng }
-import ./draft { Draft, Leg, Segment, Tie }
+import ./draft { Draft, Segment }
 import ./hour
+import ./ties { Leg, Tie }
 import ./timetable
 
 const max_group_lines = 12

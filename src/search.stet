@@ -2,13 +2,14 @@
 // trusted. Its seeds and its amount of work are fixed, so a network always gets the same answer.
 import parallel
 import random { Rng }
-import ./draft { Draft, Leg, Prices, Score }
+import ./draft { Draft, Prices, Score }
 import ./groups
 import ./moves { MoveCost }
 import ./network { Network }
 import ./parts
 import ./pins
 import ./tidy
+import ./ties { Leg }
 import ./timetable { Times }
 
 // A sweep tries one group around every leg.
