@@ -1,7 +1,8 @@
 // A timetable that the search is working on. Its main move shifts a group of legs by the same
 // number of minutes. Where the group ends in the middle of a line, that stretches or shortens a
 // stop. Runs and stops always keep their limits, while the other rules may be broken at a price.
-import ./hour { Minute, Span }
+import ./gaps { DriftingSpan, Gap, Lags }
+import ./hour { Minute }
 import ./moves { MoveCost }
 import ./network { CallId, Connection, Line, Network, Passage }
 import ./ties { Link, Tie, leg_into }
@@ -208,32 +209,6 @@ fn Draft.add_order_costs(
   prices.add_penalties(penalty, lags.falling(), lags.rising(), shift => -lags.leeway(shift))
 }
 
-// The time for which a train holds a single track. Each minute of a shift moves each end by its
-// drift, which is 0 or 1.
-data DriftingSpan { span: Span, start_drift: Int, end_drift: Int }
-
-fn DriftingSpan.after(self, shift: Int) -> Span {
-  Span { start: @span.start + shift * @start_drift, end: @span.end + shift * @end_drift }
-}
-
-// From this span's last minute to the other's first.
-fn DriftingSpan.nearest_gap(self, other: DriftingSpan) -> Gap {
-  Gap { minutes: other.span.start - (@span.end - 1), drift: other.start_drift - @end_drift }
-}
-
-// From this span's first minute to the other's last.
-fn DriftingSpan.furthest_gap(self, other: DriftingSpan) -> Gap {
-  Gap { minutes: other.span.end - 1 - @span.start, drift: other.end_drift - @start_drift }
-}
-
-// The time from one train to another. Each minute of a shift adds `drift`, which is -1, 0 or 1.
-data Gap { minutes: Int, drift: Int }
-
-fn Gap.after(self, shift: Int) -> Int { @minutes + shift * @drift }
-
-// How many more minutes of shift it can take before it's a whole number of hours, up to 60.
-fn Gap.until_whole_hours(self, shift: Int) -> Int { 60 - hour.minute_of(@drift * @after(shift)) }
-
 fn Draft.departure_gap(self, a: CallId, b: CallId) -> Gap {
   drift = @departure_drift(b) - @departure_drift(a)
   Gap { minutes: @times[b].departure - @times[a].departure, drift }
@@ -242,30 +217,6 @@ fn Draft.departure_gap(self, a: CallId, b: CallId) -> Gap {
 fn Draft.arrival_gap(self, a: CallId, b: CallId) -> Gap {
   drift = @arrival_drift(b) - @arrival_drift(a)
   Gap { minutes: @times[b].arrival - @times[a].arrival, drift }
-}
-
-// Of the gaps between two trains that follow each other, only the least and the greatest with each
-// drift matter. These are in the order -1, 0, 1.
-data Lags { least: [Int; 3] = [far; 3], greatest: [Int; 3] = [-far; 3] }
-
-// This is beyond any gap, and stands for a drift that none has.
-const far = Int.max_value() / 2
-
-fn Lags.add(edit self, gap: Gap) {
-  at = gap.drift + 1
-  @least[at] = min(@least[at], gap.minutes)
-  @greatest[at] = max(@greatest[at], gap.minutes)
-}
-
-// One of these two is the first to reach a whole number of hours.
-fn Lags.falling(self) -> Gap { Gap { minutes: @least[0], drift: -1 } }
-fn Lags.rising(self) -> Gap { Gap { minutes: @greatest[2], drift: 1 } }
-
-fn Lags.leeway(self, shift: Int) -> Int {
-  hour.leeway(
-    min(min(@least[0] - shift, @least[1]), @least[2] + shift),
-    max(max(@greatest[0] - shift, @greatest[1]), @greatest[2] + shift),
-  )
 }
 
 // A tie on single track that holds goes on holding until one of its two gaps is a whole number of
