@@ -14,18 +14,6 @@ fn any_group(seed: u32, network: Network) -> List<Segment> {
   group
 }
 
-// A valley or a tangle, as it is and with windows. A tangle has tracks with two halts.
-fn any_railway(seed: u32, line_count: Size, longest_run: Int = 8) -> Network {
-  network = if each(true, false) {
-    railways.valley(seed, line_count, longest_run)
-  } else {
-    railways.network_of(railways.tangle(seed, 2 * line_count).file)
-  }
-
-  if each(true, false) { return network }
-  railways.with_windows(seed, network, railways.any_times(seed, network))
-}
-
 // Works the cost out afresh, from the whole timetable.
 fn Draft.plain_cost(self) -> F64 {
   score = @score()
@@ -36,32 +24,39 @@ fn Draft.plain_cost(self) -> F64 {
   cost + F64(score.moved) / 1024.0 + F64(stretched) / 65536.0
 }
 
-test "each priced shift can be driven, and costs what it was priced at" (seed: u32, pick: u32) {
-  drawn = any_railway(seed, 4, longest_run: each(8, 70))
-  times = railways.any_times(pick, drawn)
-  today = if pick % 2 == 0 { copy times } else { railways.any_times(seed, drawn) }
-  network = railways.with_today(seed, drawn, today, chance: 0.7)
-  var draft = Draft(network, times, 500.0, each(0, 37))
-  group = any_group(pick, network)
+fn expect_each_shift_costs_its_price(edit draft: Draft, group: [Segment]) {
   prices = draft.prices(group)
   before = draft.plain_cost()
   for at, cost in prices.costs {
     draft.shift(group, prices.earliest + at)
-    claim timetable.keeps_running_times(network, draft.times)
+    expect timetable.is_drivable(draft.network, draft.times)
     expect draft.plain_cost() - before == cost - prices.cost_of(0)
     draft.shift(group, -(prices.earliest + at))
   }
 }
 
+test "each priced shift can be driven, and costs what it was priced at" (seed: u32, pick: u32) {
+  railway = railways.any_railway(seed, valley_lines: 4, tangle_lines: 8, longest_run: each(8, 70))
+  drawn = railways.with_or_without_windows(seed, railway)
+  times = railways.any_times(pick, drawn)
+  today = if pick % 2 == 0 { copy times } else { railways.any_times(seed, drawn) }
+  network = railways.with_today(seed, drawn, today, chance: 0.7)
+  var draft = Draft(network, times, 500.0, each(0, 37))
+  expect_each_shift_costs_its_price(edit draft, any_group(pick, network))
+}
+
 test "a draft has no broken minutes exactly when it's valid" (seed: u32, pick: u32) {
-  network = any_railway(seed, each(2, 3))
+  count = each(2, 3)
+  railway = railways.any_railway(seed, valley_lines: count, tangle_lines: 2 * count)
+  network = railways.with_or_without_windows(seed, railway)
   draft = Draft(network, railways.any_times(pick, network), 1.0)
   expect (draft.score().broken_minutes == 0)
     == (timetable.Timetable.checked(network, draft.times) is not none)
 }
 
 test "a line's share of the score has all that its times change" (seed: u32, pick: u32) {
-  drawn = any_railway(seed, 3)
+  railway = railways.any_railway(seed, valley_lines: 3, tangle_lines: 6)
+  drawn = railways.with_or_without_windows(seed, railway)
   network = railways.with_today(seed, drawn, railways.any_times(seed, drawn), chance: 0.7)
   var draft = Draft(network, railways.any_times(pick, network), 1.0, 37)
   expect draft.score().cost == moves.cost(network, draft.today, draft.times, 37)
@@ -102,12 +97,5 @@ test "a run between two halts is priced for the order at them" (pick: u32) {
     `)
   var draft = Draft(network, railways.any_times(pick, network), 500.0)
   from = each(1, 5)
-  run = Segment { from, to: from + 1 }
-  prices = draft.prices([run])
-  before = draft.plain_cost()
-  for at, cost in prices.costs {
-    draft.shift([run], prices.earliest + at)
-    expect draft.plain_cost() - before == cost - prices.cost_of(0)
-    draft.shift([run], -(prices.earliest + at))
-  }
+  expect_each_shift_costs_its_price(edit draft, [Segment { from, to: from + 1 }])
 }

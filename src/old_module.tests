@@ -59,13 +59,8 @@ test "the old timetable has every minute and stretch of today's" (seed: u32, pic
 
 test "an empty network has no times" { expect old_times(Network {}).is_empty() }
 
-fn any_railway(seed: u32, line_count: Size) -> Network {
-  if each(true, false) { return railways.valley(seed, line_count) }
-  railways.network_of(railways.tangle(seed, line_count).file)
-}
-
 test "C and Stet count the same waits and meetings" (seed: u32, other_seed: u32) {
-  network = any_railway(seed, 4)
+  network = railways.any_railway(seed, valley_lines: 4, tangle_lines: 4)
   times = railways.any_times(other_seed, network)
   expect OldModule.transfer_wait(network, times) == timetable.Wait.of(network, times).changing
   expect OldModule.conflicts(network, times) == timetable.meetings(network, times).size
@@ -132,7 +127,8 @@ fn only_among(network: Network, is_placed: [Bool]) -> Network {
 }
 
 test "C places up to eight lines as a plain version does" (seed: u32, size: u8) {
-  var network = any_railway(seed, 3 + Int(size) % 6)
+  count = 3 + Int(size) % 6
+  var network = railways.any_railway(seed, valley_lines: count, tangle_lines: count)
   for edit line in network.lines { line.passengers %= 4 }  // So that some are equally busy.
   network = railways.with_today(seed, network, railways.any_times(seed, network), each(0.0, 0.5))
   expect railways.starts(network, old_times(network)) == plain_starts(network)

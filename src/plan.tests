@@ -148,12 +148,7 @@ fn with_pins(take network: Network) -> Network {
 }
 
 test "pinning today's trains never gets a cheaper timetable, or the only one" (seed: u32) {
-  drawn = if each(true, false) {
-    railways.valley(seed, 6, longest_run: 3)
-  } else {
-    railways.network_of(railways.tangle(seed, 8).file)
-  }
-
+  drawn = railways.any_railway(seed, valley_lines: 6, tangle_lines: 8, longest_run: 3)
   known = railways.any_times(seed, drawn)
   fitted = railways.with_windows(seed, railways.fitted_to(drawn, known), known)
   network = railways.with_today(seed, fitted, known, chance: 0.7)

@@ -174,6 +174,24 @@ fn any_route(
   route
 }
 
+// A test that calls this runs with a valley, and again with a tangle, which has tracks with two
+// halts. Only a valley has long runs.
+pub fn any_railway(
+  seed: u32,
+  valley_lines: Size,
+  tangle_lines: Size,
+  longest_run: Int = 8,
+) -> Network {
+  if each(true, false) { return valley(seed, valley_lines, longest_run) }
+  network_of(tangle(seed, tangle_lines).file)
+}
+
+// A test that calls this runs with the railway as it is, and again with windows.
+pub fn with_or_without_windows(seed: u32, take network: Network) -> Network {
+  if each(true, false) { return network }
+  with_windows(seed, network, any_times(seed, network))
+}
+
 // Any start for each line, and any allowed stretch for each stop.
 pub fn any_times(seed: u32, network: Network) -> List<Times> {
   var rng = random.new(seed), times = List<Times>(), now = 0

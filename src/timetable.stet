@@ -43,7 +43,7 @@ pub spec fn keeps_running_times(network: Network, times: [Times]) -> Bool {
   }
 }
 
-fn is_drivable(network: Network, times: [Times]) -> Bool {
+pub fn is_drivable(network: Network, times: [Times]) -> Bool {
   claim result == keeps_running_times(network, times)
 
   if times.size != network.calls.size { return false }
