@@ -22,7 +22,7 @@ pub type Draft {
   pub readonly network: read Network,
   pub readonly times: List<Times>,
   pub readonly move_cost: MoveCost,
-  today: List<Times>,  // only of use for the lines that run today
+  pub readonly today: List<Times>,  // only of use for the lines that run today
   pub readonly ties: List<Tie>,
   pub readonly links: List<List<Link>>,  // by leg
   penalties: List<F64>,                  // by tie, for each minute by which it's broken
@@ -252,50 +252,6 @@ pub fn Draft.retime(edit self, lines: [Line], times: [Times]) {
 
 pub fn Draft.set_train(edit self, line: Line, train: [Times]) {
   for at, time in train { @times[line.first + at] = time }
-}
-
-// Lower is better, and any valid draft beats any broken one. The broken minutes include those
-// outside windows, and the cost includes the moves' price, so each of those only breaks a tie.
-pub data Score { broken_minutes: Int = 0, outside_windows: Int = 0, cost: Int = 0, moved: Int = 0 }
-
-pub Score is Ordered
-
-pub fn Draft.score(self) -> Score {
-  var score = Score {}
-  for tie in @ties { @add_tie_score(edit score, tie) }
-  for line in @network.lines { @add_line_score(edit score, line) }
-  score
-}
-
-// The share of the score that depends on these lines' times.
-pub fn Draft.score_of(self, lines: [Line]) -> Score {
-  var score = Score {}, linked = Set<Size>()
-  for line in lines {
-    @add_line_score(edit score, line)
-    for links in @links[line.first..line.last] {
-      for link in links { linked.add(link.tie) }
-    }
-  }
-
-  for tie in linked { @add_tie_score(edit score, @ties[tie]) }
-  score
-}
-
-fn Draft.add_tie_score(self, edit score: Score, tie: Tie) {
-  minutes = tie.broken_minutes(@times)
-  score.broken_minutes += minutes
-  if tie is :window(..) { score.outside_windows += minutes }
-  if tie is :connection(change) {
-    score.cost += change.passengers * timetable.wait_at(change, @times)
-  }
-}
-
-fn Draft.add_line_score(self, edit score: Score, line: Line) {
-  for call in line.first..line.last {
-    moved = Int(moves.has_moved(@network, @today, @times, call))
-    score.cost += @network.calls[call].aboard * @stretch_used(call) + @move_cost * moved
-    score.moved += moved
-  }
 }
 
 // Moves each line into its windows, and makes them too dear to leave.

@@ -1,6 +1,7 @@
 import random
 import ./network_file
 import ./railways
+import ./scoring { Score }
 
 // Any one segment of each of some lines.
 fn any_group(seed: u32, network: Network) -> List<Segment> {
@@ -16,7 +17,7 @@ fn any_group(seed: u32, network: Network) -> List<Segment> {
 
 // Works the cost out afresh, from the whole timetable.
 fn Draft.plain_cost(self) -> F64 {
-  score = @score()
+  score = Score.of(self)
   var stretched = 0
   for call in 0..@times.size { stretched += @stretch_used(call) }
   cost = F64(score.cost + 500 * score.broken_minutes)
@@ -43,31 +44,6 @@ test "each priced shift can be driven, and costs what it was priced at" (seed: u
   network = railways.with_today(seed, drawn, today, chance: 0.7)
   var draft = Draft(network, times, 500.0, each(0, 37))
   expect_each_shift_costs_its_price(edit draft, any_group(pick, network))
-}
-
-test "a draft has no broken minutes exactly when it's valid" (seed: u32, pick: u32) {
-  count = each(2, 3)
-  railway = railways.any_railway(seed, valley_lines: count, tangle_lines: 2 * count)
-  network = railways.with_or_without_windows(seed, railway)
-  draft = Draft(network, railways.any_times(pick, network), 1.0)
-  expect (draft.score().broken_minutes == 0)
-    == (timetable.Timetable.checked(network, draft.times) is not none)
-}
-
-test "a line's share of the score has all that its times change" (seed: u32, pick: u32) {
-  railway = railways.any_railway(seed, valley_lines: 3, tangle_lines: 6)
-  drawn = railways.with_or_without_windows(seed, railway)
-  network = railways.with_today(seed, drawn, railways.any_times(seed, drawn), chance: 0.7)
-  var draft = Draft(network, railways.any_times(pick, network), 1.0, 37)
-  expect draft.score().cost == moves.cost(network, draft.today, draft.times, 37)
-  expect draft.score_of(network.lines) == draft.score()
-
-  line = network.lines[1]
-  (whole, share) = (draft.score(), draft.score_of([line]))
-  draft.retime([line], draft.today)
-  expect draft.score().cost - whole.cost == draft.score_of([line]).cost - share.cost
-  expect draft.score().broken_minutes - whole.broken_minutes
-    == draft.score_of([line]).broken_minutes - share.broken_minutes
 }
 
 test "a whole line can go to any minute, and its tail as far as the stop stretches" {

@@ -4,6 +4,7 @@ import graph { UnionFind }
 import ./draft { Draft, prohibitive }
 import ./moves { MoveCost }
 import ./network { Line, Network }
+import ./scoring { Score }
 import ./timetable { Times }
 
 // Splits these lines into sets that have no tie between them.
@@ -33,7 +34,7 @@ pub fn best_of(network: Network, timetables: [List<Times>], move_cost: MoveCost)
   for part in among(draft, network.lines) {
     scores = timetables.map(times => {
       draft.retime(part, times)
-      draft.score_of(part)
+      Score.of_lines(draft, part)
     })
 
     draft.retime(part, timetables[scores.find_min_by(score => score) else panic("there's a first")])

@@ -2,12 +2,13 @@
 // trusted. Its seeds and its amount of work are fixed, so a network always gets the same answer.
 import parallel
 import random { Rng }
-import ./draft { Draft, Prices, Score }
+import ./draft { Draft, Prices }
 import ./groups
 import ./moves { MoveCost }
 import ./network { Network }
 import ./parts
 import ./pins
+import ./scoring { Score }
 import ./tidy
 import ./ties { Leg }
 import ./timetable { Times }
@@ -77,7 +78,7 @@ fn anneal(network: Network, start: [Times], sweeps: Sweeps, today: Today, seed: 
   Schedule { first_temperature, first_penalty, penalty_growth, holds_windows } =
     schedule(network, moves_today, F64(move_cost) / scale, seed)
   var rng = random.new(seed), draft = Draft(network, start, first_penalty * scale, move_cost)
-  var best = Found { score: draft.score(), times: start }
+  var best = Found { score: Score.of(draft), times: start }
   if holds_windows { draft.hold_windows() }
   for sweep in 0..sweeps {
     cooled = (last_temperature / first_temperature).pow(F64(sweep + 1) / F64(sweeps))
@@ -87,7 +88,7 @@ fn anneal(network: Network, start: [Times], sweeps: Sweeps, today: Today, seed: 
       draft.shift(group, draw_shift(prices, scale * first_temperature * cooled, edit rng))
     }
 
-    score = draft.score()
+    score = Score.of(draft)
     if score < best.score { best = Found { score, times: draft.times } }
     draft.raise_penalties(penalty_growth.pow(1.0 / F64(sweeps)))
   }

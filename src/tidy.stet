@@ -4,6 +4,7 @@ import ./hour
 import ./moves { MoveCost }
 import ./network { CallId, Line, Network }
 import ./parts
+import ./scoring { Score }
 import ./timetable { Times }
 
 // A part of the network that has a fault is left as it was found.
@@ -15,13 +16,13 @@ pub fn tidied(
 ) -> List<Times> {
   var draft = Draft(network, found, prohibitive, move_cost)
   for part in parts.among(draft, network.lines) {
-    if draft.score_of(part).broken_minutes > 0 { continue }
+    if Score.of_lines(draft, part).broken_minutes > 0 { continue }
 
     // Once some lines have gone back, a move that was made for their sake may no longer pay.
     loop {
-      before = draft.score_of(part)
+      before = Score.of_lines(draft, part)
       tidy_once(edit draft, part, old_times)
-      if move_cost == 0 or draft.score_of(part) >= before { break }
+      if move_cost == 0 or Score.of_lines(draft, part) >= before { break }
     }
   }
 
@@ -101,9 +102,9 @@ fn restore_start(edit draft: Draft, line: Line, old_start: Int) {
 // Gives these lines all of their old minutes, if that's valid and adds no cost.
 fn put_lines_back(edit draft: Draft, lines: [Line], old_times: [Times]) {
   current = copy draft.times
-  score = draft.score_of(lines)
+  score = Score.of_lines(draft, lines)
   draft.retime(lines, old_times)
-  if draft.score_of(lines) > score { draft.retime(lines, current) }
+  if Score.of_lines(draft, lines) > score { draft.retime(lines, current) }
 }
 
 // Gives each row of a line's departures today's minutes, if that's valid and adds no cost.
@@ -156,9 +157,9 @@ fn drive(network: Network, line: Line, leaves_at: fn(CallId) -> Int) -> List<Tim
 // Gives a line these times, if that's valid and adds no cost and no moves. Returns whether it did.
 fn try_train(edit draft: Draft, line: Line, train: [Times]) -> Bool {
   current = copy draft.times[line.first..=line.last]
-  before = draft.score_of([line])
+  before = Score.of_lines(draft, [line])
   draft.set_train(line, train)
-  after = draft.score_of([line])
+  after = Score.of_lines(draft, [line])
   if after <= before and after.moved <= before.moved { return true }
 
   draft.set_train(line, current)
