@@ -52,7 +52,7 @@ pub fn around(seed: Leg, draft: Draft, can_move: [Bool], edit rng: Rng) -> List<
 }
 
 fn segment_around(leg: Leg, draft: Draft, shape: Shape, edit rng: Rng) -> Segment {
-  line = draft.network.lines[draft.network.calls[leg].line]
+  line = draft.network.line_of(leg)
   var from = leg, to = leg + 1
   while from > line.first {
     if can_change(draft, from, shape.is_later) and rng.chance(shape.cut_chance) { break }

@@ -50,6 +50,8 @@ pub data Connection {
   protected_within: Minute?,  // if it's protected, the longest time from arrival to departure
 }
 
+pub fn Network.line_of(self, call: CallId) -> read Line { @lines[@calls[call].line] }
+
 pub fn Network.line_name(self, call: CallId) -> Str { @lines[@calls[call].line].name }
 
 // Any other line is new.

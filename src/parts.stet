@@ -1,7 +1,7 @@
 // The parts of a network that connections and single tracks tie together. No rule and no cost
 // reaches from one part to another, so each is judged alone.
 import graph { UnionFind }
-import ./draft { Draft, prohibitive }
+import ./draft { Draft }
 import ./moves { MoveCost }
 import ./network { Line, Network }
 import ./scoring { Score }
@@ -30,7 +30,7 @@ pub fn among(draft: Draft, lines: [Line]) -> List<List<Line>> {
 
 // Gives each part its times from the timetable that's best for it, and the first on a tie.
 pub fn best_of(network: Network, timetables: [List<Times>], move_cost: MoveCost) -> List<Times> {
-  var draft = Draft(network, timetables[0], prohibitive, move_cost)
+  var draft = Draft(network, timetables[0], move_cost)
   for part in among(draft, network.lines) {
     scores = timetables.map(times => {
       draft.retime(part, times)

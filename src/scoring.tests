@@ -4,7 +4,7 @@ test "a draft has no broken minutes exactly when it's valid" (seed: u32, pick: u
   count = each(2, 3)
   railway = railways.any_railway(seed, valley_lines: count, tangle_lines: 2 * count)
   network = railways.with_or_without_windows(seed, railway)
-  draft = Draft(network, railways.any_times(pick, network), 1.0)
+  draft = Draft(network, railways.any_times(pick, network))
   expect (Score.of(draft).broken_minutes == 0)
     == (timetable.Timetable.checked(network, draft.times) is not none)
 }
@@ -13,7 +13,7 @@ test "a line's share of the score has all that its times change" (seed: u32, pic
   railway = railways.any_railway(seed, valley_lines: 3, tangle_lines: 6)
   drawn = railways.with_or_without_windows(seed, railway)
   network = railways.with_today(seed, drawn, railways.any_times(seed, drawn), chance: 0.7)
-  var draft = Draft(network, railways.any_times(pick, network), 1.0, 37)
+  var draft = Draft(network, railways.any_times(pick, network), 37)
   expect Score.of(draft).cost == moves.cost(network, draft.today, draft.times, 37)
   expect Score.of_lines(draft, network.lines) == Score.of(draft)
 

@@ -2,16 +2,18 @@
 // trusted. Its seeds and its amount of work are fixed, so a network always gets the same answer.
 import parallel
 import random { Rng }
-import ./draft { Draft, Prices }
+import ./draft { Draft }
 import ./groups
 import ./moves { MoveCost }
 import ./network { Network }
 import ./parts
 import ./pins
+import ./pricing { Pricer, Prices }
 import ./scoring { Score }
 import ./tidy
 import ./ties { Leg }
 import ./timetable { Times }
+import ./windows
 
 // A sweep tries one group around every leg.
 pub type Sweeps = Int where it >= 1
@@ -77,20 +79,25 @@ fn anneal(network: Network, start: [Times], sweeps: Sweeps, today: Today, seed: 
   moves_today = today is not :held and network.lines.any(line => network.runs_today(line))
   Schedule { first_temperature, first_penalty, penalty_growth, holds_windows } =
     schedule(network, moves_today, F64(move_cost) / scale, seed)
-  var rng = random.new(seed), draft = Draft(network, start, first_penalty * scale, move_cost)
+  var rng = random.new(seed), draft = Draft(network, start, move_cost)
+  var pricer = Pricer(draft, first_penalty * scale)
   var best = Found { score: Score.of(draft), times: start }
-  if holds_windows { draft.hold_windows() }
+  if holds_windows {
+    draft.retime(network.lines, windows.fitted(network, start))
+    pricer.hold_windows(draft)
+  }
+
   for sweep in 0..sweeps {
     cooled = (last_temperature / first_temperature).pow(F64(sweep + 1) / F64(sweeps))
     for leg in legs {
       group = groups.around(leg, draft, can_move, edit rng)
-      prices = draft.prices(group)
+      prices = pricer.prices(draft, group)
       draft.shift(group, draw_shift(prices, scale * first_temperature * cooled, edit rng))
     }
 
     score = Score.of(draft)
     if score < best.score { best = Found { score, times: draft.times } }
-    draft.raise_penalties(penalty_growth.pow(1.0 / F64(sweeps)))
+    pricer.raise_penalties(draft, penalty_growth.pow(1.0 / F64(sweeps)))
   }
 
   best

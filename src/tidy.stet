@@ -1,9 +1,10 @@
 // Takes out the changes that a random search leaves behind, and that gain nothing.
-import ./draft { Draft, Segment, prohibitive }
+import ./draft { Draft, Segment }
 import ./hour
 import ./moves { MoveCost }
 import ./network { CallId, Line, Network }
 import ./parts
+import ./pricing { Pricer, prohibitive }
 import ./scoring { Score }
 import ./timetable { Times }
 
@@ -14,14 +15,14 @@ pub fn tidied(
   old_times: [Times],
   move_cost: MoveCost = 0,
 ) -> List<Times> {
-  var draft = Draft(network, found, prohibitive, move_cost)
+  var draft = Draft(network, found, move_cost), pricer = Pricer(draft, prohibitive)
   for part in parts.among(draft, network.lines) {
     if Score.of_lines(draft, part).broken_minutes > 0 { continue }
 
     // Once some lines have gone back, a move that was made for their sake may no longer pay.
     loop {
       before = Score.of_lines(draft, part)
-      tidy_once(edit draft, part, old_times)
+      tidy_once(edit draft, edit pricer, part, old_times)
       if move_cost == 0 or Score.of_lines(draft, part) >= before { break }
     }
   }
@@ -29,11 +30,11 @@ pub fn tidied(
   draft.times
 }
 
-fn tidy_once(edit draft: Draft, part: [Line], old_times: [Times]) {
-  while settle(edit draft, part) {}
-  realign(edit draft, part, old_times)
+fn tidy_once(edit draft: Draft, edit pricer: Pricer, part: [Line], old_times: [Times]) {
+  while settle(edit draft, edit pricer, part) {}
+  realign(edit draft, edit pricer, part, old_times)
   for line in part.filter(line => not draft.network.runs_today(line)) {
-    restore_start(edit draft, line, old_times[line.first].departure)
+    restore_start(edit draft, edit pricer, line, old_times[line.first].departure)
   }
 
   // Bringing departures back can free their part to turn, which moves them again. That has to end,
@@ -41,7 +42,7 @@ fn tidy_once(edit draft: Draft, part: [Line], old_times: [Times]) {
   // undo neither. Each of those leaves fewer moves, or as many and a line nearer to its old times.
   running = part.filter(line => draft.network.runs_today(line))
   loop {
-    realign(edit draft, part, old_times)
+    realign(edit draft, edit pricer, part, old_times)
     before = copy draft.times
     for line in running {
       put_rows_back(edit draft, line, old_times)
@@ -65,10 +66,10 @@ fn has_changed(line: Line, times: [Times], old_times: [Times]) -> Bool {
 
 // Gives each line, and its parts before and after each stop, their cheapest shifts. Returns whether
 // anything moved.
-fn settle(edit draft: Draft, part: [Line]) -> Bool {
+fn settle(edit draft: Draft, edit pricer: Pricer, part: [Line]) -> Bool {
   var has_moved = false
   for segment in part.flat_map(heads_and_tails) {
-    prices = draft.prices([segment])
+    prices = pricer.prices(draft, [segment])
     best = prices.cheapest()
     if prices.cost_of(best) < prices.cost_of(0) {
       draft.shift([segment], best)
@@ -92,8 +93,8 @@ fn heads_and_tails(line: Line) -> List<Segment> {
 fn whole(line: Line) -> Segment { Segment { from: line.first, to: line.last } }
 
 // Moves a new line back to its old start, if that costs nothing.
-fn restore_start(edit draft: Draft, line: Line, old_start: Int) {
-  prices = draft.prices([whole(line)])
+fn restore_start(edit draft: Draft, edit pricer: Pricer, line: Line, old_start: Int) {
+  prices = pricer.prices(draft, [whole(line)])
   earliest_start = draft.times[line.first].departure + prices.earliest
   minutes = prices.earliest + hour.wait(earliest_start, old_start)
   if prices.cost_of(minutes) <= prices.cost_of(0) { draft.shift([whole(line)], minutes) }
@@ -169,12 +170,12 @@ fn try_train(edit draft: Draft, line: Line, train: [Times]) -> Bool {
 // Lines that are tied to each other can go around the hour together with no more wait. Of the
 // cheapest turns that keep their windows, this makes the one that starts their lead nearest to its
 // old start.
-fn realign(edit draft: Draft, part: [Line], old_times: [Times]) {
+fn realign(edit draft: Draft, edit pricer: Pricer, part: [Line], old_times: [Times]) {
   lead = part.min_by(line => (not draft.network.runs_today(line), -line.passengers))
     else panic("no part is empty")
   to_old_start = old_times[lead.first].departure - draft.times[lead.first].departure
   group = part.map(whole)
-  prices = draft.prices(group)
+  prices = pricer.prices(draft, group)
   late_by = nearest_first.min_by(
     late => prices.costs[hour.wait(prices.earliest, to_old_start + late)]
   ) else panic("there are 60 ways")

@@ -1,4 +1,5 @@
 import random
+import ./network { Network }
 import ./network_file
 import ./railways
 import ./scoring { Score }
@@ -15,23 +16,26 @@ fn any_group(seed: u32, network: Network) -> List<Segment> {
   group
 }
 
+const penalty = 500
+
 // Works the cost out afresh, from the whole timetable.
-fn Draft.plain_cost(self) -> F64 {
-  score = Score.of(self)
+fn plain_cost(draft: Draft) -> F64 {
+  score = Score.of(draft)
   var stretched = 0
-  for call in 0..@times.size { stretched += @stretch_used(call) }
-  cost = F64(score.cost + 500 * score.broken_minutes)
-  if @move_cost == 0 { return cost + F64(stretched) / 1024.0 }
+  for call in 0..draft.times.size { stretched += draft.stretch_used(call) }
+  cost = F64(score.cost + penalty * score.broken_minutes)
+  if draft.move_cost == 0 { return cost + F64(stretched) / 1024.0 }
   cost + F64(score.moved) / 1024.0 + F64(stretched) / 65536.0
 }
 
 fn expect_each_shift_costs_its_price(edit draft: Draft, group: [Segment]) {
-  prices = draft.prices(group)
-  before = draft.plain_cost()
+  var pricer = Pricer(draft, F64(penalty))
+  prices = pricer.prices(draft, group)
+  before = plain_cost(draft)
   for at, cost in prices.costs {
     draft.shift(group, prices.earliest + at)
     expect timetable.is_drivable(draft.network, draft.times)
-    expect draft.plain_cost() - before == cost - prices.cost_of(0)
+    expect plain_cost(draft) - before == cost - prices.cost_of(0)
     draft.shift(group, -(prices.earliest + at))
   }
 }
@@ -42,16 +46,17 @@ test "each priced shift can be driven, and costs what it was priced at" (seed: u
   times = railways.any_times(pick, drawn)
   today = if pick % 2 == 0 { copy times } else { railways.any_times(seed, drawn) }
   network = railways.with_today(seed, drawn, today, chance: 0.7)
-  var draft = Draft(network, times, 500.0, each(0, 37))
+  var draft = Draft(network, times, each(0, 37))
   expect_each_shift_costs_its_price(edit draft, any_group(pick, network))
 }
 
 test "a whole line can go to any minute, and its tail as far as the stop stretches" {
   network = railways.valley(1, 2)
-  var draft = Draft(network, timetable.from_starts(network, [0, 0]), 1.0)
-  expect draft.prices([Segment { from: 0, to: 6 }]).costs.size == 60
+  draft = Draft(network, timetable.from_starts(network, [0, 0]))
+  var pricer = Pricer(draft, 1.0)
+  expect pricer.prices(draft, [Segment { from: 0, to: 6 }]).costs.size == 60
   for from in 1..6 {
-    prices = draft.prices([Segment { from, to: 6 }])
+    prices = pricer.prices(draft, [Segment { from, to: 6 }])
     expect prices.earliest == 0 and prices.costs.size == network.calls[from].stretch + 1
   }
 }
@@ -71,7 +76,7 @@ test "a run between two halts is priced for the order at them" (pick: u32) {
         {"at": "H2", "run": 9, "stretch": 40, "aboard": 4},
         {"at": "B", "run": 9}]}]}
     `)
-  var draft = Draft(network, railways.any_times(pick, network), 500.0)
+  var draft = Draft(network, railways.any_times(pick, network))
   from = each(1, 5)
   expect_each_shift_costs_its_price(edit draft, [Segment { from, to: from + 1 }])
 }
