@@ -12,19 +12,24 @@ pub data Segment { from: CallId, to: CallId }
 pub type Draft {
   pub readonly network: read Network,
   pub readonly times: List<Times>,
+  pub readonly old_times: [Times],  // today's, for the lines that run today
   pub readonly move_cost: MoveCost,
-  pub readonly today: List<Times>,  // only of use for the lines that run today
   pub readonly ties: List<Tie>,
   pub readonly links: List<List<Link>>,  // by leg
 }
 
-pub fn Draft.new(network: Network, take times: List<Times>, move_cost: MoveCost = 0) -> Draft {
+pub fn Draft.new(
+  network: Network,
+  take times: List<Times>,
+  old_times: [Times],
+  move_cost: MoveCost = 0,
+) -> Draft {
   all_ties = ties.all_of(network)
   Draft {
     network,
     times,
+    old_times,
     move_cost,
-    today: timetable.from_zero(network),
     links: ties.links_by_leg(all_ties, network),
     ties: all_ties,
   }

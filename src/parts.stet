@@ -29,8 +29,13 @@ pub fn among(draft: Draft, lines: [Line]) -> List<List<Line>> {
 }
 
 // Gives each part its times from the timetable that's best for it, and the first on a tie.
-pub fn best_of(network: Network, timetables: [List<Times>], move_cost: MoveCost) -> List<Times> {
-  var draft = Draft(network, timetables[0], move_cost)
+pub fn best_of(
+  network: Network,
+  timetables: [List<Times>],
+  old_times: [Times],
+  move_cost: MoveCost,
+) -> List<Times> {
+  var draft = Draft(network, timetables[0], old_times, move_cost)
   for part in among(draft, network.lines) {
     scores = timetables.map(times => {
       draft.retime(part, times)

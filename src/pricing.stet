@@ -109,7 +109,7 @@ fn add_move_costs(edit prices: Prices, draft: Draft, group: [Segment]) {
   for segment in group {
     if not draft.network.runs_today(draft.network.line_of(segment.from)) { continue }
     for leg in segment.from..segment.to {
-      at = hour.wait(draft.times[leg].departure + prices.earliest, draft.today[leg].departure)
+      at = hour.wait(draft.times[leg].departure + prices.earliest, draft.old_times[leg].departure)
       if at < prices.costs.size { prices.costs[at] -= F64(draft.move_cost) + trifle }
     }
   }

@@ -46,13 +46,14 @@ test "each priced shift can be driven, and costs what it was priced at" (seed: u
   times = railways.any_times(pick, drawn)
   today = if pick % 2 == 0 { copy times } else { railways.any_times(seed, drawn) }
   network = railways.with_today(seed, drawn, today, chance: 0.7)
-  var draft = Draft(network, times, each(0, 37))
+  var draft = Draft(network, times, timetable.from_zero(network), each(0, 37))
   expect_each_shift_costs_its_price(edit draft, any_group(pick, network))
 }
 
 test "a whole line can go to any minute, and its tail as far as the stop stretches" {
   network = railways.valley(1, 2)
-  draft = Draft(network, timetable.from_starts(network, [0, 0]))
+  times = timetable.from_starts(network, [0, 0])
+  draft = Draft(network, times, old_times: times)
   var pricer = Pricer(draft, 1.0)
   expect pricer.prices(draft, [Segment { from: 0, to: 6 }]).costs.size == 60
   for from in 1..6 {
@@ -76,7 +77,7 @@ test "a run between two halts is priced for the order at them" (pick: u32) {
         {"at": "H2", "run": 9, "stretch": 40, "aboard": 4},
         {"at": "B", "run": 9}]}]}
     `)
-  var draft = Draft(network, railways.any_times(pick, network))
+  var draft = Draft(network, railways.any_times(pick, network), timetable.from_zero(network))
   from = each(1, 5)
   expect_each_shift_costs_its_price(edit draft, [Segment { from, to: from + 1 }])
 }

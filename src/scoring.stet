@@ -43,7 +43,7 @@ fn Score.add_tie(edit self, tie: Tie, times: [Times]) {
 
 fn Score.add_line(edit self, line: Line, draft: Draft) {
   for call in line.first..line.last {
-    moved = Int(moves.has_moved(draft.network, draft.today, draft.times, call))
+    moved = Int(moves.has_moved(draft.network, draft.old_times, draft.times, call))
     @cost += draft.network.calls[call].aboard * draft.stretch_used(call) + draft.move_cost * moved
     @moved += moved
   }

@@ -54,15 +54,20 @@ pub fn improve(
 ) -> List<Times> {
   pinned = pins.pinned(network) else {
     found = search(network, start, effort, :priced(move_cost))
-    return parts.best_of(network, [start, found], move_cost)
+    return parts.best_of(network, [start, found], start, move_cost)
   }
 
   // A file that pins today's trains gets just this, so it can't do better than one that doesn't.
-  held = parts.best_of(pinned, [start, search(pinned, start, effort, :held)], 0)
+  held = parts.best_of(pinned, [start, search(pinned, start, effort, :held)], start, 0)
   if pins.has_every_pin(network) { return held }
 
   found = search(network, start, effort, :priced(move_cost))
-  parts.best_of(network, [held, found, tidy.tidied(network, held, start, move_cost)], move_cost)
+  parts.best_of(
+    network,
+    [held, found, tidy.tidied(network, held, start, move_cost)],
+    start,
+    move_cost,
+  )
 }
 
 fn search(network: Network, start: [Times], effort: Effort, today: Today) -> List<Times> {
@@ -79,7 +84,7 @@ fn anneal(network: Network, start: [Times], sweeps: Sweeps, today: Today, seed: 
   moves_today = today is not :held and network.lines.any(line => network.runs_today(line))
   Schedule { first_temperature, first_penalty, penalty_growth, holds_windows } =
     schedule(network, moves_today, F64(move_cost) / scale, seed)
-  var rng = random.new(seed), draft = Draft(network, start, move_cost)
+  var rng = random.new(seed), draft = Draft(network, start, start, move_cost)
   var pricer = Pricer(draft, first_penalty * scale)
   var best = Found { score: Score.of(draft), times: start }
   if holds_windows {

@@ -15,7 +15,7 @@ pub fn tidied(
   old_times: [Times],
   move_cost: MoveCost = 0,
 ) -> List<Times> {
-  var draft = Draft(network, found, move_cost), pricer = Pricer(draft, prohibitive)
+  var draft = Draft(network, found, old_times, move_cost), pricer = Pricer(draft, prohibitive)
   for part in parts.among(draft, network.lines) {
     if Score.of_lines(draft, part).broken_minutes > 0 { continue }
 

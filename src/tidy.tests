@@ -271,7 +271,7 @@ test "no line's first or last few moved departures could go back at no cost" (se
   times = tidied(network, found, old_times, move_cost)
   for segment in network.lines.flat_map(heads_and_tails) {
     for minutes in -29..=30 {
-      var draft = Draft(network, times)
+      var draft = Draft(network, times, old_times)
       draft.shift([segment], minutes)
       if paid(network, draft.times, old_times, 1) < paid(network, times, old_times, 1) {
         expect Timetable.checked(network, draft.times) is none
