@@ -2,11 +2,12 @@
 import ./draft { Draft, Segment }
 import ./hour
 import ./moves { MoveCost }
-import ./network { CallId, Line, Network }
+import ./network { Line, Network }
 import ./parts
 import ./pricing { Pricer, prohibitive }
 import ./scoring { Score }
 import ./timetable { Times }
+import ./trains
 
 // A part of the network that has a fault is left as it was found.
 pub fn tidied(
@@ -117,13 +118,21 @@ fn put_rows_back(edit draft: Draft, line: Line, old_times: [Times]) {
         continue
       }
 
-      train = drive(draft.network, line, id => {
-        if first <= id <= last { old_times[id].departure } else { draft.times[id].departure }
-      }) else continue
-
+      train = train_with_row_back(draft, line, Segment { from: first, to: last + 1 }) else continue
       _ = try_train(edit draft, line, train)
     }
   }
+}
+
+// The train that leaves at today's minutes in this row and as it does now elsewhere, if its stops
+// allow that.
+fn train_with_row_back(draft: Draft, line: Line, row: Segment) -> List<Times>? {
+  start = if row.from == line.first { draft.old_times[line.first] } else { draft.times[line.first] }
+  trains.drive(draft.network.calls[line.first..=line.last], start.departure, (at, ready) => {
+    id = line.first + at
+    wanted = if row.from <= id < row.to { draft.old_times[id] } else { draft.times[id] }
+    hour.wait(ready, wanted.departure)
+  })
 }
 
 // Shifts a whole line to start as near to today's minute as it can, with no more cost or moves.
@@ -138,21 +147,6 @@ fn start_nearer(edit draft: Draft, line: Line, old_start: Int) {
 
     if try_train(edit draft, line, train) { return }
   }
-}
-
-// The train that leaves each call at the given minute, unless that takes too long a stop.
-fn drive(network: Network, line: Line, leaves_at: fn(CallId) -> Int) -> List<Times>? {
-  var now = leaves_at(line.first), train = List<Times>()
-  for id in line.first..=line.last {
-    call = network.calls[id]
-    arrival = now + (call.run else 0)
-    stretch = if id == line.last { 0 } else { hour.wait(arrival + call.stop, leaves_at(id)) }
-    if stretch > call.stretch { return none }
-    now = arrival + call.stop + stretch
-    train.push(Times { arrival, departure: now })
-  }
-
-  train
 }
 
 // Gives a line these times, if that's valid and adds no cost and no moves. Returns whether it did.

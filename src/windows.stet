@@ -4,6 +4,7 @@
 import ./hour
 import ./network { Call, Network }
 import ./timetable { Times }
+import ./trains
 
 // A line that keeps its windows already, or that never can, stays as it is.
 pub fn fitted(network: Network, take times: List<Times>) -> List<Times> {
@@ -11,7 +12,7 @@ pub fn fitted(network: Network, take times: List<Times>) -> List<Times> {
     Set.of(timetable.missed_windows(network, times).map(missed => network.calls[missed.call].line))
   for id in missing {
     line = network.lines[id]
-    train = drive(network.calls[line.first..=line.last]) else continue
+    train = earliest_train(network.calls[line.first..=line.last]) else continue
     for at, time in train { times[line.first + at] = time }
   }
 
@@ -19,17 +20,12 @@ pub fn fitted(network: Network, take times: List<Times>) -> List<Times> {
 }
 
 // The earliest start that keeps a line's windows, and then the shortest stops that do.
-fn drive(calls: [Call]) -> List<Times>? {
+fn earliest_train(calls: [Call]) -> List<Times>? {
   can_leave = good_minutes(calls)
-  var now = try can_leave[0].find(true), train = List<Times>()
-  for at, call in calls {
-    arrival = now + (call.run else 0)
-    now = departure(call, arrival, can_leave[at])
+  trains.drive(calls, try can_leave[0].find(true), (at, ready) => {
+    shortest_stretch(calls[at], ready, can_leave[at])
       else panic("the call before left at a good minute")
-    train.push(Times { arrival, departure: now })
-  }
-
-  train
+  })
 }
 
 // For each call and each minute, whether leaving then can keep that window and all the later ones.
@@ -41,18 +37,17 @@ fn good_minutes(calls: [Call]) -> List<[Bool; 60]> {
     for minute in 0..60 {
       is_open = calls[at].window is not some(window) or window.missed_by(minute) == 0
       can_leave[at][minute] =
-        is_open and departure(next, minute + run, can_leave[at + 1]) is not none
+        is_open and shortest_stretch(next, minute + run + next.stop, can_leave[at + 1]) is not none
     }
   }
 
   can_leave
 }
 
-// The first good minute within the limits of the stop.
-fn departure(call: Call, arrival: Int, can_leave: [Bool; 60]) -> Int? {
-  earliest = arrival + call.stop
-  for time in earliest..=earliest + call.stretch {
-    if can_leave[hour.minute_of(time)] { return time }
+// From the end of the shortest stop to the first good minute, if the stop can stretch that far.
+fn shortest_stretch(call: Call, ready: Int, can_leave: [Bool; 60]) -> Int? {
+  for stretch in 0..=call.stretch {
+    if can_leave[hour.minute_of(ready + stretch)] { return stretch }
   }
 
   none
