@@ -35,7 +35,7 @@ fn tidy_once(edit draft: Draft, edit pricer: Pricer, part: [Line], old_times: [T
   while settle(edit draft, edit pricer, part) {}
   realign(edit draft, edit pricer, part, old_times)
   for line in part.filter(line => not draft.network.runs_today(line)) {
-    restore_start(edit draft, edit pricer, line, old_times[line.first].departure)
+    _ = try_start(edit draft, line, old_times[line.first].departure)
   }
 
   // Bringing departures back can free their part to turn, which moves them again. That has to end,
@@ -93,23 +93,12 @@ fn heads_and_tails(line: Line) -> List<Segment> {
 
 fn whole(line: Line) -> Segment { Segment { from: line.first, to: line.last } }
 
-// Moves a new line back to its old start, if that costs nothing.
-fn restore_start(edit draft: Draft, edit pricer: Pricer, line: Line, old_start: Int) {
-  prices = pricer.prices(draft, [whole(line)])
-  earliest_start = draft.times[line.first].departure + prices.earliest
-  minutes = prices.earliest + hour.wait(earliest_start, old_start)
-  if prices.cost_of(minutes) <= prices.cost_of(0) { draft.shift([whole(line)], minutes) }
-}
-
-// Gives these lines all of their old minutes, if that's valid and adds no cost.
+// Gives these lines all of their old minutes, if that's free.
 fn put_lines_back(edit draft: Draft, lines: [Line], old_times: [Times]) {
-  current = copy draft.times
-  score = Score.of_lines(draft, lines)
-  draft.retime(lines, old_times)
-  if Score.of_lines(draft, lines) > score { draft.retime(lines, current) }
+  _ = take_if_free(edit draft, lines, lines.map(line => copy old_times[line.first..=line.last]))
 }
 
-// Gives each row of a line's departures today's minutes, if that's valid and adds no cost.
+// Gives each row of a line's departures today's minutes, if that's free.
 fn put_rows_back(edit draft: Draft, line: Line, old_times: [Times]) {
   for first in line.first..line.last {
     for last in reverse first..line.last {
@@ -119,7 +108,7 @@ fn put_rows_back(edit draft: Draft, line: Line, old_times: [Times]) {
       }
 
       train = train_with_row_back(draft, line, Segment { from: first, to: last + 1 }) else continue
-      _ = try_train(edit draft, line, train)
+      _ = take_if_free(edit draft, [line], [train])
     }
   }
 }
@@ -135,29 +124,36 @@ fn train_with_row_back(draft: Draft, line: Line, row: Segment) -> List<Times>? {
   })
 }
 
-// Shifts a whole line to start as near to today's minute as it can, with no more cost or moves.
+// Shifts a whole line to start as near to today's minute as it can for free.
 fn start_nearer(edit draft: Draft, line: Line, old_start: Int) {
   for late in nearest_first {
-    minutes = hour.wait(draft.times[line.first].departure, old_start + late)
-    if minutes == 0 { return }
-
-    train = draft.times[line.first..=line.last].map(time => {
-      Times { arrival: time.arrival + minutes, departure: time.departure + minutes }
-    })
-
-    if try_train(edit draft, line, train) { return }
+    if try_start(edit draft, line, old_start + late) { return }
   }
 }
 
-// Gives a line these times, if that's valid and adds no cost and no moves. Returns whether it did.
-fn try_train(edit draft: Draft, line: Line, train: [Times]) -> Bool {
-  current = copy draft.times[line.first..=line.last]
-  before = Score.of_lines(draft, [line])
-  draft.set_train(line, train)
-  after = Score.of_lines(draft, [line])
+// Shifts a whole line to start at this minute, if that's free. Returns whether it now starts there.
+fn try_start(edit draft: Draft, line: Line, start: Int) -> Bool {
+  minutes = hour.wait(draft.times[line.first].departure, start)
+  if minutes == 0 { return true }
+
+  train = draft.times[line.first..=line.last].map(time => {
+    Times { arrival: time.arrival + minutes, departure: time.departure + minutes }
+  })
+
+  take_if_free(edit draft, [line], [train])
+}
+
+// Gives each of these lines its train, if the change is free: the timetable stays valid, costs no
+// more and has no more moved departures. Moves count apart from the cost, since a step towards the
+// old timetable mustn't buy a saving with new ones. Returns whether it made the change.
+fn take_if_free(edit draft: Draft, lines: [Line], proposed: [List<Times>]) -> Bool {
+  current = lines.map(line => copy draft.times[line.first..=line.last])
+  before = Score.of_lines(draft, lines)
+  for at, line in lines { draft.set_train(line, proposed[at]) }
+  after = Score.of_lines(draft, lines)
   if after <= before and after.moved <= before.moved { return true }
 
-  draft.set_train(line, current)
+  for at, line in lines { draft.set_train(line, current[at]) }
   false
 }
 
