@@ -43,6 +43,10 @@ pub fn Draft.stretch_left(self, call: CallId) -> Int {
   @network.calls[call].stretch - @stretch_used(call)
 }
 
+pub fn Draft.has_moved(self, call: CallId) -> Bool {
+  moves.has_moved(@network, @old_times, @times, call)
+}
+
 pub fn Draft.shift(edit self, group: [Segment], minutes: Int) {
   for segment in group {
     line = @network.line_of(segment.from)

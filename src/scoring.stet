@@ -1,6 +1,5 @@
 // Judges a draft, so that the search can tell which of two is better.
 import ./draft { Draft }
-import ./moves
 import ./network { Line }
 import ./ties { Tie }
 import ./timetable { Times }
@@ -43,7 +42,7 @@ fn Score.add_tie(edit self, tie: Tie, times: [Times]) {
 
 fn Score.add_line(edit self, line: Line, draft: Draft) {
   for call in line.first..line.last {
-    moved = Int(moves.has_moved(draft.network, draft.old_times, draft.times, call))
+    moved = Int(draft.has_moved(call))
     @cost += draft.network.calls[call].aboard * draft.stretch_used(call) + draft.move_cost * moved
     @moved += moved
   }

@@ -1,3 +1,4 @@
+import ./moves
 import ./railways
 
 test "a draft has no broken minutes exactly when it's valid" (seed: u32, pick: u32) {

@@ -18,67 +18,43 @@ pub fn tidied(
 ) -> List<Times> {
   var draft = Draft(network, found, old_times, move_cost), pricer = Pricer(draft, prohibitive)
   for part in parts.among(draft, network.lines) {
-    if Score.of_lines(draft, part).broken_minutes > 0 { continue }
-
-    // Once some lines have gone back, a move that was made for their sake may no longer pay.
-    loop {
-      before = Score.of_lines(draft, part)
-      tidy_once(edit draft, edit pricer, part, old_times)
-      if move_cost == 0 or Score.of_lines(draft, part) >= before { break }
-    }
+    if Score.of_lines(draft, part).broken_minutes == 0 { tidy_part(edit draft, edit pricer, part) }
   }
 
   draft.times
 }
 
-fn tidy_once(edit draft: Draft, edit pricer: Pricer, part: [Line], old_times: [Times]) {
-  while settle(edit draft, edit pricer, part) {}
-  realign(edit draft, edit pricer, part, old_times)
-  for line in part.filter(line => not draft.network.runs_today(line)) {
-    _ = try_start(edit draft, line, old_times[line.first].departure)
-  }
-
-  // Bringing departures back can free their part to turn, which moves them again. That has to end,
-  // since each turn lowers the cost or brings the lead nearer to its old start, and the other steps
-  // undo neither. Each of those leaves fewer moves, or as many and a line nearer to its old times.
-  running = part.filter(line => draft.network.runs_today(line))
+fn tidy_part(edit draft: Draft, edit pricer: Pricer, part: [Line]) {
   loop {
-    realign(edit draft, edit pricer, part, old_times)
-    before = copy draft.times
-    for line in running {
-      put_rows_back(edit draft, line, old_times)
-      start_nearer(edit draft, line, old_times[line.first].departure)
-    }
+    before = Score.of_lines(draft, part)
+    settle(edit draft, edit pricer, part)
+    restore_new_lines(edit draft, edit pricer, part)
+    restore_todays_lines(edit draft, edit pricer, part)
 
-    // Lines that changed together have to pay for themselves, whatever is saved elsewhere.
-    changed = part.filter(line => has_changed(line, draft.times, old_times))
-    for lines in parts.among(draft, changed) { put_lines_back(edit draft, lines, old_times) }
-    if draft.times == before { return }
+    // Once some lines have gone back, a move that was made for their sake may no longer pay its
+    // price, and settling again takes it out. With no price, settling doesn't see moves at all, so
+    // another round would only carry on the search for shorter waits.
+    if draft.move_cost == 0 or Score.of_lines(draft, part) >= before { return }
   }
 }
 
-fn has_changed(line: Line, times: [Times], old_times: [Times]) -> Bool {
-  for id in line.first..line.last {
-    if hour.wait(old_times[id].departure, times[id].departure) > 0 { return true }
-  }
-
-  false
-}
-
-// Gives each line, and its parts before and after each stop, their cheapest shifts. Returns whether
-// anything moved.
-fn settle(edit draft: Draft, edit pricer: Pricer, part: [Line]) -> Bool {
-  var has_moved = false
-  for segment in part.flat_map(heads_and_tails) {
-    prices = pricer.prices(draft, [segment])
-    best = prices.cheapest()
-    if prices.cost_of(best) < prices.cost_of(0) {
-      draft.shift([segment], best)
-      has_moved = true
+// Gives each line, and its parts before and after each stop, their cheapest shifts, until none of
+// them can save any more.
+fn settle(edit draft: Draft, edit pricer: Pricer, part: [Line]) {
+  segments = part.flat_map(heads_and_tails)
+  loop {
+    var has_saved = false
+    for segment in segments {
+      prices = pricer.prices(draft, [segment])
+      best = prices.cheapest()
+      if prices.cost_of(best) < prices.cost_of(0) {
+        draft.shift([segment], best)
+        has_saved = true
+      }
     }
-  }
 
-  has_moved
+    if not has_saved { return }
+  }
 }
 
 fn heads_and_tails(line: Line) -> List<Segment> {
@@ -93,19 +69,56 @@ fn heads_and_tails(line: Line) -> List<Segment> {
 
 fn whole(line: Line) -> Segment { Segment { from: line.first, to: line.last } }
 
-// Gives these lines all of their old minutes, if that's free.
-fn put_lines_back(edit draft: Draft, lines: [Line], old_times: [Times]) {
-  _ = take_if_free(edit draft, lines, lines.map(line => copy old_times[line.first..=line.last]))
+// Gives each new line its old start, if that's free. The search leaves a part anywhere around the
+// hour, so it's turned first. Otherwise the old starts would be tried against the wrong minutes.
+fn restore_new_lines(edit draft: Draft, edit pricer: Pricer, part: [Line]) {
+  realign(edit draft, edit pricer, part)
+  for line in part.filter(line => not draft.network.runs_today(line)) {
+    _ = try_start(edit draft, line, draft.old_times[line.first].departure)
+  }
+}
+
+// A line that goes back can free its part to turn further, which moves the others again, so the two
+// steps take turns. That has to end, since each turn lowers the cost or brings the lead nearer to
+// its old start, and going back undoes neither. It leaves fewer moves, or as many and a line nearer
+// to its old times.
+fn restore_todays_lines(edit draft: Draft, edit pricer: Pricer, part: [Line]) {
+  loop {
+    realign(edit draft, edit pricer, part)
+    before = copy draft.times
+    for line in part.filter(line => draft.network.runs_today(line)) {
+      put_rows_back(edit draft, line)
+      start_nearer(edit draft, line)
+    }
+
+    put_changed_lines_back(edit draft, part)
+    if draft.times == before { return }
+  }
+}
+
+// Lines that changed together have to pay for themselves, whatever is saved elsewhere. So each such
+// set, with any new lines in it, gets all of its old minutes if that's free.
+fn put_changed_lines_back(edit draft: Draft, part: [Line]) {
+  for lines in parts.among(draft, part.filter(line => not has_old_minutes(draft, line))) {
+    old_trains = lines.map(line => copy draft.old_times[line.first..=line.last])
+    _ = take_if_free(edit draft, lines, old_trains)
+  }
+}
+
+fn has_old_minutes(draft: Draft, line: Line) -> Bool {
+  for id in line.first..line.last {
+    if hour.wait(draft.old_times[id].departure, draft.times[id].departure) > 0 { return false }
+  }
+
+  true
 }
 
 // Gives each row of a line's departures today's minutes, if that's free.
-fn put_rows_back(edit draft: Draft, line: Line, old_times: [Times]) {
+fn put_rows_back(edit draft: Draft, line: Line) {
   for first in line.first..line.last {
     for last in reverse first..line.last {
       // Any other row comes to the same as a shorter one.
-      if not [first, last].all(id => moves.has_moved(draft.network, old_times, draft.times, id)) {
-        continue
-      }
+      if not draft.has_moved(first) or not draft.has_moved(last) { continue }
 
       train = train_with_row_back(draft, line, Segment { from: first, to: last + 1 }) else continue
       _ = take_if_free(edit draft, [line], [train])
@@ -125,9 +138,9 @@ fn train_with_row_back(draft: Draft, line: Line, row: Segment) -> List<Times>? {
 }
 
 // Shifts a whole line to start as near to today's minute as it can for free.
-fn start_nearer(edit draft: Draft, line: Line, old_start: Int) {
+fn start_nearer(edit draft: Draft, line: Line) {
   for late in nearest_first {
-    if try_start(edit draft, line, old_start + late) { return }
+    if try_start(edit draft, line, draft.old_times[line.first].departure + late) { return }
   }
 }
 
@@ -160,10 +173,10 @@ fn take_if_free(edit draft: Draft, lines: [Line], proposed: [List<Times>]) -> Bo
 // Lines that are tied to each other can go around the hour together with no more wait. Of the
 // cheapest turns that keep their windows, this makes the one that starts their lead nearest to its
 // old start.
-fn realign(edit draft: Draft, edit pricer: Pricer, part: [Line], old_times: [Times]) {
+fn realign(edit draft: Draft, edit pricer: Pricer, part: [Line]) {
   lead = part.min_by(line => (not draft.network.runs_today(line), -line.passengers))
     else panic("no part is empty")
-  to_old_start = old_times[lead.first].departure - draft.times[lead.first].departure
+  to_old_start = draft.old_times[lead.first].departure - draft.times[lead.first].departure
   group = part.map(whole)
   prices = pricer.prices(draft, group)
   late_by = nearest_first.min_by(
