@@ -7,7 +7,7 @@ import ./groups
 import ./moves { MoveCost }
 import ./network { Network }
 import ./parts
-import ./pins
+import ./scope { Scope, has_every_pin }
 import ./pricing { Pricer, Prices }
 import ./scoring { Score }
 import ./tidy
@@ -34,68 +34,66 @@ const last_temperature = 0.1
 // A shift that's dearer than the cheapest by this many temperatures is too unlikely to weigh.
 const negligible = 12.0
 
-// What a search may do with the lines that run today.
-type Today = held | priced(MoveCost)
-
-fn Today.move_cost(self) -> MoveCost {
-  if self is :priced(move_cost) { move_cost } else { 0 }
-}
-
 data Found { score: Score, times: List<Times> }
 
 // The best times that any run came across. They break some rule if no run found valid ones. Each
-// part of the network stays as it is at the start, unless it does better itself. If lines are new,
-// today's only move in a part that does better than with them held.
+// part of the network keeps its old times, unless it does better itself. If lines are new, today's
+// only move in a part that does better than with them held.
 pub fn improve(
   network: Network,
-  start: [Times],
+  old_times: [Times],
   effort: Effort,
   move_cost: MoveCost = 0,
 ) -> List<Times> {
-  pinned = pins.pinned(network) else {
-    found = search(network, start, effort, :priced(move_cost))
-    return parts.best_of(network, [start, found], start, move_cost)
-  }
+  held = with_todays_trains_held(network, old_times, effort)
 
   // A file that pins today's trains gets just this, so it can't do better than one that doesn't.
-  held = parts.best_of(pinned, [start, search(pinned, start, effort, :held)], start, 0)
-  if pins.has_every_pin(network) { return held }
+  if held is some(times) and has_every_pin(network) { return times }
 
-  found = search(network, start, effort, :priced(move_cost))
-  parts.best_of(
-    network,
-    [held, found, tidy.tidied(network, held, start, move_cost)],
-    start,
-    move_cost,
-  )
+  // The first candidate wins a tie, and it moves nothing.
+  found = search(Scope.all_lines(network, move_cost), old_times, effort)
+  var candidates: List<List<Times>> = [held else old_times, found]
+
+  // On crowded track, a search of all lines may end far worse than the held one, or with nothing
+  // valid. Tidying the held times without their pins still finds the single shifts that pay.
+  if held is some(times) {
+    candidates.push(tidy.tidied(network, times, old_times, move_cost))
+  }
+
+  parts.best_of(network, candidates, old_times, move_cost)
 }
 
-fn search(network: Network, start: [Times], effort: Effort, today: Today) -> List<Times> {
-  runs = parallel.filled_by(effort.runs, seed => anneal(network, start, effort.sweeps, today, seed))
+// This is none unless there are new lines to plan around today's.
+fn with_todays_trains_held(network: Network, old_times: [Times], effort: Effort) -> List<Times>? {
+  new_lines = try Scope.new_lines(network)
+  found = search(new_lines, old_times, effort)
+  parts.best_of(new_lines.network, [old_times, found], old_times, new_lines.move_cost)
+}
+
+fn search(scope: Scope, old_times: [Times], effort: Effort) -> List<Times> {
+  runs = parallel.filled_by(effort.runs, seed => anneal(scope, old_times, effort.sweeps, seed))
   best = runs.min_by(run => run.score) else panic("an Effort has at least one run")
-  tidy.tidied(network, best.times, start, today.move_cost())
+  tidy.tidied(scope.network, best.times, old_times, scope.move_cost)
 }
 
-fn anneal(network: Network, start: [Times], sweeps: Sweeps, today: Today, seed: Int) -> Found {
+fn anneal(scope: Scope, old_times: [Times], sweeps: Sweeps, seed: Int) -> Found {
+  network = scope.network
   scale = average_passengers(network)
-  move_cost = today.move_cost()
-  can_move = network.lines.map(line => today is not :held or not network.runs_today(line))
-  legs = all_legs(network).filter(leg => can_move[network.calls[leg].line])
-  moves_today = today is not :held and network.lines.any(line => network.runs_today(line))
+  legs = all_legs(network).filter(leg => scope.can_move[network.calls[leg].line])
   Schedule { first_temperature, first_penalty, penalty_growth, holds_windows } =
-    schedule(network, moves_today, F64(move_cost) / scale, seed)
-  var rng = random.new(seed), draft = Draft(network, start, start, move_cost)
+    schedule(network, scope.can_move_todays_lines(), F64(scope.move_cost) / scale, seed)
+  var rng = random.new(seed), draft = Draft(network, old_times, old_times, scope.move_cost)
   var pricer = Pricer(draft, first_penalty * scale)
-  var best = Found { score: Score.of(draft), times: start }
+  var best = Found { score: Score.of(draft), times: old_times }
   if holds_windows {
-    draft.retime(network.lines, windows.fitted(network, start))
+    draft.retime(network.lines, windows.fitted(network, old_times))
     pricer.hold_windows(draft)
   }
 
   for sweep in 0..sweeps {
     cooled = (last_temperature / first_temperature).pow(F64(sweep + 1) / F64(sweeps))
     for leg in legs {
-      group = groups.around(leg, draft, can_move, edit rng)
+      group = groups.around(leg, draft, scope.can_move, edit rng)
       prices = pricer.prices(draft, group)
       draft.shift(group, draw_shift(prices, scale * first_temperature * cooled, edit rng))
     }

@@ -1,11 +1,38 @@
-// Holds the lines that run today at their minutes, so that new lines can be planned around them.
+// What one search may move, and at what price. Holding today's trains is decided here alone.
 import ./hour { Window }
+import ./moves { MoveCost }
 import ./network { Network }
 import ./timetable
 
+pub type Scope {
+  pub readonly network: Network,
+  pub readonly can_move: List<Bool>,  // by line
+  pub readonly move_cost: MoveCost,
+}
+
+pub fn Scope.all_lines(network: Network, move_cost: MoveCost) -> Scope {
+  Scope { network, can_move: network.lines.map(_ => true), move_cost }
+}
+
+// Holds today's trains, so that new lines can be planned around them. The search wastes no time on
+// a line that can't move. Tidying and scoring only know the network's rules, so for them each of
+// today's departures is pinned. Nothing can move, so moves need no price.
+pub fn Scope.new_lines(network: Network) -> Scope? {
+  can_move = network.lines.map(line => not network.runs_today(line))
+  Scope { network: try pinned(network), can_move, move_cost: 0 }
+}
+
+pub fn Scope.can_move_todays_lines(self) -> Bool {
+  for id, line in @network.lines {
+    if @can_move[id] and @network.runs_today(line) { return true }
+  }
+
+  false
+}
+
 // The same railway, with each of today's departures pinned. It's none unless some lines are new,
 // some run today, and all of those leave within their windows.
-pub fn pinned(take network: Network) -> Network? {
+fn pinned(take network: Network) -> Network? {
   running = network.lines.filter(line => network.runs_today(line))
   if running.is_empty() or running.size == network.lines.size { return none }
 

@@ -23,6 +23,13 @@ test "each of today's departures is pinned, even if its call has no today" {
   expect network.calls.all(call => call.window?.first == call.window?.last)
 }
 
+test "only the new lines can move while today's are held, and all of them otherwise" {
+  network = network_file.parse(branch)
+  held = Scope.new_lines(network) else panic("S1 runs today, and New doesn't")
+  expect held.can_move == [false, true] and not held.can_move_todays_lines()
+  expect Scope.all_lines(network, 5).can_move_todays_lines()
+}
+
 test "nothing is pinned if a train misses its window, or all lines run today, or none does" {
   source = each(
     with_window(branch, `"aboard": 9`, "[9, 10]"),
