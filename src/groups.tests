@@ -1,9 +1,10 @@
 import ./network_file
+import ./old_timetable
 import ./railways
 
 test "a group has its seed, and one segment of each of its lines" (seed: u32, pick: u32) {
   network = railways.valley(seed, 6)
-  draft = Draft(network, railways.any_times(pick, network), timetable.from_zero(network))
+  draft = Draft(network, railways.any_times(pick, network), old_timetable.todays_times(network))
   var rng = random.new(pick)
   group = around(9, draft, [true; 6], edit rng)
   expect group[0].from <= 9 < group[0].to
@@ -25,7 +26,7 @@ test "a group follows a short change to a line that can move, and not a long one
       {"at": "B", "from": "In", "to": "Soon", "walk": 3, "passengers": 7},
       {"at": "B", "from": "In", "to": "Late", "walk": 3, "passengers": 7}]}
     `)
-  times = timetable.from_starts(network, [0, 13, 40])
+  times = old_timetable.from_starts(network, [0, 13, 40])
   draft = Draft(network, times, old_times: times)
   can_soon_move = each(true, false)
   var rng = random.new(1), seen = Set<Int>()

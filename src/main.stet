@@ -1,6 +1,7 @@
 // connections [--sweeps N] [--move-cost N] [NETWORK]
 //
-// Plans an hourly timetable, and prints it beside what the old C module would have made.
+// Plans an hourly timetable, and prints how it compares with the old one. That has today's lines as
+// they run, and any new lines where the old C module would place them.
 import cli
 import io
 import ./moves { MoveCost }

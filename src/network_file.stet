@@ -8,6 +8,7 @@ import ./entries {
 }
 import ./hour { Window, clock_face }
 import ./network { Call, CallId, Connection, Line, Network, SingleTrack }
+import ./old_timetable
 import ./passages { is_used }
 import ./timetable
 import ./tracks { Name }
@@ -149,7 +150,7 @@ fn add_line(edit network: Network, entry: LineEntry) {
 }
 
 fn check_today_is_drivable(network: Network) {
-  times = timetable.from_zero(network)
+  times = old_timetable.todays_times(network)
   for id, call in network.calls {
     if timetable.stretch_of(call, times[id]) <= call.stretch { continue }
     earliest = times[id].arrival + call.stop

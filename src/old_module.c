@@ -56,8 +56,8 @@ static takt_plan plan_of(Network network, TimesList times, bool are_new_lines_pl
   };
 }
 
-static IntList old_module_place(Network network, TimesList from_zero) {
-  takt_plan plan = plan_of(network, from_zero, false);
+static IntList old_module_place(Network network, TimesList todays_times) {
+  takt_plan plan = plan_of(network, todays_times, false);
   takt_place(&plan);
 
   IntList starts = {0};

@@ -1,13 +1,14 @@
 // The railway's C module, in legacy/. old_module.c answers the port by calling it.
 import ./hour { Minute }
 import ./network { Network }
-import ./timetable { Times, follows_starts, has_no_stretch, is_todays }
+import ./old_timetable { follows_starts, is_todays }
+import ./timetable { Times, has_no_stretch }
 
 pub port OldModule {
   // The minute at which each new line starts, when the busiest is placed first and none is
-  // revisited. `from_zero` has today's lines as they run, and each new line from minute 0.
-  place(network: Network, from_zero: [Times]) readonly -> List<Minute>
-    require from_zero.size == network.calls.size
+  // revisited. `todays_times` has today's lines as they run, and each new line from minute 0.
+  place(network: Network, todays_times: [Times]) readonly -> List<Minute>
+    require todays_times.size == network.calls.size
 
   // Passenger minutes an hour, spent waiting for an onward train.
   transfer_wait(network: Network, times: [Times]) readonly -> Int
@@ -23,9 +24,9 @@ pub port OldModule {
 pub fn old_times(network: Network) -> List<Times> {
   // C is asked once, about this network, and each new line starts when it says.
   claim OldModule.place.calls.size == 1
-  claim any OldModule.place(asked, from_zero) returned starts {
+  claim any OldModule.place(asked, todays_times) returned starts {
     asked == network
-      and follows_starts(network, network.lines.map(_ => 0), from_zero)
+      and follows_starts(network, network.lines.map(_ => 0), todays_times)
       and follows_starts(network, starts, result)
   }
 
@@ -36,13 +37,13 @@ pub fn old_times(network: Network) -> List<Times> {
     if is_todays(network, today) { result == today }
   }
 
-  starts = OldModule.place(network, timetable.from_zero(network))
-  times = timetable.from_starts(network, starts)
+  starts = OldModule.place(network, old_timetable.todays_times(network))
+  times = old_timetable.from_starts(network, starts)
   prove every today: List<Times> {
     if is_todays(network, today) { times == today }
   } by {
     if is_todays(network, today) {
-      timetable.follows_today(network, starts, times, today, times.size)
+      old_timetable.follows_today(network, starts, times, today, times.size)
     }
   }
 

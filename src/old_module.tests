@@ -1,5 +1,6 @@
 // These tests call the real C code.
 import ./network_file
+import ./old_timetable
 import ./railways
 
 const shuttle = `
@@ -83,7 +84,7 @@ test "a line isn't revisited when a later one would gain by it" {
   network = network_file.parse(triangle)
   expect railways.starts(network, old_times(network)) == [52, 0, 0]
   expect OldModule.transfer_wait(network, old_times(network)) == 3 * 40
-  expect OldModule.transfer_wait(network, timetable.from_starts(network, [12, 0, 20])) == 0
+  expect OldModule.transfer_wait(network, old_timetable.from_starts(network, [12, 0, 20])) == 0
 }
 
 // The old placement, as NOTES.md gives it. Each start is tried on the lines placed so far.
@@ -102,7 +103,7 @@ fn plain_starts(network: Network) -> List<Minute> {
     var costs = List<(Int, Int)>()
     for start in 0..60 {
       starts[id] = start
-      times = timetable.from_starts(network, starts)
+      times = old_timetable.from_starts(network, starts)
       costs.push(
         (timetable.meetings(placed, times).size, timetable.Wait.of(placed, times).changing)
       )

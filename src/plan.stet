@@ -2,6 +2,7 @@
 import ./moves { MoveCost, moved_count }
 import ./network { Network }
 import ./old_module { OldModule }
+import ./old_timetable
 import ./search { Effort }
 import ./timetable { Times, Timetable, Wait, is_valid, total_wait, wait_changing }
 
@@ -50,7 +51,7 @@ pub fn Plan.new(network: Network, effort: Effort, move_cost: MoveCost = 0) -> Pl
 
   // So does a valid timetable that runs today, and nobody is offered one with more waiting.
   claim every today: List<Times> {
-    if timetable.is_todays(network, today) and is_valid(network, today) {
+    if old_timetable.is_todays(network, today) and is_valid(network, today) {
       if succeeds {
         total_wait(network, result.chosen.times) <= total_wait(network, today)
       } else {

@@ -1,6 +1,7 @@
 import ./hour
 import ./network { Passage, SingleTrack }
 import ./network_file
+import ./old_timetable
 import ./plain
 import ./railways
 
@@ -35,8 +36,8 @@ const shuttle = `
 // Chooses between two starts for Back. It's valid from :10 to :50, and the earlier the better.
 fn chosen_start(source: Str, old_start: hour.Minute, proposed_start: hour.Minute) -> Int? {
   network = network_file.parse(source)
-  old_times = timetable.from_starts(network, [0, old_start])
-  plan = try choose(network, old_times, timetable.from_starts(network, [0, proposed_start]), 0)
+  old_times = old_timetable.from_starts(network, [0, old_start])
+  plan = try choose(network, old_times, old_timetable.from_starts(network, [0, proposed_start]), 0)
   plan.chosen.times[2].departure
 }
 
@@ -52,8 +53,8 @@ test "a proposal is taken only if it's valid, and beats a valid old timetable" {
 // Back starts at this minute today. Each minute sooner saves 8 of waiting.
 fn start_at_price(today: hour.Minute, proposed_start: hour.Minute, move_cost: MoveCost) -> Int? {
   network = network_file.parse(shuttle.replace(`{"at": "B"}`, `{"at": "B", "today": ` + "{today}}"))
-  old_times = timetable.from_zero(network)
-  proposed = timetable.from_starts(network_file.parse(shuttle), [0, proposed_start])
+  old_times = old_timetable.todays_times(network)
+  proposed = old_timetable.from_starts(network_file.parse(shuttle), [0, proposed_start])
   plan = try choose(network, old_times, proposed, move_cost)
   plan.chosen.times[2].departure
 }
@@ -89,7 +90,7 @@ test "a valid timetable of today's is never lost, or made worse" (seed: u32, pic
   fitted = railways.with_windows(pick, railways.fitted_to(drawn, today), today)
   network = railways.with_today(pick, fitted, today, chance: 1.0)
   plan = Plan(network, Effort { runs: 2, sweeps: each(1, 10) })
-  claim timetable.is_todays(network, plan.old_times)
+  claim old_timetable.is_todays(network, plan.old_times)
   expect Wait.of(network, plan.chosen.times).total() <= Wait.of(network, today).total()
 }
 
@@ -135,7 +136,7 @@ test "a part with no old fault only changes if its own cost falls" (seed: u32, p
 
 // As a planner would write it, with a window of one minute on each departure that runs today.
 fn with_pins(take network: Network) -> Network {
-  today = timetable.from_zero(network)
+  today = old_timetable.todays_times(network)
   for line in copy network.lines {
     if network.calls[line.first].today is none { continue }
     for id in line.first..line.last {

@@ -1,6 +1,7 @@
 import random
 import ./network { Network }
 import ./network_file
+import ./old_timetable
 import ./railways
 import ./scoring { Score }
 
@@ -46,13 +47,13 @@ test "each priced shift can be driven, and costs what it was priced at" (seed: u
   times = railways.any_times(pick, drawn)
   today = if pick % 2 == 0 { copy times } else { railways.any_times(seed, drawn) }
   network = railways.with_today(seed, drawn, today, chance: 0.7)
-  var draft = Draft(network, times, timetable.from_zero(network), each(0, 37))
+  var draft = Draft(network, times, old_timetable.todays_times(network), each(0, 37))
   expect_each_shift_costs_its_price(edit draft, any_group(pick, network))
 }
 
 test "a whole line can go to any minute, and its tail as far as the stop stretches" {
   network = railways.valley(1, 2)
-  times = timetable.from_starts(network, [0, 0])
+  times = old_timetable.from_starts(network, [0, 0])
   draft = Draft(network, times, old_times: times)
   var pricer = Pricer(draft, 1.0)
   expect pricer.prices(draft, [Segment { from: 0, to: 6 }]).costs.size == 60
@@ -77,7 +78,7 @@ test "a run between two halts is priced for the order at them" (pick: u32) {
         {"at": "H2", "run": 9, "stretch": 40, "aboard": 4},
         {"at": "B", "run": 9}]}]}
     `)
-  var draft = Draft(network, railways.any_times(pick, network), timetable.from_zero(network))
+  var draft = Draft(network, railways.any_times(pick, network), old_timetable.todays_times(network))
   from = each(1, 5)
   expect_each_shift_costs_its_price(edit draft, [Segment { from, to: from + 1 }])
 }

@@ -1,4 +1,5 @@
 import ./network_file
+import ./old_timetable
 import ./railways
 import ./search { Effort }
 
@@ -31,7 +32,7 @@ test "faults are listed by kind, and a pair that loses its order is named in the
     "connections": [{"at": "B", "from": "Slow", "to": "Back", "walk": 0, "passengers": 1,
       "protected": true, "within": 5}]}
     `)
-  expect faults(network, timetable.from_starts(network, [2, 0, 5, 15])).lines() == [
+  expect faults(network, old_timetable.from_starts(network, [2, 0, 5, 15])).lines() == [
     "  Back and Slow conflict on single track B - A",
     "  Fast and Slow don't keep their order on single track B - A",
     "  Slow and Local don't keep their order on single track B - A",
@@ -52,7 +53,7 @@ test "missed windows come last, in the file's order" {
     "connections": [{"at": "C", "from": "Up", "to": "Down", "walk": 0, "passengers": 1,
       "protected": true, "within": 5}]}
     `)
-  expect faults(network, timetable.from_starts(network, [50, 0])).lines() == [
+  expect faults(network, old_timetable.from_starts(network, [50, 0])).lines() == [
     "  the protected connection from Up to Down at C is broken",
     "  Up leaves A at :50, outside its window :07 to :07",
     "  Up leaves B at :12, outside its window :55 to :05",

@@ -2,6 +2,7 @@
 import ./hour { Window }
 import ./moves { MoveCost }
 import ./network { Network }
+import ./old_timetable
 import ./timetable
 
 pub type Scope {
@@ -36,7 +37,7 @@ fn pinned(take network: Network) -> Network? {
   running = network.lines.filter(line => network.runs_today(line))
   if running.is_empty() or running.size == network.lines.size { return none }
 
-  today = timetable.from_zero(network)
+  today = old_timetable.todays_times(network)
   for line in running {
     for id in line.first..line.last {
       minute = hour.minute_of(today[id].departure)

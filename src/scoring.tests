@@ -1,11 +1,12 @@
 import ./moves
+import ./old_timetable
 import ./railways
 
 test "a draft has no broken minutes exactly when it's valid" (seed: u32, pick: u32) {
   count = each(2, 3)
   railway = railways.any_railway(seed, valley_lines: count, tangle_lines: 2 * count)
   network = railways.with_or_without_windows(seed, railway)
-  draft = Draft(network, railways.any_times(pick, network), timetable.from_zero(network))
+  draft = Draft(network, railways.any_times(pick, network), old_timetable.todays_times(network))
   expect (Score.of(draft).broken_minutes == 0)
     == (timetable.Timetable.checked(network, draft.times) is not none)
 }
@@ -14,7 +15,7 @@ test "a line's share of the score has all that its times change" (seed: u32, pic
   railway = railways.any_railway(seed, valley_lines: 3, tangle_lines: 6)
   drawn = railways.with_or_without_windows(seed, railway)
   network = railways.with_today(seed, drawn, railways.any_times(seed, drawn), chance: 0.7)
-  old_times = timetable.from_zero(network)
+  old_times = old_timetable.todays_times(network)
   var draft = Draft(network, railways.any_times(pick, network), old_times, 37)
   expect Score.of(draft).cost == moves.cost(network, old_times, draft.times, 37)
   expect Score.of_lines(draft, network.lines) == Score.of(draft)

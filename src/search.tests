@@ -1,4 +1,5 @@
 import ./old_module
+import ./old_timetable
 import ./railways
 import ./timetable { Timetable, Wait }
 
@@ -24,7 +25,7 @@ fn least_wait_unstretched(network: Network) -> Int? {
   var waits = List<Int>()
   for second in 0..60 {
     for third in 0..60 {
-      times = timetable.from_starts(network, [0, second, third])
+      times = old_timetable.from_starts(network, [0, second, third])
       if wait_if_valid(network, times) is some(wait) { waits.push(wait) }
     }
   }

@@ -1,5 +1,6 @@
 import random
 import ./network_file
+import ./old_timetable
 import ./plain { cost, paid }
 import ./railways
 import ./timetable { Timetable, Wait }
@@ -12,7 +13,7 @@ test "with nothing to gain, the old timetable comes back" (seed: u32) {
         {"at": "A"}, {"at": "B", "run": 5, "stretch": 9, "aboard": 0}, {"at": "C", "run": 5}]},
       {"name": "Other", "passengers": 1, "calls": [{"at": "B"}, {"at": "A", "run": 5}]}]}
     `)
-  old_times = timetable.from_starts(network, [7, 50])
+  old_times = old_timetable.from_starts(network, [7, 50])
   expect tidied(network, railways.any_times(seed, network), old_times) == old_times
 }
 
@@ -23,8 +24,8 @@ test "a line that only has to keep off a single track gets its old start back" {
       {"name": "Out", "passengers": 9, "calls": [{"at": "A"}, {"at": "B", "run": 5}]},
       {"name": "Back", "passengers": 1, "calls": [{"at": "B"}, {"at": "A", "run": 5}]}]}
     `)
-  found = timetable.from_starts(network, [58, 31])
-  times = tidied(network, found, timetable.from_starts(network, [0, 5]))
+  found = old_timetable.from_starts(network, [58, 31])
+  times = tidied(network, found, old_timetable.from_starts(network, [0, 5]))
   expect railways.starts(network, times) == [0, 5]
 }
 
@@ -32,7 +33,7 @@ test "tidying keeps a timetable valid, and adds no wait" (seed: u32, pick: u32) 
   network = railways.valley(seed, each(2, 3), longest_run: 3)
   found = railways.any_times(pick, network)
   if Timetable.checked(network, found) is none { return }
-  times = tidied(network, found, timetable.from_starts(network, network.lines.map(_ => 0)))
+  times = tidied(network, found, old_timetable.from_starts(network, network.lines.map(_ => 0)))
   expect Timetable.checked(network, times) is not none
   expect Wait.of(network, times).total() <= Wait.of(network, found).total()
 }
@@ -49,8 +50,8 @@ test "the busiest line in each connected part gets its old start back" {
       {"at": "B", "from": "In", "to": "Busy out", "walk": 1, "passengers": 3},
       {"at": "B", "from": "Busy in", "to": "Out", "walk": 1, "passengers": 3}]}
     `)
-  found = timetable.from_starts(network, [20, 26, 41, 49])
-  times = tidied(network, found, timetable.from_starts(network, [30, 2, 10, 30]))
+  found = old_timetable.from_starts(network, [20, 26, 41, 49])
+  times = tidied(network, found, old_timetable.from_starts(network, [30, 2, 10, 30]))
   expect railways.starts(network, times) == [56, 2, 10, 18]
 }
 
@@ -67,8 +68,8 @@ test "a window keeps the busiest line as near to its old start as it can be, and
       `.replace("WINDOW", window)
   )
   last = network.calls[0].window?.last else panic("In has a window")
-  found = timetable.from_starts(network, [last, last])
-  times = tidied(network, found, timetable.from_starts(network, [0, 30]))
+  found = old_timetable.from_starts(network, [last, last])
+  times = tidied(network, found, old_timetable.from_starts(network, [0, 30]))
   expect railways.starts(network, times) == [start, start]
 }
 
@@ -83,7 +84,7 @@ test "a line that runs today gets its stretched stop back, if nobody sits throug
         {"at": "C", "run": 5}]}]}
       `.replace("ABOARD", "{aboard}")
   )
-  times = tidied(network, railways.any_times(1, network), timetable.from_zero(network))
+  times = tidied(network, railways.any_times(1, network), old_timetable.todays_times(network))
   expect times.map(time => time.departure) == if aboard == 0 { [58, 67, 72] } else { [58, 63, 68] }
 }
 
@@ -103,7 +104,7 @@ fn any_case(seed: u32, has_same_stops: Bool = true) -> (Network, List<Times>, Li
 
   fitted = railways.with_windows(seed, railways.fitted_to(drawn, found), found)
   network = railways.with_today(seed, fitted, today, chance: 0.7)
-  (network, found, timetable.from_starts(network, railways.starts(network, today)))
+  (network, found, old_timetable.from_starts(network, railways.starts(network, today)))
 }
 
 fn turned(take times: List<Times>, lines: [Line], minutes: Int) -> List<Times> {
@@ -228,7 +229,7 @@ test "a stop isn't shortened if that only breaks even, on a line whose other mov
       {"at": "C", "run": 5, "stretch": 9, "aboard": 10, "today": 17},
       {"at": "D", "run": 5}]}]}
     `)
-  today = timetable.from_zero(network)
+  today = old_timetable.todays_times(network)
   (move_cost, leaves_c) = each((29, 14), (30, 17))
   times = tidied(network, today, today, MoveCost(move_cost))
   expect times[..3].map(time => time.departure) == [4, 9, leaves_c]
@@ -252,7 +253,7 @@ const moved_together = `
 
 test "a saving elsewhere doesn't pay for lines that moved together" {
   network = network_file.parse(moved_together)
-  today = timetable.from_zero(network)
+  today = old_timetable.todays_times(network)
   found = turned(turned(today, network.lines[1..3], -3), network.lines[3..], -20)
   expect railways.starts(network, tidied(network, found, today, 1)) == [0, 5, 10, 5]
   expect railways.starts(network, tidied(network, found, today, 2)) == [0, 8, 13, 5]
@@ -260,7 +261,7 @@ test "a saving elsewhere doesn't pay for lines that moved together" {
 
 test "nor do they stay moved at a price of 0, if they save nothing" {
   network = network_file.parse(moved_together.replace(`"passengers": 1}`, `"passengers": 0}`))
-  today = timetable.from_zero(network)
+  today = old_timetable.todays_times(network)
   found = turned(turned(today, network.lines[1..3], -3), network.lines[3..], -20)
   expect railways.starts(network, tidied(network, found, today)) == [0, 8, 13, 5]
 }

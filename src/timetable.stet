@@ -202,8 +202,7 @@ fn overtakings_among(
 fn lose_order(a: Passage, b: Passage, calls: [Call], times: [Times]) -> Bool {
   claim result == not keep_order(a, b, calls, times)
 
-  (least, greatest) = lags(a, b, shared_halts(a, b, calls), times)
-  hour.leeway(least, greatest) < 0
+  order_leeway(a, b, shared_halts(a, b, calls), times) < 0
 }
 
 // The calls that two trips make at the same halt inside a single track.
@@ -396,76 +395,5 @@ pub fn Wait.of(network: Network, times: [Times]) -> Wait {
 pub fn Wait.total(self) -> Int { @changing + @aboard }
 
 // A spec needs a value for any id. The code panics on one that isn't in the list.
-spec fn arrival(times: [Times], call: Int) -> Int { times.get(call)?.arrival else 0 }
-spec fn departure(times: [Times], call: Int) -> Int { times.get(call)?.departure else 0 }
-
-// A train leaves at the first chance that's at its `today`, and after the shortest stop where it
-// has none. A new line starts at its minute in `starts`.
-pub spec fn follows_starts(network: Network, starts: [hour.Minute], times: [Times]) -> Bool {
-  times.size == network.calls.size
-    and every id, call in network.calls { is_on_plan(call, id, starts, times) }
-}
-
-spec fn is_on_plan(call: Call, id: Int, starts: [hour.Minute], times: [Times]) -> Bool {
-  stretch = departure(times, id) - arrival(times, id) - call.stop
-  (if call.today is some(minute) {
-    0 <= stretch < 60 and departure(times, id).floor_mod(60) == minute
-  } else {
-    stretch == 0
-  })
-    and if call.run is some(run) {
-      arrival(times, id) == departure(times, id - 1) + run
-    } else {
-      (call.today else starts.get(call.line)) is some(start) and arrival(times, id) == start
-    }
-}
-
-pub fn from_starts(network: Network, starts: [hour.Minute]) -> List<Times> {
-  claim follows_starts(network, starts, result)
-
-  var times = List<Times>(), now = 0
-  for id, call in network.calls {
-    invariant times.size == id and now == departure(times, id - 1)
-
-    arrives = if call.run is some(run) { now + run } else { call.today else starts[call.line] }
-    now = arrives + call.stop
-    if call.today is some(minute) { now += hour.wait(now, minute) }
-    times.push(Times { arrival: arrives, departure: now })
-  }
-
-  times
-}
-
-// Every line runs today, and these are its times: it leaves at each minute that's given, and has
-// the shortest stop where none is.
-pub spec fn is_todays(network: Network, times: [Times]) -> Bool {
-  keeps_running_times(network, times) and every id, call in network.calls {
-    (call.run is not none or call.today == arrival(times, id))
-      and if call.today is some(minute) {
-        departure(times, id).floor_mod(60) == minute
-      } else {
-        departure(times, id) == arrival(times, id) + call.stop
-      }
-  }
-}
-
-// If every line runs today, the starts make no difference, and the first `count` times are today's.
-pub proof fn follows_today(
-  network: Network,
-  starts: [hour.Minute],
-  times: [Times],
-  today: [Times],
-  count: Int,
-) {
-  require follows_starts(network, starts, times) and is_todays(network, today)
-  require 0 <= count <= times.size
-  decreases count
-  claim every id in 0..count { times[id] == today[id] }
-
-  if count > 0 { follows_today(network, starts, times, today, count - 1) }
-}
-
-// Today's lines as they run, and each new line from minute 0.
-pub fn from_zero(network: Network) -> List<Times> {
-  from_starts(network, List<hour.Minute>.filled(network.lines.size, 0))
-}
+pub spec fn arrival(times: [Times], call: Int) -> Int { times.get(call)?.arrival else 0 }
+pub spec fn departure(times: [Times], call: Int) -> Int { times.get(call)?.departure else 0 }

@@ -1,4 +1,5 @@
 import ./network_file
+import ./old_timetable { from_starts }
 
 // Up takes 10 minutes, with a halt that has no loop. Down takes 8.
 const branch = `
