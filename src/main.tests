@@ -13,40 +13,39 @@ const shuttle = `
       "protected": true, "within": 5}]}
   `
 
-const shuttle_report = """
-  Departures
-    Zäziwil  :00  Out   to Bowil
-    Bowil    :45  Back  to Zäziwil
+// Whole reports, which would bury the row or two that a test is about.
+const reports = embed "cases/reports/"
 
-  Connections improved: 1
-    At       From  To   Passengers  Old wait  New wait
-    Zäziwil  Back  Out           1        36         3  protected
-
-  Connections worsened: 1
-    At     From  To    Passengers  Old wait  New wait
-    Bowil  Out   Back           9         0        33
-
-  Connections unchanged: 0
-
-  Wait in passenger minutes an hour
-                        Old  New
-    Changing trains      36  300
-    In stretched stops    0    0
-    Total                36  300
-
-  The old timetable isn't valid, so its wait sets no limit:
-    the protected connection from Back to Out at Zäziwil is broken
-
-  """
+fn saved_report(name: Str) -> Text {
+  (_, bytes) = reports.first_where(((file, _)) => file == "{name}.txt") else panic("no such report")
+  bytes.utf8() else panic("a report is text")
+}
 
 fn with_tool(scene: fn()) {
   scenarios.run(main, autostart: false, files: [("shuttle.json", shuttle)], scene)
 }
 
+data Report { text: Text }
+
+// Whether some row has these words in a run, however it's spaced.
+fn Report.shows(self, words: Str) -> Bool {
+  @text.lines().any(row => " {row.words().list().join(" ")} ".contains(" {words} "))
+}
+
+// The command prints exactly the report with this name in cases/reports.
+fn expect_report(input: Str, name: Str, options: Str = "") -> Report {
+  stdout = saved_report(name)
+  with_tool(() => {
+    expect run_command(options, input: input) == CommandResult { stdout }
+  })
+
+  Report { text: stdout }
+}
+
 test "the report, from a file or from standard input" with scenarios {
   with_tool(() => {
-    expect run_command("shuttle.json") == CommandResult { stdout: shuttle_report }
-    expect run_command("", input: shuttle) == CommandResult { stdout: shuttle_report }
+    expect run_command("shuttle.json") == CommandResult { stdout: saved_report("shuttle") }
+    expect run_command("", input: shuttle) == CommandResult { stdout: saved_report("shuttle") }
   })
 }
 
@@ -192,32 +191,10 @@ test "a second route that's listed in two parts is double track" with scenarios 
       {"at": "Aarfeld", "from": "IR", "to": "Fast", "walk": 3, "passengers": 10},
       {"at": "Aarfeld", "from": "IR", "to": "Local", "walk": 2, "passengers": 20}]}
     `
-  stdout = """
-    Departures
-      Westheim  :00  IR     to Aarfeld
-      Aarfeld   :12  Slow   to Birkegg
-                :12  Local  to Birkegg
-                :13  Fast   to Birkegg
-      Rüti      :15  Fast   to Birkegg
-                :22  Slow   to Birkegg
-      Mühlau    :16  Local  to Birkegg
-
-    Connections improved: 0
-
-    Connections worsened: 0
-
-    Connections unchanged: 3
-
-    Wait in passenger minutes an hour
-                          Old  New
-      Changing trains       0    0
-      In stretched stops    0    0
-      Total                 0    0
-
-    """
-  with_tool(() => {
-    expect run_command("", input: input) == CommandResult { stdout }
-  })
+  report = expect_report(input, "second-route")
+  expect report.shows(":12 Slow to Birkegg")
+  expect report.shows(":12 Local to Birkegg")
+  expect report.shows(":13 Fast to Birkegg")
 }
 
 // IR feeds two trains that go on over the same single track.
@@ -234,33 +211,9 @@ const junction = `
   `
 
 test "a fast train waits, so as not to overtake a slow one on single track" with scenarios {
-  stdout = """
-    Departures
-      Westheim  :00  IR    to Aarfeld
-      Aarfeld   :12  Slow  to Birkegg
-                :28  Fast  to Birkegg
-
-    Connections improved: 0
-
-    Connections worsened: 1
-      At       From  To    Passengers  Old wait  New wait
-      Aarfeld  IR    Fast          10         0        11
-
-    Connections unchanged: 1
-
-    Wait in passenger minutes an hour
-                          Old  New
-      Changing trains       0  110
-      In stretched stops    0    0
-      Total                 0  110
-
-    The old timetable isn't valid, so its wait sets no limit:
-      Slow and Fast don't keep their order on single track Aarfeld - Birkegg
-
-    """
-  with_tool(() => {
-    expect run_command("", input: junction) == CommandResult { stdout }
-  })
+  report = expect_report(junction, "fast-train-waits")
+  expect report.shows(":12 Slow to Birkegg")
+  expect report.shows(":28 Fast to Birkegg")
 }
 
 test "nor does it overtake across the top of the hour" with scenarios {
@@ -268,33 +221,9 @@ test "nor does it overtake across the top of the hour" with scenarios {
     .replace(`"run": 10`, `"run": 53`)
     .replace(`2, "passengers": 50`, `2, "passengers": 10`)
     .replace(`7, "passengers": 10`, `7, "passengers": 50`)
-  stdout = """
-    Departures
-      Westheim  :00  IR    to Aarfeld
-      Aarfeld   :00  Fast  to Birkegg
-                :01  Slow  to Birkegg
-
-    Connections improved: 0
-
-    Connections worsened: 1
-      At       From  To    Passengers  Old wait  New wait
-      Aarfeld  IR    Slow          10         0         6
-
-    Connections unchanged: 1
-
-    Wait in passenger minutes an hour
-                          Old  New
-      Changing trains       0   60
-      In stretched stops    0    0
-      Total                 0   60
-
-    The old timetable isn't valid, so its wait sets no limit:
-      Slow and Fast don't keep their order on single track Aarfeld - Birkegg
-
-    """
-  with_tool(() => {
-    expect run_command("", input: input) == CommandResult { stdout }
-  })
+  report = expect_report(input, "order-across-the-hour")
+  expect report.shows(":00 Fast to Birkegg")
+  expect report.shows(":01 Slow to Birkegg")
 }
 
 test "equally fast trains enter a minute apart, whatever the margin" with scenarios {
@@ -303,33 +232,9 @@ test "equally fast trains enter a minute apart, whatever the margin" with scenar
     .replace(`"run": 20`, `"run": 10`)
     .replace(`"run": 5`, `"run": 10`)
     .replace(`7, "passengers": 10`, `2, "passengers": 10, "protected": true, "within": 59`)
-  stdout = """
-    Departures
-      Westheim  :00  IR    to Aarfeld
-      Aarfeld   :12  Slow  to Birkegg
-                :13  Fast  to Birkegg
-
-    Connections improved: 0
-
-    Connections worsened: 1
-      At       From  To    Passengers  Old wait  New wait
-      Aarfeld  IR    Fast          10         0         1  protected
-
-    Connections unchanged: 1
-
-    Wait in passenger minutes an hour
-                          Old  New
-      Changing trains       0   10
-      In stretched stops    0    0
-      Total                 0   10
-
-    The old timetable isn't valid, so its wait sets no limit:
-      Slow and Fast don't keep their order on single track Aarfeld - Birkegg
-
-    """
-  with_tool(() => {
-    expect run_command("", input: input) == CommandResult { stdout }
-  })
+  report = expect_report(input, "a-minute-apart")
+  expect report.shows(":12 Slow to Birkegg")
+  expect report.shows(":13 Fast to Birkegg")
 }
 
 test "a train doesn't pass another that stands at a halt on single track" with scenarios {
@@ -343,32 +248,9 @@ test "a train doesn't pass another that stands at a halt on single track" with s
       {"name": "S2", "passengers": 100, "calls": [
         {"at": "Aarfeld", "today": 1}, {"at": "Ruti", "run": 2}, {"at": "Birkegg", "run": 10}]}]}
     `
-  stdout = """
-    Departures
-      Aarfeld  :00  S1  to Birkegg
-               :59  S2  to Birkegg  was :01
-      Ruti     :01  S2  to Birkegg  was :03
-               :10  S1  to Birkegg
-
-    Connections improved: 0
-
-    Connections worsened: 0
-
-    Connections unchanged: 0
-
-    Wait in passenger minutes an hour
-                          Old  New
-      Changing trains       0    0
-      In stretched stops    0    0
-      Total                 0    0
-
-    The old timetable isn't valid, so its wait sets no limit:
-      S1 and S2 don't keep their order on single track Aarfeld - Ruti - Birkegg
-
-    """
-  with_tool(() => {
-    expect run_command("", input: input) == CommandResult { stdout }
-  })
+  report = expect_report(input, "no-passing-at-a-halt")
+  expect report.shows("Ruti :01 S2 to Birkegg was :03")
+  expect report.shows(":10 S1 to Birkegg")
 }
 
 test "nor does it leave the halt in the same minute" with scenarios {
@@ -409,30 +291,10 @@ test "two trains may stand at a halt together, and one that skips it isn't check
       {"name": "RE", "passengers": 300, "calls": [
         {"at": "Aarfeld", "today": 57}, {"at": "Birkegg", "run": 11}]}]}
     `
-  stdout = """
-    Departures
-      Aarfeld  :55  S1  to Birkegg
-               :56  S2  to Birkegg
-               :57  RE  to Birkegg
-      Ruti     :02  S1  to Birkegg
-               :03  S2  to Birkegg
-
-    Connections improved: 0
-
-    Connections worsened: 0
-
-    Connections unchanged: 0
-
-    Wait in passenger minutes an hour
-                          Old  New
-      Changing trains       0    0
-      In stretched stops    0    0
-      Total                 0    0
-
-    """
-  with_tool(() => {
-    expect run_command("", input: input) == CommandResult { stdout }
-  })
+  report = expect_report(input, "together-at-a-halt")
+  expect report.shows(":57 RE to Birkegg")
+  expect report.shows("Ruti :02 S1 to Birkegg")
+  expect report.shows(":03 S2 to Birkegg")
 }
 
 test "if one train takes 59 minutes longer than another, there's no timetable" with scenarios {
@@ -476,34 +338,10 @@ test "trains leave in their windows, which the old module knows nothing of" with
       {"at": "Aarfeld", "from": "IR", "to": "S2", "walk": 2, "passengers": 30,
         "protected": true, "within": 10}]}
     `
-  stdout = """
-    Departures
-      Westheim  :38  IR      to Aarfeld
-      Aarfeld   :00  School  to Oberwil
-                :59  S2      to Seestadt
-      Birkegg   :13  School  to Oberwil   stop stretched by 3 min
-
-    Connections improved: 0
-
-    Connections worsened: 0
-
-    Connections unchanged: 2
-
-    Wait in passenger minutes an hour
-                          Old  New
-      Changing trains       0    0
-      In stretched stops    0   30
-      Total                 0   30
-
-    The old timetable isn't valid, so its wait sets no limit:
-      IR leaves Westheim at :00, outside its window :38 to :38
-      School leaves Birkegg at :32, outside its window :13 to :20
-      S2 leaves Aarfeld at :21, outside its window :50 to :01
-
-    """
-  with_tool(() => {
-    expect run_command("", input: input) == CommandResult { stdout }
-  })
+  report = expect_report(input, "in-their-windows")
+  expect report.shows("Westheim :38 IR")
+  expect report.shows("Birkegg :13 School")
+  expect report.shows(":59 S2")
 }
 
 test "a line can't run faster, or stand longer, to keep both of its windows" with scenarios {
@@ -540,29 +378,9 @@ test "today's timetable stays if none is better, and its stretched stop counts" 
       {"at": "Aarfeld", "from": "IR", "to": "S1", "walk": 2, "passengers": 40},
       {"at": "Aarfeld", "from": "S1", "to": "IR", "walk": 2, "passengers": 50}]}
     `
-  stdout = """
-    Departures
-      Westheim  :50  IR  to Seestadt
-      Aarfeld   :11  S1  to Lindach
-                :12  IR  to Seestadt  stop stretched by 2 min
-      Birkegg   :01  S1  to Lindach
-
-    Connections improved: 0
-
-    Connections worsened: 0
-
-    Connections unchanged: 2
-
-    Wait in passenger minutes an hour
-                          Old  New
-      Changing trains       0    0
-      In stretched stops   40   40
-      Total                40   40
-
-    """
-  with_tool(() => {
-    expect run_command("", input: input) == CommandResult { stdout }
-  })
+  report = expect_report(input, "today-stays")
+  expect report.shows(":12 IR to Seestadt stop stretched by 2 min")
+  expect report.shows("In stretched stops 40 40")
 }
 
 test "no other rule gives way to a window" with scenarios {
@@ -627,32 +445,8 @@ test "a departure that moves is marked, even if its call has no today" with scen
         {"at": "Aarfeld", "run": 9}]}],
     "connections": [{"at": "Aarfeld", "from": "IR", "to": "S1 up", "walk": 3, "passengers": 70}]}
     `
-  stdout = """
-    Departures
-      Westheim  :47  IR       to Aarfeld
-      Aarfeld   :09  S1 up    to Oberwil  was :21
-      Birkegg   :19  S1 up    to Oberwil  was :31
-                :54  S1 down  to Aarfeld
-      Oberwil   :45  S1 down  to Aarfeld
-
-    Connections improved: 1
-      At       From  To     Passengers  Old wait  New wait
-      Aarfeld  IR    S1 up          70        12         0
-
-    Connections worsened: 0
-
-    Connections unchanged: 0
-
-    Wait in passenger minutes an hour
-                          Old  New
-      Changing trains     840    0
-      In stretched stops    0    0
-      Total               840    0
-
-    """
-  with_tool(() => {
-    expect run_command("", input: input) == CommandResult { stdout }
-  })
+  report = expect_report(input, "marked-without-today")
+  expect report.shows("Birkegg :19 S1 up to Oberwil was :31")
 }
 
 test "the wait at changes may rise, if that saves more in one of today's stretched stops"
@@ -669,30 +463,9 @@ test "the wait at changes may rise, if that saves more in one of today's stretch
         {"at": "Birkegg", "today": 57, "window": [57, 57]}, {"at": "Aarfeld", "run": 9}]}],
     "connections": [{"at": "Aarfeld", "from": "S1", "to": "IR", "walk": 3, "passengers": 10}]}
     `
-  stdout = """
-    Departures
-      Westheim  :55  IR  to Seestadt
-      Aarfeld   :06  IR  to Seestadt  was :09
-      Birkegg   :57  S1  to Aarfeld
-
-    Connections improved: 0
-
-    Connections worsened: 1
-      At       From  To  Passengers  Old wait  New wait
-      Aarfeld  S1    IR          10         0        57
-
-    Connections unchanged: 0
-
-    Wait in passenger minutes an hour
-                          Old  New
-      Changing trains       0  570
-      In stretched stops  900    0
-      Total               900  570
-
-    """
-  with_tool(() => {
-    expect run_command("", input: input) == CommandResult { stdout }
-  })
+  report = expect_report(input, "longer-changes")
+  expect report.shows("Changing trains 0 570")
+  expect report.shows("In stretched stops 900 0")
 }
 
 test "a departure that moves may have a stretched stop too" with scenarios {
@@ -711,31 +484,8 @@ test "a departure that moves may have a stretched stop too" with scenarios {
         {"at": "Oberwil", "run": 8}]}],
     "connections": [{"at": "Aarfeld", "from": "IR", "to": "S1", "walk": 3, "passengers": 70}]}
     `
-  stdout = """
-    Departures
-      Westheim  :43  IR  to Aarfeld  was :50
-      Aarfeld   :05  S1  to Oberwil  was :12
-      Birkegg   :16  S1  to Oberwil  was :23, stop stretched by 1 min
-
-    Connections improved: 0
-
-    Connections worsened: 0
-
-    Connections unchanged: 1
-
-    Wait in passenger minutes an hour
-                          Old  New
-      Changing trains       0    0
-      In stretched stops   30   30
-      Total                30   30
-
-    The old timetable isn't valid, so its wait sets no limit:
-      S1 leaves Aarfeld at :12, outside its window :55 to :05
-
-    """
-  with_tool(() => {
-    expect run_command("", input: input) == CommandResult { stdout }
-  })
+  report = expect_report(input, "moved-and-stretched")
+  expect report.shows("was :23, stop stretched by 1 min")
 }
 
 test "the busiest line that runs today keeps its start, and a new line isn't marked"
@@ -754,30 +504,9 @@ test "the busiest line that runs today keeps its start, and a new line isn't mar
       {"at": "Aarfeld", "from": "IR", "to": "New", "walk": 3, "passengers": 20},
       {"at": "Aarfeld", "from": "S1", "to": "New", "walk": 2, "passengers": 50}]}
     `
-  stdout = """
-    Departures
-      Aarfeld   :02  New  to Seestadt
-      Westheim  :40  IR   to Aarfeld
-      Birkegg   :51  S1   to Aarfeld   was :10
-
-    Connections improved: 1
-      At       From  To   Passengers  Old wait  New wait
-      Aarfeld  IR    New          20        19         0
-
-    Connections worsened: 0
-
-    Connections unchanged: 1
-
-    Wait in passenger minutes an hour
-                          Old  New
-      Changing trains     380    0
-      In stretched stops    0    0
-      Total               380    0
-
-    """
-  with_tool(() => {
-    expect run_command("", input: input) == CommandResult { stdout }
-  })
+  report = expect_report(input, "busiest-keeps-its-start")
+  expect report.shows("Aarfeld :02 New to Seestadt")
+  expect report.shows("Westheim :40 IR to Aarfeld")
 }
 
 test "lost output exits with 3" with scenarios {
@@ -790,7 +519,8 @@ test "lost output exits with 3" with scenarios {
 
 test "--sweeps sets how long to search" with scenarios {
   with_tool(() => {
-    expect run_command("--sweeps 50 shuttle.json") == CommandResult { stdout: shuttle_report }
+    expect run_command("--sweeps 50 shuttle.json")
+      == CommandResult { stdout: saved_report("shuttle") }
     expect run_command("--sweeps 0 shuttle.json").exit_code == 2
   })
 }
@@ -812,32 +542,9 @@ const late_change = `
   `
 
 test "moves are free by default, and at a price of 0" with scenarios {
-  stdout = """
-    Departures
-      Westheim  :50  IR  to Aarfeld
-      Aarfeld   :12  S1  to Hochtal  was :22
-      Birkegg   :22  S1  to Hochtal  was :32
-      Oberwil   :31  S1  to Hochtal  was :41
-
-    Connections improved: 1
-      At       From  To  Passengers  Old wait  New wait
-      Aarfeld  IR    S1          12        10         0
-
-    Connections worsened: 0
-
-    Connections unchanged: 0
-
-    Wait in passenger minutes an hour
-                          Old  New
-      Changing trains     120    0
-      In stretched stops    0    0
-      Total               120    0
-
-    """
-  with_tool(() => {
-    expect run_command("", input: late_change) == CommandResult { stdout }
-    expect run_command("--move-cost 0", input: late_change) == CommandResult { stdout }
-  })
+  report = expect_report(late_change, "free-moves", options: each("", "--move-cost 0"))
+  expect report.shows("Aarfeld :12 S1 to Hochtal was :22")
+  expect report.shows("Total 120 0")
 }
 
 test "--move-cost takes a whole number from 0 to a million" with scenarios {
@@ -852,61 +559,15 @@ test "--move-cost takes a whole number from 0 to a million" with scenarios {
 }
 
 test "breaking even isn't enough, and moves are counted even if there are none" with scenarios {
-  stdout = """
-    Departures
-      Westheim  :50  IR  to Aarfeld
-      Aarfeld   :22  S1  to Hochtal
-      Birkegg   :32  S1  to Hochtal
-      Oberwil   :41  S1  to Hochtal
-
-    Departures moved: 0
-
-    Connections improved: 0
-
-    Connections worsened: 0
-
-    Connections unchanged: 1
-
-    Wait in passenger minutes an hour
-                          Old  New
-      Changing trains     120  120
-      In stretched stops    0    0
-      Total               120  120
-
-    """
-  with_tool(() => {
-    expect run_command("--move-cost 120", input: late_change) == CommandResult { stdout }
-  })
+  report = expect_report(late_change, "breaking-even", options: "--move-cost 120")
+  expect report.shows("Departures moved: 0")
+  expect report.shows("Total 120 120")
 }
 
 test "the busiest line is the one that moves, if it has fewer departures" with scenarios {
-  stdout = """
-    Departures
-      Westheim  :00  IR  to Aarfeld  was :50
-      Aarfeld   :22  S1  to Hochtal
-      Birkegg   :32  S1  to Hochtal
-      Oberwil   :41  S1  to Hochtal
-
-    Departures moved: 1
-
-    Connections improved: 1
-      At       From  To  Passengers  Old wait  New wait
-      Aarfeld  IR    S1          12        10         0
-
-    Connections worsened: 0
-
-    Connections unchanged: 0
-
-    Wait in passenger minutes an hour
-                          Old  New
-      Changing trains     120    0
-      In stretched stops    0    0
-      Total               120    0
-
-    """
-  with_tool(() => {
-    expect run_command("--move-cost 119", input: late_change) == CommandResult { stdout }
-  })
+  report = expect_report(late_change, "busiest-moves", options: "--move-cost 119")
+  expect report.shows("Westheim :00 IR to Aarfeld was :50")
+  expect report.shows("Departures moved: 1")
 }
 
 test "a change that pays is made, and one that doesn't is left" with scenarios {
@@ -927,33 +588,9 @@ test "a change that pays is made, and one that doesn't is left" with scenarios {
       {"at": "Birkegg", "from": "IR", "to": "S1", "walk": 2, "passengers": 20},
       {"at": "Aarfeld", "from": "IR", "to": "S3", "walk": 4, "passengers": 5}]}
     `
-  stdout = """
-    Departures
-      Westheim  :00  IR  to Birkegg
-      Aarfeld   :20  IR  to Birkegg
-                :25  S3  to Lindach
-      Birkegg   :29  S1  to Oberwil  was :44
-
-    Departures moved: 1
-
-    Connections improved: 1
-      At       From  To  Passengers  Old wait  New wait
-      Birkegg  IR    S1          20        15         0
-
-    Connections worsened: 0
-
-    Connections unchanged: 1
-
-    Wait in passenger minutes an hour
-                          Old  New
-      Changing trains     310   10
-      In stretched stops    0    0
-      Total               310   10
-
-    """
-  with_tool(() => {
-    expect run_command("--move-cost 50", input: input) == CommandResult { stdout }
-  })
+  report = expect_report(input, "one-change-pays", options: "--move-cost 50")
+  expect report.shows(":29 S1 to Oberwil was :44")
+  expect report.shows("Total 310 10")
 }
 
 // S1 leaves Oberwil two minutes too soon for IR's passengers.
@@ -976,67 +613,15 @@ const near_miss = `
   `
 
 test "at a high price, a stop is stretched so that fewer departures move" with scenarios {
-  stdout = """
-    Departures
-      Westheim  :00  IR  to Oberwil
-      Aarfeld   :14  S1  to Hochtal
-                :20  IR  to Oberwil
-      Birkegg   :24  S1  to Hochtal
-                :28  IR  to Oberwil
-      Oberwil   :37  S1  to Hochtal  was :35, stop stretched by 2 min
-
-    Departures moved: 1
-
-    Connections improved: 1
-      At       From  To  Passengers  Old wait  New wait
-      Oberwil  IR    S1          15        58         0
-
-    Connections worsened: 0
-
-    Connections unchanged: 0
-
-    Wait in passenger minutes an hour
-                          Old  New
-      Changing trains     870    0
-      In stretched stops    0   20
-      Total               870   20
-
-    """
-  with_tool(() => {
-    expect run_command("--move-cost 30", input: near_miss) == CommandResult { stdout }
-  })
+  report = expect_report(near_miss, "high-price", options: "--move-cost 30")
+  expect report.shows("was :35, stop stretched by 2 min")
+  expect report.shows("Departures moved: 1")
 }
 
 test "at a low price, the whole line moves instead" with scenarios {
-  stdout = """
-    Departures
-      Westheim  :00  IR  to Oberwil
-      Aarfeld   :16  S1  to Hochtal  was :14
-                :20  IR  to Oberwil
-      Birkegg   :26  S1  to Hochtal  was :24
-                :28  IR  to Oberwil
-      Oberwil   :37  S1  to Hochtal  was :35
-
-    Departures moved: 3
-
-    Connections improved: 1
-      At       From  To  Passengers  Old wait  New wait
-      Oberwil  IR    S1          15        58         0
-
-    Connections worsened: 0
-
-    Connections unchanged: 0
-
-    Wait in passenger minutes an hour
-                          Old  New
-      Changing trains     870    0
-      In stretched stops    0    0
-      Total               870    0
-
-    """
-  with_tool(() => {
-    expect run_command("--move-cost 5", input: near_miss) == CommandResult { stdout }
-  })
+  report = expect_report(near_miss, "low-price", options: "--move-cost 5")
+  expect report.shows("Aarfeld :16 S1 to Hochtal was :14")
+  expect report.shows("Departures moved: 3")
 }
 
 test "a new line's departures are free, at any price" with scenarios {
@@ -1053,32 +638,9 @@ test "a new line's departures are free, at any price" with scenarios {
       {"at": "Aarfeld", "from": "IR", "to": "S1", "walk": 3, "passengers": 30},
       {"at": "Birkegg", "from": "S1", "to": "S2", "walk": 2, "passengers": 10}]}
     `
-  stdout = """
-    Departures
-      Westheim  :50  IR  to Aarfeld
-      Aarfeld   :12  S1  to Birkegg
-      Birkegg   :23  S2  to Oberwil
-
-    Departures moved: 0
-
-    Connections improved: 1
-      At       From  To  Passengers  Old wait  New wait
-      Birkegg  S1    S2          10        37         0
-
-    Connections worsened: 0
-
-    Connections unchanged: 1
-
-    Wait in passenger minutes an hour
-                          Old  New
-      Changing trains     370    0
-      In stretched stops    0    0
-      Total               370    0
-
-    """
-  with_tool(() => {
-    expect run_command("--move-cost 1000000", input: input) == CommandResult { stdout }
-  })
+  report = expect_report(input, "new-lines-are-free", options: "--move-cost 1000000")
+  expect report.shows("Departures moved: 0")
+  expect report.shows("Total 370 0")
 }
 
 test "a saving in one part of the network doesn't move another" with scenarios {
@@ -1102,34 +664,9 @@ test "a saving in one part of the network doesn't move another" with scenarios {
       {"at": "C", "from": "S4", "to": "S1", "walk": 1, "passengers": 5},
       {"at": "Y", "from": "IC", "to": "IR", "walk": 2, "passengers": 3000}]}
     `
-  stdout = """
-    Departures
-      C  :00  S1  to D
-         :39  S3  to D
-         :50  S2  to B
-      D  :46  S2  to B
-      B  :56  S4  to C
-      X  :00  IC  to Y
-      Y  :12  IR  to Z  was :30
-
-    Connections improved: 1
-      At  From  To  Passengers  Old wait  New wait
-      Y   IC    IR        3000        18         0
-
-    Connections worsened: 0
-
-    Connections unchanged: 3
-
-    Wait in passenger minutes an hour
-                            Old  New
-      Changing trains     54000    0
-      In stretched stops      0    0
-      Total               54000    0
-
-    """
-  with_tool(() => {
-    expect run_command("", input: input) == CommandResult { stdout }
-  })
+  report = expect_report(input, "one-part-moves")
+  expect report.shows(":12 IR to Z was :30")
+  expect report.shows("Connections unchanged: 3")
 }
 
 test "a departure in the middle of a line doesn't move for no saving" with scenarios {
@@ -1147,35 +684,9 @@ test "a departure in the middle of a line doesn't move for no saving" with scena
     "double_tracks": [{"stations": ["A", "B", "C", "D", "E", "F", "Z"]}],
     "connections": [{"at": "F", "from": "S1", "to": "IR", "walk": 2, "passengers": 800}]}
     `
-  stdout = """
-    Departures
-      A  :00  S1  to F
-      B  :05  S1  to F
-      C  :11  S1  to F  stop stretched by 1 min
-      D  :16  S1  to F
-      E  :21  S1  to F  was :23
-      F  :28  IR  to Z  was :35
-
-    Departures moved: 2
-
-    Connections improved: 1
-      At  From  To  Passengers  Old wait  New wait
-      F   S1    IR         800         5         0
-
-    Connections worsened: 0
-
-    Connections unchanged: 0
-
-    Wait in passenger minutes an hour
-                           Old  New
-      Changing trains     4000    0
-      In stretched stops    80   20
-      Total               4080   20
-
-    """
-  with_tool(() => {
-    expect run_command("--move-cost 20", input: input) == CommandResult { stdout }
-  })
+  report = expect_report(input, "middle-of-a-line", options: "--move-cost 20")
+  expect report.shows("B :05 S1 to F")
+  expect report.shows("Departures moved: 2")
 }
 
 // Y leaves a minute before X has cleared the track.
@@ -1187,58 +698,12 @@ const clash = `
   `
 
 test "a train that has to move goes no further than it must, at any price" with scenarios {
-  stdout = """
-    Departures
-      A  :00  X  to B
-      B  :10  Y  to A  was :09
-
-    Departures moved: 1
-
-    Connections improved: 0
-
-    Connections worsened: 0
-
-    Connections unchanged: 0
-
-    Wait in passenger minutes an hour
-                          Old  New
-      Changing trains       0    0
-      In stretched stops    0    0
-      Total                 0    0
-
-    The old timetable isn't valid, so its wait sets no limit:
-      X and Y conflict on single track A - B
-
-    """
-  with_tool(() => {
-    expect run_command("--move-cost 1000000", input: clash) == CommandResult { stdout }
-  })
+  report = expect_report(clash, "no-further", options: "--move-cost 1000000")
+  expect report.shows("B :10 Y to A was :09")
 }
 
 test "it goes later, if earlier is just as far" with scenarios {
   input = clash.replace(`"run": 10`, `"run": 12`).replace(`"today": 9`, `"today": 0`)
-  stdout = """
-    Departures
-      A  :00  X  to B
-      B  :12  Y  to A  was :00
-
-    Connections improved: 0
-
-    Connections worsened: 0
-
-    Connections unchanged: 0
-
-    Wait in passenger minutes an hour
-                          Old  New
-      Changing trains       0    0
-      In stretched stops    0    0
-      Total                 0    0
-
-    The old timetable isn't valid, so its wait sets no limit:
-      X and Y conflict on single track A - B
-
-    """
-  with_tool(() => {
-    expect run_command("", input: input) == CommandResult { stdout }
-  })
+  report = expect_report(input, "later-on-a-tie")
+  expect report.shows("B :12 Y to A was :00")
 }

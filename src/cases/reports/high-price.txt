@@ -1,0 +1,23 @@
+Departures
+  Westheim  :00  IR  to Oberwil
+  Aarfeld   :14  S1  to Hochtal
+            :20  IR  to Oberwil
+  Birkegg   :24  S1  to Hochtal
+            :28  IR  to Oberwil
+  Oberwil   :37  S1  to Hochtal  was :35, stop stretched by 2 min
+
+Departures moved: 1
+
+Connections improved: 1
+  At       From  To  Passengers  Old wait  New wait
+  Oberwil  IR    S1          15        58         0
+
+Connections worsened: 0
+
+Connections unchanged: 0
+
+Wait in passenger minutes an hour
+                      Old  New
+  Changing trains     870    0
+  In stretched stops    0   20
+  Total               870   20

@@ -1,0 +1,20 @@
+Departures
+  A  :00  X  to B
+  B  :10  Y  to A  was :09
+
+Departures moved: 1
+
+Connections improved: 0
+
+Connections worsened: 0
+
+Connections unchanged: 0
+
+Wait in passenger minutes an hour
+                      Old  New
+  Changing trains       0    0
+  In stretched stops    0    0
+  Total                 0    0
+
+The old timetable isn't valid, so its wait sets no limit:
+  X and Y conflict on single track A - B
