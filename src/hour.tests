@@ -1,7 +1,7 @@
 expect minute_of(65) == 5 and minute_of(-1) == 59
 expect wait(58, 3) == 5 and wait(3, 3) == 0 and wait(4, 3) == 59
 
-test "spans may touch" {
+test "spans that only touch don't overlap" {
   expect overlap(Span { start: 50, end: 65 }, Span { start: 5, end: 50 }) == 0
 }
 

@@ -58,7 +58,7 @@ pub fn expect_no_timetable(input: Str, fault: Str) {
   })
 }
 
-test "the report, from a file or from standard input" with scenarios {
+test "the report is the same from a file and from standard input" with scenarios {
   with_tool(() => {
     expect run_command("shuttle.json") == CommandResult { stdout: saved_report("shuttle") }
     expect run_command("", input: shuttle) == CommandResult { stdout: saved_report("shuttle") }

@@ -26,7 +26,7 @@ fn refusal(piece: Str, replacement: Str) -> Text? {
   none
 }
 
-test "both trains hold the single track from end to end" {
+test "a train holds a single track from end to end, whether or not it calls at the halt" {
   expect parse(valley).single_tracks == [
     SingleTrack {
       name: "B - Halt - C",
@@ -99,13 +99,13 @@ test "a run can't pass over a single track without listing its ends" {
   expect skipped("BHC", each("ABCD", "ABHCD", "ABHD"), "AD") == "B - H - C"
 }
 
-test "nor if it's on another single track, has two ways, or takes two tracks to tell" {
+test "a run can't skip a single track that's within another, on one of two ways or two lists deep" {
   expect skipped("ABCD XBCY", "", "AD") == "X - B - C - Y"
   expect skipped("BC", each("AD ABCD", "AXD ABCD"), "AD") == "B - C"
   expect skipped("XY", "BXYC ABCD", "AD") == "X - Y"
 }
 
-test "a line that lists those ends holds the single track" {
+test "a line that lists a single track's ends holds it, though a double track is listed over it" {
   expect parse(express("BC", "ABCD", "ABCD")).single_tracks[0].outbound
     == [Passage { enters: 1, leaves: 2 }]
 }
@@ -128,12 +128,12 @@ test "a double track can't list a station between two that are next to each othe
   }
 }
 
-test "not even one that the single track has somewhere else" {
+test "a double track can't part two neighbors on a single track with another of its stations" {
   expect parse(express("BCX", "ABXC", "AB")) fails Invalid { message }
     and message.contains("differ between B and C")
 }
 
-test "nor can it leave a single track and come back at another station" {
+test "a double track can't leave a single track and come back at another station" {
   single = each("BC", "BHC", "CHB", "BHCX")
   source = express(single, each("BYC", "ABYZCD", "CBYC", "BZBYC", "AB BYC"), "BY")
   expect parse(source) fails Invalid { message } and message.contains("differ between B and C")
@@ -141,7 +141,7 @@ test "nor can it leave a single track and come back at another station" {
     and message.contains("differ between H and C")
 }
 
-test "a double track that goes another way is split there, or comes back to the same station" {
+test "a double track may leave a single one if it's split, or comes back to the same station" {
   network = parse(express(each("BC", "BXC"), each("ABH HCD", "CBH HC", "BHGB"), "BH"))
   expect network.single_tracks[0].outbound.is_empty()
 }
@@ -288,7 +288,7 @@ test "a single track may lie within a double track that lists the same halts" (s
   expect_drawn_trips(railways.network_of(drawn.file), drawn)
 }
 
-test "whichever halts its list leaves off, no train is hidden from it" (seed: u32, pick: u32) {
+test "no train is hidden from a single track by halts left off its list" (seed: u32, pick: u32) {
   var drawn = with_through_track(seed), rng = random.new(pick)
   for edit track in drawn.file.single_tracks {
     track.stations.retain(station => station.starts_with("S") or rng.chance(0.5))
@@ -298,7 +298,7 @@ test "whichever halts its list leaves off, no train is hidden from it" (seed: u3
   expect_drawn_trips(network, drawn)
 }
 
-test "nor is one hidden by a name that's spelled another way, but reads the same" (
+test "no train is hidden by a name that's spelled another way, but reads the same" (
   seed: u32,
   pick: u32,
 ) {
@@ -319,7 +319,7 @@ test "nor is one hidden by a name that's spelled another way, but reads the same
   expect_drawn_trips(network, drawn)
 }
 
-test "a plain misspelling of either end is refused, and shown in the message" (
+test "a misspelled end of a single track is refused, and shown in the message" (
   seed: u32,
   pick: u32,
 ) {
@@ -330,7 +330,7 @@ test "a plain misspelling of either end is refused, and shown in the message" (
   expect railways.network_of(drawn.file) fails Invalid { message } and message.contains("Typo")
 }
 
-test "whichever of its halts are misspelled, no train is hidden from it" (seed: u32, pick: u32) {
+test "no train is hidden from a single track by its misspelled halts" (seed: u32, pick: u32) {
   var drawn = with_through_track(seed), rng = random.new(pick)
   for edit track in drawn.file.single_tracks {
     for edit station in track.stations {

@@ -21,7 +21,7 @@ test "of two lines that are equally busy, the first in the file is placed first"
   expect railways.starts(network, old_times(network)) == [0, 13]
 }
 
-test "a clear track comes before a short wait" {
+test "the old module puts a clear track before a short wait" {
   network = network_file.parse(shuttle.replace(`"margin": 1`, `"margin": 5`))
   expect railways.starts(network, old_times(network)) == [45, 0]
 }

@@ -72,7 +72,7 @@ test "the emptier train's stop is stretched to make a crossing" {
   expect Wait.of(network, plan.chosen.times) == Wait { changing: 0, aboard: 20 }
 }
 
-test "with no stop to stretch, there's no timetable" {
+test "if a crossing needs a longer stop and none can stretch, there's no timetable" {
   network = network_file.parse(crossing.replace(`"stretch": 5`, `"stretch": 0`))
   expect Plan(network, brief) fails :none_found(_)
 }
@@ -188,7 +188,7 @@ test "run minute by minute for a day, no plan has opposing trains on one track" 
   }
 }
 
-test "nor does a plan whose trains skip halts, turn back and use a track again" {
+test "no plan has opposing trains on one track, if they skip halts, turn back or use it again" {
   seed = u32(each(0..40))
   drawn = railways.tangle(seed, 3)
   network = railways.network_of(drawn.file)

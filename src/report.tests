@@ -40,7 +40,7 @@ test "faults are listed by kind, and a pair that loses its order is named in the
   ]
 }
 
-test "missed windows come last, in the file's order" {
+test "missed windows come last in a list of faults, in the file's order" {
   network = network_file.parse(`
     {"double_tracks": [{"stations": ["A", "B", "C"]}],
     "lines": [

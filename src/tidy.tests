@@ -212,7 +212,9 @@ fn expect_nothing_moves_for_nothing(seed: u32, move_cost: MoveCost = 0) {
   expect_no_line_can_start_nearer(network, times, old_times, move_cost)
 }
 
-test "each line is as near as it can be, and no row could go back to today's minutes" (seed: u32) {
+test "tidied lines start as near to today's minutes as they can, and no row could go back" (
+  seed: u32,
+) {
   expect_nothing_moves_for_nothing(seed)
 }
 
@@ -259,7 +261,7 @@ test "a saving elsewhere doesn't pay for lines that moved together" {
   expect railways.starts(network, tidied(network, found, today, 2)) == [0, 8, 13, 5]
 }
 
-test "nor do they stay moved at a price of 0, if they save nothing" {
+test "lines that moved together go back at a price of 0, if they save nothing" {
   network = network_file.parse(moved_together.replace(`"passengers": 1}`, `"passengers": 0}`))
   today = old_timetable.todays_times(network)
   found = turned(turned(today, network.lines[1..3], -3), network.lines[3..], -20)

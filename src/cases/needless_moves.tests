@@ -63,7 +63,7 @@ test "a train that has to move goes no further than it must, at any price" {
   expect report.shows("B :10 Y to A was :09")
 }
 
-test "it goes later, if earlier is just as far" {
+test "a train that has to move goes later, if earlier is just as far" {
   input = clash.replace(`"run": 10`, `"run": 12`).replace(`"today": 9`, `"today": 0`)
   report = expect_report(input, "later-on-a-tie")
   expect report.shows("B :12 Y to A was :00")

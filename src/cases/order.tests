@@ -23,7 +23,7 @@ test "a fast train waits, so as not to overtake a slow one on single track" {
   expect report.shows(":28 Fast to Birkegg")
 }
 
-test "nor does it overtake across the top of the hour" {
+test "a fast train doesn't overtake a slow one across the top of the hour" {
   input = junction
     .replace(`"run": 10`, `"run": 53`)
     .replace(`2, "passengers": 50`, `2, "passengers": 10`)
@@ -67,7 +67,7 @@ test "a train doesn't pass another that stands at a halt on single track" {
   expect report.shows(":10 S1 to Birkegg")
 }
 
-test "nor does it leave the halt in the same minute" {
+test "two trains don't leave a halt on single track in the same minute" {
   input = `
     {"single_tracks": [{"stations": ["Aarfeld", "Ruti", "Birkegg"]}],
     "lines": [

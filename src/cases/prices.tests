@@ -37,13 +37,13 @@ test "--move-cost takes a whole number from 0 to a million" {
   })
 }
 
-test "breaking even isn't enough, and moves are counted even if there are none" {
+test "a move that only breaks even isn't made, and a count of 0 moves is printed" {
   report = expect_report(late_change, "breaking-even", options: "--move-cost 120")
   expect report.shows("Departures moved: 0")
   expect report.shows("Total 120 120")
 }
 
-test "the busiest line is the one that moves, if it has fewer departures" {
+test "with a price, the busiest line is the one that moves, if it has fewer departures" {
   report = expect_report(late_change, "busiest-moves", options: "--move-cost 119")
   expect report.shows("Westheim :00 IR to Aarfeld was :50")
   expect report.shows("Departures moved: 1")
@@ -97,7 +97,7 @@ test "at a high price, a stop is stretched so that fewer departures move" {
   expect report.shows("Departures moved: 1")
 }
 
-test "at a low price, the whole line moves instead" {
+test "at a low price, a whole line moves so that no stop is stretched" {
   report = expect_report(near_miss, "low-price", options: "--move-cost 5")
   expect report.shows("Aarfeld :16 S1 to Hochtal was :14")
   expect report.shows("Departures moved: 3")

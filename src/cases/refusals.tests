@@ -20,7 +20,7 @@ test "a train that would cross a single track unseen is refused" {
   )
 }
 
-test "so is a halt that's left off a single track's list" {
+test "a halt that's left off a single track's list is refused" {
   input = `
     {"double_tracks": [{"stations": ["A", "B", "Halt", "C", "D"]}],
     "single_tracks": [{"stations": ["B", "C"]}],
@@ -38,7 +38,7 @@ test "so is a halt that's left off a single track's list" {
 }
 
 // The single track has an a and two separate dots, where the rest of the file has an ä.
-test "so is a station that's spelled in two ways that look the same" {
+test "a station that's spelled in two ways that look the same is refused" {
   input = shuttle.replace(
     `"single_tracks": [{"stations": ["Zäziwil", "Bowil"]}],`,
     `"single_tracks": [{"stations": ["Za\u0308ziwil", "Bowil"]}],`
@@ -51,7 +51,7 @@ test "so is a station that's spelled in two ways that look the same" {
   )
 }
 
-test "so is a single track that no train runs over, as when an end is misspelled" {
+test "a single track that no train runs over is refused, as when an end is misspelled" {
   input = `
     {"single_tracks": [{"stations": ["Birkegg", "Muhlau"]}],
     "double_tracks": [{"stations": ["Aarfeld", "Birkegg", "Mühlau", "Seestadt"]}],
@@ -69,7 +69,7 @@ test "so is a single track that no train runs over, as when an end is misspelled
   )
 }
 
-test "so is a halt that the double track spells another way" {
+test "a halt that the double track spells another way is refused" {
   input = `
     {"single_tracks": [{"stations": ["Birkegg", "Ruti", "Oberwil"]}],
     "double_tracks": [{"stations": ["Birkegg", "Rüti", "Oberwil"]}],
