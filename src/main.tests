@@ -103,3 +103,22 @@ test "--sweeps sets how long to search" with scenarios {
     expect run_command("--sweeps 0 shuttle.json").exit_code == 2
   })
 }
+
+test "a stop is stretched to make a crossing that the old module can't" with scenarios {
+  input = `
+    {"single_tracks": [
+      {"stations": ["Aarfeld", "Birkegg"], "margin": 2},
+      {"stations": ["Birkegg", "Oberwil"], "margin": 2}],
+    "lines": [
+      {"name": "Full", "passengers": 90, "calls": [
+        {"at": "Aarfeld"},
+        {"at": "Birkegg", "run": 25, "stop": 2, "stretch": 5, "aboard": 80},
+        {"at": "Oberwil", "run": 25}]},
+      {"name": "Light", "passengers": 20, "calls": [
+        {"at": "Oberwil"},
+        {"at": "Birkegg", "run": 25, "stop": 1, "stretch": 5, "aboard": 10},
+        {"at": "Aarfeld", "run": 25}]}]}
+    `
+  report = expect_report(input, "crossing", options: "--sweeps 200")
+  expect report.shows(":27 Light to Aarfeld stop stretched by 1 min")
+}

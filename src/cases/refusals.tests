@@ -140,3 +140,28 @@ test "a minute that the train can't make today is refused" {
     "S1 at Birkegg: today is :04, but the runs, stops and stretches only allow :05 to :07",
   )
 }
+
+// Its double tracks leave out the single track from C to D.
+const ring = `
+  {"single_tracks": [{"stations": ["C", "D"]}],
+  "double_tracks": [{"stations": ["A", "B", "C"]}, {"stations": ["D", "A"]}],
+  "lines": [{"name": "Ring", "passengers": 100, "calls": [
+    {"at": "A", "today": 50},
+    {"at": "B", "run": 5, "stop": 1},
+    {"at": "C", "run": 5, "stop": 1},
+    {"at": "D", "run": 5, "stop": 1},
+    {"at": "A", "run": 5}]}]}
+  `
+
+test "a ring is accepted if its double tracks leave out its single track" {
+  report = expect_report(ring, "ring")
+  expect report.shows("C :02 Ring to A")
+}
+
+test "a ring that's listed whole over its single track can be refused" {
+  expect_refusal(
+    ring.replace(`"C"]}, {"stations": ["D"`, `"C", "D"`),
+    "Ring may use single track C - D on its way from A to B, "
+      + "so it has to list the stations that it passes",
+  )
+}

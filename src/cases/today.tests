@@ -108,3 +108,38 @@ test "the busiest line that runs today keeps its start, and a new line isn't mar
   expect report.shows("Aarfeld :02 New to Seestadt")
   expect report.shows("Westheim :40 IR to Aarfeld")
 }
+
+test "a timetable of today's with every kind of fault is mended, and its faults are listed" {
+  input = `
+    {"single_tracks": [{"stations": ["Aarfeld", "Birkegg"], "margin": 1}],
+    "lines": [
+      {"name": "Slow", "passengers": 300, "calls": [
+        {"at": "Aarfeld", "today": 50}, {"at": "Birkegg", "run": 20}]},
+      {"name": "Fast", "passengers": 200, "calls": [
+        {"at": "Aarfeld", "today": 55, "window": [40, 49]}, {"at": "Birkegg", "run": 8}]},
+      {"name": "Back", "passengers": 100, "calls": [
+        {"at": "Birkegg", "today": 9}, {"at": "Aarfeld", "run": 10}]}],
+    "connections": [
+      {"at": "Birkegg", "from": "Slow", "to": "Back", "walk": 3, "passengers": 10,
+        "protected": true, "within": 8},
+      {"at": "Birkegg", "from": "Fast", "to": "Back", "walk": 2, "passengers": 4}]}
+    `
+  report = expect_report(input, "every-fault")
+  expect report.shows("The old timetable isn't valid,")
+}
+
+test "a protected connection with no passengers keeps time to turn a train" {
+  input = `
+    {"single_tracks": [{"stations": ["Aarfeld", "Birkegg"]}],
+    "lines": [
+      {"name": "Up", "passengers": 200, "calls": [
+        {"at": "Aarfeld", "today": 45}, {"at": "Birkegg", "run": 10}]},
+      {"name": "Down", "passengers": 100, "calls": [
+        {"at": "Birkegg", "today": 55}, {"at": "Aarfeld", "run": 10}]}],
+    "connections": [
+      {"at": "Birkegg", "from": "Up", "to": "Down", "walk": 6, "passengers": 0,
+        "protected": true, "within": 59}]}
+    `
+  report = expect_report(input, "time-to-turn")
+  expect report.shows("Birkegg :01 Down to Aarfeld was :55")
+}
