@@ -155,10 +155,12 @@ fn MovingLegs.add_connection_costs(
   drift = @departure_drift(connection.onward) - @arrival_drift(connection.feeder)
   if drift == 0 { return }
 
-  current = timetable.wait_at(connection, @times)
-  for at, edit cost in prices.costs {
-    wait = hour.minute_of(current + (prices.earliest + at) * drift)
+  // This is the search's busiest loop, so it steps around the hour and doesn't divide.
+  step = hour.minute_of(drift)
+  var wait = hour.minute_of(timetable.wait_at(connection, @times) + prices.earliest * drift)
+  for edit cost in prices.costs {
     cost += F64(connection.passengers * wait) + penalty * F64(ties.breach(connection, wait))
+    wait = if wait + step < 60 { wait + step } else { wait + step - 60 }
   }
 }
 
@@ -184,7 +186,7 @@ fn MovingLegs.held(self, passage: Passage, margin: Minute) -> DriftingSpan {
   }
 }
 
-fn MovingLegs.add_order_costs(
+inline fn MovingLegs.add_order_costs(
   self,
   edit prices: Prices,
   a: Passage,

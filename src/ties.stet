@@ -7,7 +7,8 @@ import ./timetable { Halt, Times }
 // The run from one call to the next, numbered by the call that it leaves.
 pub type Leg = Size
 
-pub fn leg_into(call: CallId) -> Leg { call - 1 }
+// This returns an Int and not a Leg, which would add a guard to the pricing of every tie.
+pub fn leg_into(call: CallId) -> Int { call - 1 }
 
 pub type Tie =
   | connection(Connection)
