@@ -234,7 +234,7 @@ pub fn shared_halts(a: Passage, b: Passage, calls: [Call]) -> List<Halt> {
 }
 
 // How much closer two trains may get before they lose their order. It's negative if they have.
-pub fn order_leeway(a: Passage, b: Passage, halts: [Halt], times: [Times]) -> Int {
+pub inline fn order_leeway(a: Passage, b: Passage, halts: [Halt], times: [Times]) -> Int {
   (least, greatest) = lags(a, b, halts, times)
   hour.leeway(least, greatest)
 }
