@@ -29,10 +29,6 @@ These are the ones that neither SPEC.md nor README.md gives.
 - A train holds a single track from its departure at one end until its arrival at the other. With no
   margin, an opposing train may leave in the minute that it arrives. A train that turns at the end
   has to wait out the margin too.
-- The two directions of a route aren't tied together. To keep time for turning a train, add a
-  protected connection with no passengers, and a `within` of 59.
-- Platforms aren't counted.
-- A stretched stop counts as waiting, for those on board.
 - A run between two stations of a single track is on it, even if a double track lists them too.
 - A line may visit a station twice, but a connection there has to mean one arrival and one departure.
 
@@ -50,7 +46,6 @@ These are the ones that neither SPEC.md nor README.md gives.
 - Windows that can't all be kept aren't refused, even on one line. The exit code is 1.
 
 ### The old timetable
-- The C module in legacy/ stands for the old one, and was written from the spec's description.
 - The lines that run today run as given, even if they clash, and their stretched stops count as
   waiting.
 - The C module gives a new line the earliest minute with the fewest conflicts, and then the least

@@ -1,15 +1,28 @@
 # Connections Every Hour
 
-Plans a railway timetable that repeats every hour, so that passengers wait less when they change.
-The old timetable is today's, as far as you give it. The old C module places any other lines, the
-busiest first, and never revisits them. This command starts from that timetable, shifts connected
-groups of lines together and stretches stops. It prints each station's departure minutes, and the
-connections that got better or worse.
+This command plans a railway timetable that repeats every hour, so that passengers wait less when
+they change trains. You give it a file of tracks, lines and connections. It shifts connected groups
+of lines together and stretches stops, and keeps trains apart on single track. Then it prints each
+station's departure minutes, and the connections that got better or worse.
 
-    stet build                       # needs a C compiler; keep tmp/main.foreign beside tmp/main
+The railway used to plan with a module written in C, which places the busiest line first and never
+revisits it. That is *the old C module*. It knows nothing of protected connections, departure windows
+or the order of trains, and it stretches no stop. The one in legacy/ stands in for the railway's
+own, and was written from the description in SPEC.md.
+
+The command starts from *the old timetable*, and compares its answer with it. In the old timetable,
+the lines that run today leave at the minutes that your file gives, and the old C module places any
+other lines around them. A timetable is *valid* if it keeps all the rules on single track, protected
+connections, runs, stops and windows, which are listed under [What's proved](#whats-proved).
+
+## Running it
+Building it takes Stet and a C compiler. If you move tmp/main, keep the folder tmp/main.foreign
+beside it. This plans a railway of eight lines from scratch:
+
+    stet build
     tmp/main examples/aarfeld.json
 
-Part of what that prints:
+Here are some of the rows that it prints:
 
     Departures
       Westheim    :00  IR east  to Seestadt
@@ -31,24 +44,55 @@ Part of what that prints:
       In stretched stops     0   440
       Total               4122  2816
 
-A connection's wait is the time on the platform after the walk. On four cores, 40 lines take about
-3 seconds, and 200 from 12 to 30. A line's share of that grows with the square of its calls, and a
-single track's with the square of its trains. `--sweeps 5000` searches five times as long. The
-search may miss the best timetable, or fail to find a valid one that exists. In trials with up to
-30 lines sharing two single tracks it found one at least nine times in ten, but with 50 or more it
-often didn't. Pinning a third of the lines made it no less reliable, and little slower.
+A connection's wait is the time on the platform after the walk. A stretched stop counts as waiting
+too, for those on board. `--sweeps` sets how long to search. It's 1,000 by default, so
+`--sweeps 5000` searches five times as long.
 
 The exit code is 1 if no valid timetable was found, 2 for bad input, 3 if output was lost, and 4 if
 the C module disagrees about the new timetable's conflicts or wait.
 
-## The network file
-It's JSON with four lists, as in [examples/aarfeld.json](examples/aarfeld.json). Times are whole
-minutes, and passengers are counted per hour.
+### The yearly job
+Each year, you start from the timetable that runs today and add to it:
+1. Give each line that runs today its minutes, as `today` on its calls.
+2. Add the new line and its connections, with no `today`.
+3. Give moves a price with `--move-cost`, so that today's trains only move for a saving that's worth
+   it. Without a price, any saving counts, however small, and may move most of the departures.
+
+In [examples/next-year.json](examples/next-year.json), IR and S1 run today, and both feed the new
+line S2. This plans it at a price of 50 passenger minutes an hour for each departure that moves:
+
+    tmp/main --move-cost 50 examples/next-year.json
+
+Moving S1 saves 80, so it moves, and the report marks it with today's minute:
+
+    Departures
+      Westheim  :40  IR  to Aarfeld
+      Aarfeld   :02  S2  to Seestadt
+      Birkegg   :51  S1  to Aarfeld   was :55
+
+    Departures moved: 1
+
+Now raise the price to 80:
+
+    tmp/main --move-cost 80 examples/next-year.json
+
+The move would only break even, so today's trains stay, and S2 is fitted around them:
+
+    Departures
+      Westheim  :40  IR  to Aarfeld
+      Aarfeld   :06  S2  to Seestadt
+      Birkegg   :55  S1  to Aarfeld
+
+    Departures moved: 0
+
+### The network file
+The file is JSON with four lists, as in [examples/aarfeld.json](examples/aarfeld.json). Times are
+whole minutes, and passengers are counted per hour.
 
 | In | Field | Meaning |
 |-|-|-|
 | `lines` | `name`, `calls` | One train an hour. List each direction as its own line. |
-| | `passengers` | How busy it is, which sets the old module's order. |
+| | `passengers` | How busy it is, which sets the order in which the old C module places it. |
 | a line's `calls` | `at` | The station. List the ends of each track, even where the train doesn't stop. That includes a single track that lies within a longer listed one. |
 | | `run` | The time from the call before. The first call has none. |
 | | `stop`, `stretch` | The shortest stop, and how much longer it may be. Both default to 0. |
@@ -69,62 +113,69 @@ also arrives at least a minute before the other, and leaves at least a minute be
 either of them skips isn't checked, so a train that skips one may be planned to pass another there.
 The margin plays no part in this.
 
-### Today's timetable, and windows
-Any call but a line's last may have either field. This train leaves at :12 and :23 today, and has to
-leave Aarfeld between :55 and :05:
+### Windows
+Any call but a line's last may have `today`, `window` or both. In
+[examples/windows.json](examples/windows.json), S1 leaves Aarfeld at :12 and Birkegg at :23 today. It
+now has to leave Aarfeld between :55 and :05, and Birkegg between :16 and :25.
 
-    {"name": "S1", "passengers": 200, "calls": [
-      {"at": "Aarfeld", "today": 12, "window": [55, 5]},
-      {"at": "Birkegg", "run": 9, "stop": 1, "stretch": 2, "aboard": 30,
-        "today": 23, "window": [16, 25]},
-      {"at": "Oberwil", "run": 8}]}
+    tmp/main examples/windows.json
 
-The report marks each departure that moves from today's minute, and lists the old timetable's faults:
+The report marks each departure that moves, and ends with the old timetable's faults:
 
-      Aarfeld   :05  S1  to Oberwil  was :12
-      Birkegg   :16  S1  to Oberwil  was :23, stop stretched by 1 min
+    Departures
+      Aarfeld  :05  S1  to Oberwil  was :12
+      Birkegg  :16  S1  to Oberwil  was :23, stop stretched by 1 min
 
     The old timetable isn't valid, so its wait sets no limit:
       S1 leaves Aarfeld at :12, outside its window :55 to :05
 
-Each part of the network that connections and single tracks tie together is judged alone. If it has
-no fault in the old timetable, it stays as it is there unless its own cost falls.
+To hold a train in place, *pin* it, with a window of one minute.
 
-A departure goes back to today's minute if it can do so alone, at no more cost. So does a row of one
-line's departures, and so do lines that changed together. A line that has to move starts as near to
-today's minute as it can by shifting alone, with no more cost or moves. Later beats earlier by as
-much. Each part starts its busiest line that runs today as near to today's minute as the part's
-windows allow. But any saving counts, however small, and may move most of the departures. To stop
-that, give moves a price. To hold a train in place, pin it.
+### When today's trains move
+A timetable's *cost* is its total wait, plus the price of `--move-cost` for each departure marked
+`was`, however far it moves. The price is a whole number from 0, the default, to 1,000,000. A new
+line's departures are free. The search looks for the lowest cost, and takes about as long at any
+price.
 
-### Adding lines
+A valid old timetable is printed as it is, unless one is found that costs less. Breaking even isn't
+enough. An invalid one is replaced at any price, by the cheapest valid one that's found. Each part of
+the network that connections and single tracks tie together is judged alone. If it has no fault in
+the old timetable, it stays as it is there unless its own cost falls.
+
 If some lines are new, and the others run today within their windows, the new ones are first planned
 with all of today's departures pinned. Today's trains then move only if that costs less, even if the
 old timetable isn't valid. So pinning them all yourself never gets a cheaper timetable, or the only
-one. Such a file takes up to twice as long, if most of its lines are new.
+one. If any of today's trains is outside its window, none of them is held first.
 
-### A price for each move
-    tmp/main --move-cost 50 network.json
+A departure goes back to today's minute if it can do so alone, at no more cost. So does a row of one
+line's departures, and so do lines that changed together. A line that has to move starts as near to
+today's minute as it can by shifting alone, with no more cost or moves. If earlier and later are as
+near, it goes later.
 
-`--move-cost` is what one moved departure costs, in passenger minutes an hour. It's a whole number
-from 0, the default, to 1,000,000. A timetable's cost is its total wait, plus that price for each
-departure marked `was`, however far it moves. A new line's departures are free. Above 0:
-- The search looks for the lowest cost, and takes about as long.
-- A valid old timetable is printed as it is, unless one is found that saves more wait than its moves
-  cost. Breaking even isn't enough. An invalid one is replaced at any price.
-- Each part of the network is turned around the hour so that the fewest departures move, and its
-  busiest line only decides a tie. So that line may be the one that moves.
-- A count of the marked departures follows their table. The table of waits leaves the price out.
+A whole part can be turned around the hour with no change to its waits. It's turned so that its
+busiest line that runs today starts as near to today's minute as the part's windows allow. If moves
+have a price, it's turned so that the fewest departures move, and the busiest line only decides a
+tie. So that line may be the one that moves.
 
-This is at a price of 119, where the move saves 120:
+If moves have a price, a count of the marked departures follows their table. The table of waits
+leaves the price out.
 
-    Departures
-      Westheim  :00  IR  to Aarfeld  was :50
-      Aarfeld   :22  S1  to Hochtal
-      Birkegg   :32  S1  to Hochtal
-      Oberwil   :41  S1  to Hochtal
-
-    Departures moved: 1
+### Limits
+- On four cores, 40 lines take about 3 seconds, and 200 take from 12 to 30. A line's share of that
+  grows with the square of its calls, and a single track's with the square of its trains. A file that
+  adds lines to today's takes up to twice as long, if most of its lines are new.
+- The search may miss the best timetable, or fail to find a valid one that exists. In trials with up
+  to 30 lines sharing two single tracks it found one at least nine times in ten, but with 50 or more
+  it often didn't. Pinning a third of the lines made it no less reliable, and little slower.
+- On very crowded track, the wait that's found can be far from the best. The crowded railway in
+  test/new_lines.py gets 66,003, and 35,476 with `--sweeps 1001`.
+- A ring with a single-track section may be refused if it's listed whole. Leave that section out of
+  its double tracks. For a ring A, B, C, D with single track from C to D, list the double tracks
+  A, B, C and D, A.
+- The two directions of a route aren't tied together, so a train gets no time to turn unless you ask
+  for it. To do that, add a protected connection from one direction to the other, with no passengers,
+  the time to turn as its `walk`, and a `within` of 59.
+- Platforms aren't counted.
 
 ### What a misspelling can still hide
 Two spellings are two stations, and the command doesn't guess otherwise. Where a double track is
@@ -140,6 +191,8 @@ Likewise, two single tracks that spell a station differently are taken for two r
 a train.
 
 ## What's proved
+`stet prove --thorough` checks these proofs, and `stet test --thorough --scripts` runs all the tests.
+
 The proofs know only what the file lists, and take two spellings for two stations. So they don't
 cover a train that a misspelling hides, as described above.
 
@@ -193,6 +246,7 @@ of it was written. Its tables are made from:
 None of this proves that the command finishes, or that it never panics.
 
 ## What's only tested
+These points have tests, and no proof:
 - That a fair file is accepted, and what's said of a bad one. The JSON is read by Stet's own library.
 - That a file is refused if a double track parts two neighbors on a single track with another of
   its stations, or if two stations' names read the same.
@@ -210,7 +264,8 @@ None of this proves that the command finishes, or that it never panics.
   stretched stops and protected connections, the count of unchanged ones, and the lists of faults.
   test/large.py checks the rules from the printed text alone, for up to 200 lines, and
   test/pinned.py, test/today.py and test/priced.py do so with windows, today's minutes and prices.
+  test/readme.py runs the examples on this page.
 - The C module in legacy/ and its glue, src/old_module.c. Their placement is compared with a plain
-  version in Stet for up to 8 lines, and with one in test/large.py for up to 200. They run in a
-  sandbox. On every run they also score the new timetable and look for conflicts, and it's only
+  version in Stet for up to 8 lines, and with one in test/support/model.py for up to 200. They run
+  in a sandbox. On every run they also score the new timetable and look for conflicts, and it's only
   printed if they agree. They know nothing of windows or the order of trains.
