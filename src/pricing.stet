@@ -186,6 +186,7 @@ fn MovingLegs.held(self, passage: Passage, margin: Minute) -> DriftingSpan {
   }
 }
 
+// This and order_leeway are inline for speed, on tracks with many halts.
 inline fn MovingLegs.add_order_costs(
   self,
   edit prices: Prices,
